@@ -1,0 +1,46 @@
+# Notes
+
+## Open questions
+- **May a buyer offer more than the asking price?** Read to the letter, the brief would sell a $100 lamp for $540 to someone who typed 1000 for 100. Here such an offer is sent back to be corrected, and costs no try. The asking price itself always buys the item.
+- **Is the lowest price still hidden from the person who buys?** It can't be, since their offer and the price give it away to within a cent. So the buyer and the seller are both shown all three figures, and sellers are told so before they list.
+- **Is a buyer a person or an account?** Tries are counted by account, and an account takes a confirmed email address. Someone with two addresses gets six tries.
+- **May a seller see refused offers?** Here they see how many there were, but not whose or how much.
+
+## Rules that must always hold
+
+### Who may see and do what
+- **A visitor** may browse the board and read listings.
+- **A member** may also list items, change or withdraw their own, make offers on other people's, and report a listing.
+- **A moderator** may also read reports, take listings down, put them back, and invite or disable members. They see members' email addresses, but no lowest price, offer, sale or phone number that a member wouldn't.
+- **An admin** is a moderator who also gives out roles.
+
+### Prices
+- An offer that reaches the lowest price buys the item at once. Any other is refused.
+- The price is halfway between the offer and the lowest price, rounded down to a whole cent.
+- No seller gets less than their lowest price. No buyer pays more than they offered, or more than the asking price.
+- A lowest price is never above its asking price.
+
+### Offers and sales
+- Nobody gets more than three tries at one listing, and a try is never given back.
+- An item is sold only once. When two good offers arrive together, exactly one buys it.
+- A sale is final. Neither its figures nor the description of what was sold can change.
+- Nobody makes an offer in someone else's name, on their own item, or on one that's sold, withdrawn or taken down.
+- Nobody buys an item whose listing has changed since they saw it.
+- An offer that's sent twice by a bad connection counts once.
+
+### Secrets
+- Only the seller sees a lowest price, until someone buys the item.
+- A refused buyer is never told how close they came. So they aren't told what the item later sold for, either.
+- Only its buyer sees a refused offer.
+- Only the two people in a sale see its figures and each other's contact details.
+- Only moderators see reports, and who made them.
+
+### Listings and people
+- Only its seller can change a listing, its photos or its lowest price.
+- Only a moderator can take a listing down or put it back.
+- Nobody can edit someone else's contact details.
+
+## Other rules
+- Prices are in US dollars, from $0.01 to $1,000,000.
+- A seller may change either price until the item sells. Buyers aren't told that a lowest price has changed, and get no new tries.
+- An offer that comes too late, or that's sent back for a mistake, costs no try.
