@@ -1,0 +1,41 @@
+// How an item is described. All of this is public. A form shows the message after each `where`.
+import ./pricing { Price }
+
+pub table Category | label: Str {
+  furniture        | "Furniture"
+  home             | "Home & garden"
+  electronics      | "Electronics"
+  sports           | "Bikes & sports"
+  music            | "Music"
+  clothing         | "Clothing"
+  kids             | "Kids"
+  books            | "Books & games"
+  tools            | "Tools"
+  other            | "Other"
+}
+
+pub table Condition | label: Str {
+  unused            | "New"
+  like_new          | "Like new"
+  good              | "Good"
+  worn              | "Well used"
+  broken            | "For parts"
+}
+
+pub type Title = Text
+  where not it.is_blank() and it.char_count() <= 80, "Enter a title of up to 80 characters."
+
+pub type Description = Text
+  where it.char_count() <= 2_000, "Keep the description to 2,000 characters."
+
+pub type Area = Text
+  where not it.is_blank() and it.char_count() <= 60, "Enter an area of up to 60 characters."
+
+pub data Details {
+  title: Title,
+  description: Description = "",
+  category: Category = :other,
+  condition: Condition = :good,
+  area: Area,
+  asking: Price,
+}
