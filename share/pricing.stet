@@ -1,4 +1,27 @@
-// Amounts of money.
+// Amounts of money, and how an offer becomes a price.
+
+pub const max_tries = 3
 
 pub type Usd = Decimal(2)
 pub type Price = Usd where 0.01 <= it <= 1_000_000, "Enter an amount from $0.01 to $1,000,000."
+
+// Returns what the item sells for, or none if the offer is refused.
+pub fn settle(lowest: Price, offer: Price) -> Price? {
+  claim (result is none) == (offer < lowest)
+
+  // The price is the midpoint, less any half cent.
+  claim if result is some(price) { 0 <= lowest.units + offer.units - 2 * price.units <= 1 }
+
+  // The seller never gets less than they'd accept, and the buyer never pays more than they offered.
+  claim if result is some(price) { lowest <= price <= offer }
+
+  if offer < lowest { return none }
+  Usd.units((lowest.units + offer.units) / 2)
+}
+
+expect settle(60, 80) == some(70)
+expect settle(60, 60) == some(60)
+expect settle(60, 59.99) is none
+expect settle(60, 60.01) == some(60)
+expect settle(10.01, 10.04) == some(10.02)
+expect settle(0.01, 1_000_000) == some(500_000)
