@@ -1,35 +1,26 @@
 // What the server saves, and the rules that it follows. Rows are held in memory, and each change is
 // synced to a log on disk before the reply is sent.
+part rules
+
 import server/members
+import server/private_rows { Private }
 import server/saved_state
 import server/store
-import ../share/catalog { Details }
+import ../share/pricing { Price }
 import ./roles { Role }
+import ./rows { Listing, ListingIndexes }
 
 // A form shows the message that follows each `where`.
 pub type UserName = Text
   where not it.is_blank() and it.char_count() <= 100, "Enter a name of up to 100 characters."
 
-pub type Status = on_sale | withdrawn | sold
-
-pub data Listing { seller_id: Text, details: Details, listed_at: Moment, status: Status = :on_sale }
-
-// Whether it's on the board, and takes offers.
-pub fn Listing.is_open(self) -> Bool { @status is :on_sale }
-
-pub data ListingIndexes { seller: store.Index<Text>, open: store.Index<Moment> }
-
-pub ListingIndexes is store.Indexes<Text, Listing> {
-  fn add_keys(edit self, _id: Text, listing: Listing) {
-    @seller.add(listing.seller_id)
-    if listing.is_open() { @open.add(listing.listed_at) }
-  }
-}
-
 pub type State {
   // By user id. Show these to others, and not email addresses.
   pub names: store.Table<Text, UserName> = store.Table(),
   pub listings: store.Table<Text, Listing, store.InMemory, ListingIndexes> = store.Table(),
+
+  // By listing id. Each belongs to the seller.
+  pub lowest_prices: store.Table<Text, Private<Price>> = store.Table(),
 }
 
 pub State is store.Tables
@@ -55,8 +46,8 @@ pub State is saved_state.Stored {
   // This runs after every change, whichever mutation, job or sign-up made it. If a rule is broken,
   // nothing is saved. To add a rule, copy one of these, and test it in state.tests.
   fn rules(before: State, after: State, edit tx: saved_state.Tx) {
-    // A new table won't compile until it's listed here. Give it a rule, or write `name: _`.
-    State { names, listings } = after
+    // A new table won't compile until it's listed here. rules.stet reads the others.
+    State { names, listings: _, lowest_prices: _ } = after
 
     only_own_name = names.all_changes(before.names, (member_id, _, _) => member_id == tx.user_id)
     tx.guard_rule(
@@ -64,8 +55,22 @@ pub State is saved_state.Stored {
       only_own_name or tx.role >= Role.staff.rank(),
     )
 
-    only_own_listings = listings.all_old_rows(before.listings, it => it.seller_id == tx.user_id)
-      and listings.all_new_values(before.listings, it => it.seller_id, id => id == tx.user_id)
-    tx.guard_rule("only its seller can change a listing", only_own_listings)
+    kept_listings = tx.keeps_rule(
+      "only its seller can change a listing",
+      only_sellers_edit(before, after, tx.user_id),
+    )
+    proved require kept_listings
+
+    kept_prices = tx.keeps_rule(
+      "only its seller can set a lowest price",
+      only_sellers_set_prices(before, after, tx.user_id),
+    )
+    proved require kept_prices
+
+    kept_asking = tx.keeps_rule(
+      "a lowest price is never above its asking price",
+      asking_prices_always_buy(before, after),
+    )
+    proved require kept_asking
   }
 }

@@ -1,0 +1,48 @@
+// What a seller does with their own listings.
+import calls { Edit }
+import server/backend { Tx, User }
+import server/private_rows { Private }
+import ../share/catalog { Details }
+import ../share/pricing { Price }
+import ./access
+import ./rows { Listing }
+import ./state { State }
+
+// All that a seller fills in. Nobody else is sent this.
+pub data Terms { details: Details, lowest: Price }
+
+export mutation create(user: User, edit db: State, edit tx: Tx, terms: Terms) -> Text {
+  check_prices(terms)
+  id = tx.new_id()
+  db.listings.insert(id, Listing { seller_id: user.id, details: terms.details, listed_at: tx.now })
+  db.lowest_prices.insert(id, Private(user.id, terms.lowest))
+  id
+}
+
+export query terms_of(user: User, db: State, id: Text) -> Terms {
+  listing = access.listing_to_change(db, user, id)
+  lowest = access.lowest_price(db, user, id) else panic("every listing has a lowest price")
+  Terms { details: listing.details, lowest }
+}
+
+// A listing has no time of last edit, which would tell buyers when the lowest price had moved.
+export mutation update(user: User, edit db: State, id: Text, change: Edit<Terms>) -> Terms {
+  listing = access.listing_to_change(db, user, id)
+  terms = change.over(terms_of(user, db, id))
+  check_prices(terms)
+  db.listings.put(id, Listing { ..listing, details: terms.details })
+  db.lowest_prices.put(id, Private(user.id, terms.lowest))
+  terms
+}
+
+export mutation set_withdrawn(user: User, edit db: State, id: Text, is_withdrawn: Bool) {
+  var listing = access.listing_to_change(db, user, id)
+  listing.status = if is_withdrawn { :withdrawn } else { :on_sale }
+  db.listings.put(id, listing)
+}
+
+fn check_prices(terms: Terms) {
+  if terms.lowest > terms.details.asking {
+    fail calls.invalid("Your lowest price can't be above your asking price.", field: "lowest")
+  }
+}
