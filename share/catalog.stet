@@ -39,3 +39,6 @@ pub data Details {
   area: Area,
   asking: Price,
 }
+
+// All that a buyer goes by. An offer brings it back, and doesn't count if any of it has changed.
+pub data Item { key id: Text, details: Details }

@@ -3,8 +3,8 @@
 import calls
 import server/backend { User }
 import server/private_rows { Private }
-import ../share/pricing { Price }
-import ./rows { Listing }
+import ../share/pricing { max_tries, Price }
+import ./rows { Listing, Offer, Sale }
 import ./state { State }
 
 // Returns none if the row is missing, or is someone else's.
@@ -16,6 +16,10 @@ pub fn own<T: Copy + Owned>(user: User, stored: Private<T>?) -> T? {
 }
 
 // ## Listings
+
+pub fn listing_to_read(db: State, id: Str) -> Listing {
+  db.listings.get(id) else fail no_such_listing()
+}
 
 pub fn listing_to_change(db: State, user: User, id: Str) -> Listing {
   saved = db.listings.get(id) else fail no_such_listing()
@@ -35,4 +39,50 @@ fn no_such_listing() -> calls.CallError { calls.not_found("There's no such listi
 // Returns none for anyone but the seller.
 pub fn lowest_price(db: State, user: User, id: Str) -> Price? {
   own(user, db.lowest_prices.get(id))
+}
+
+// ## Offers
+
+// Returns why `user` can't make an offer, or none if they can. The page is sent this too, so it
+// shows the form only if the server would take it.
+pub fn offer_obstacle(db: State, user: User, id: Str, listing: Listing) -> Text? {
+  // The rules would all hold if every offer were turned away, so this says exactly when one isn't.
+  claim (result is none)
+    == (listing.status is :on_sale
+      and listing.seller_id != user.id
+      and db.tries_used(user.id, id) < 3)
+
+  if listing.seller_id == user.id { return "You can't make an offer on your own item." }
+  match listing.status {
+    :sold if db.buyer_of(id) == user.id => "You've already bought this item."
+    :sold => "Someone else has bought this item."
+    :withdrawn => "The seller has withdrawn this item."
+    :on_sale if db.tries_used(user.id, id) >= max_tries => "You've used all three of your tries."
+    :on_sale => none
+  }
+}
+
+pub fn listing_to_offer_on(db: State, user: User, id: Str) -> Listing {
+  listing = db.listings.get(id) else fail no_such_listing()
+  if offer_obstacle(db, user, id, listing) is some(reason) { fail calls.forbidden(reason) }
+  listing
+}
+
+// The user's offers on one listing, from first to last.
+pub fn own_offers(db: State, user: User, id: Str) -> List<Offer> {
+  db.offers.all().under((user.id, id)).values().filter_map(stored => own(user, stored))
+}
+
+// Returns the sale that one of the user's offers has earned, or none if it's too low. This is the
+// only way for a buyer's call to reach a lowest price, and the try has to be saved already.
+pub fn sale_for_offer(db: State, user: User, id: Str, try_number: Int) -> Sale? {
+  claim if result is some(sale) {
+    db.offers.has((user.id, id, try_number)) and sale.lowest <= sale.offer
+  }
+
+  offer = own(user, db.offers.get((user.id, id, try_number))) else panic("the offer is saved first")
+  stored = db.lowest_prices.get(id) else panic("every listing has a lowest price")
+  lowest = stored.read(private_rows.read_as(stored.owner)) else never
+  price = try pricing.settle(lowest, offer.amount)
+  Sale { try_number, lowest, offer: offer.amount, price, sold_at: offer.made_at }
 }

@@ -14,6 +14,8 @@ test "each route keeps users apart" with scenarios {
     :shared("/_calls/account/join"),
     :shared("/_calls/reset/*"),
     :shared("/_calls/board/browse"),
+    :shared("/_calls/listings/get"),
+    :shared("/_calls/offers/make"),
   ])
 }
 

@@ -1,6 +1,8 @@
 // The rows that the server saves. state.stet has their tables.
+import server/private_rows { Private }
 import server/store
-import ../share/catalog { Details }
+import ../share/catalog { Details, Item }
+import ../share/pricing { Price }
 
 pub type Status = on_sale | withdrawn | sold
 
@@ -10,6 +12,8 @@ pub data Listing { seller_id: Text, details: Details, listed_at: Moment, status:
 // Whether it's on the board, and takes offers.
 pub fn Listing.is_open(self) -> Bool { @status is :on_sale }
 
+pub fn Listing.item(self, id: Str) -> Item { Item { id, details: @details } }
+
 pub data ListingIndexes { seller: store.Index<Text>, open: store.Index<Moment> }
 
 pub ListingIndexes is store.Indexes<Text, Listing> {
@@ -18,3 +22,16 @@ pub ListingIndexes is store.Indexes<Text, Listing> {
     if listing.is_open() { @open.add(listing.listed_at) }
   }
 }
+
+// The buyer's id, the listing's id, and which of the buyer's tries it was, counting from 1.
+pub type OfferKey = (Text, Text, Int)
+
+pub data Offer { amount: Price, made_at: Moment }
+
+pub data OfferIndexes { listing: store.Index<Text> }
+
+pub OfferIndexes is store.Indexes<OfferKey, Private<Offer>> {
+  fn add_keys(edit self, key: OfferKey, _offer: Private<Offer>) { @listing.add(key.1) }
+}
+
+pub data Sale { try_number: Int, lowest: Price, offer: Price, price: Price, sold_at: Moment }

@@ -11,10 +11,12 @@ fn inside<T: Copy + Owned>(stored: Private<T>?) -> T? {
 // ## Listings
 
 fn only_sellers_edit(before: State, after: State, user_id: Str) -> Bool {
-  after.listings.all_changes(before.listings, (_, old_row, new_row) => {
+  after.listings.all_changes(before.listings, (id, old_row, new_row) => {
     listing = new_row else return false
     previous = old_row else return listing.seller_id == user_id
-    listing.seller_id == previous.seller_id and listing.seller_id == user_id
+    is_purchase =
+      listing == Listing { ..previous, status: :sold } and is_new_sale(before, after, id)
+    listing.seller_id == previous.seller_id and (listing.seller_id == user_id or is_purchase)
   })
 }
 
@@ -35,4 +37,59 @@ fn asking_price_buys(db: State, id: Str) -> Bool {
   db.listings.get(id) is some(listing)
     and inside(db.lowest_prices.get(id)) is some(lowest)
     and lowest <= listing.details.asking
+}
+
+// ## Offers
+
+// A buyer has only three keys to save an offer under, and an offer never leaves its key.
+fn tries_are_limited(before: State, after: State) -> Bool {
+  after.offers.all_changes(before.offers, ((_, _, try_number), previous, _) => {
+    previous is none and 1 <= try_number <= 3
+  })
+}
+
+fn offers_are_allowed(before: State, after: State, user_id: Str) -> Bool {
+  after.offers.all_changes(before.offers, ((buyer_id, id, _), _, stored) => {
+    listing = before.listings.get(id) else return false
+    buyer_id == user_id
+      and stored?.owner == user_id
+      and listing.seller_id != user_id
+      and listing.is_open()
+  })
+}
+
+fn good_offers_buy(before: State, after: State) -> Bool {
+  after.offers.all_changes(before.offers, ((buyer_id, id, _), _, stored) => {
+    offer = inside(stored) else return false
+    lowest = inside(before.lowest_prices.get(id)) else return false
+    offer.amount < lowest or after.buyer_of(id) == buyer_id
+  })
+}
+
+// ## Sales
+
+fn is_new_sale(before: State, after: State, id: Str) -> Bool {
+  after.sales.has(id) and not before.sales.has(id)
+}
+
+// This doesn't call `pricing.settle`, or a mistake there would change the rule too.
+fn sales_meet_in_the_middle(before: State, after: State) -> Bool {
+  after.sales.all_changes(before.sales, (id, _, stored) => {
+    buyer_id = stored?.owner else return false
+    sale = inside(stored) else return false
+    key: OfferKey = (buyer_id, id, sale.try_number)
+    not before.offers.has(key)
+      and inside(after.offers.get(key))?.amount == sale.offer
+      and inside(before.lowest_prices.get(id)) == sale.lowest
+      and sale.price.units == (sale.lowest.units + sale.offer.units) / 2
+      and before.listings.get(id) is some(listing)
+      and sale.lowest <= sale.price <= sale.offer <= listing.details.asking
+  })
+}
+
+fn sales_are_final(before: State, after: State) -> Bool {
+  after.listings.all_old_rows(before.listings, listing => listing.status != :sold)
+    and after.sales.all_changes(before.sales, (id, previous, _) => {
+      previous is none and after.listings.get(id)?.status == :sold
+    })
 }

@@ -8,7 +8,7 @@ import server/saved_state
 import server/store
 import ../share/pricing { Price }
 import ./roles { Role }
-import ./rows { Listing, ListingIndexes }
+import ./rows { Listing, ListingIndexes, Offer, OfferIndexes, OfferKey, Sale }
 
 // A form shows the message that follows each `where`.
 pub type UserName = Text
@@ -21,9 +21,19 @@ pub type State {
 
   // By listing id. Each belongs to the seller.
   pub lowest_prices: store.Table<Text, Private<Price>> = store.Table(),
+
+  // Each of these belongs to the buyer. Sales are by listing id.
+  pub offers: store.Table<OfferKey, Private<Offer>, store.InMemory, OfferIndexes> = store.Table(),
+  pub sales: store.Table<Text, Private<Sale>> = store.Table(),
 }
 
 pub State is store.Tables
+
+pub fn State.tries_used(self, buyer_id: Str, listing_id: Str) -> Int {
+  @offers.count_under((buyer_id, listing_id))
+}
+
+pub fn State.buyer_of(self, listing_id: Str) -> Text? { @sales.get(listing_id)?.owner }
 
 pub const database = saved_state.Database<State>.new()
 
@@ -47,7 +57,7 @@ pub State is saved_state.Stored {
   // nothing is saved. To add a rule, copy one of these, and test it in state.tests.
   fn rules(before: State, after: State, edit tx: saved_state.Tx) {
     // A new table won't compile until it's listed here. rules.stet reads the others.
-    State { names, listings: _, lowest_prices: _ } = after
+    State { names, listings: _, lowest_prices: _, offers: _, sales: _ } = after
 
     only_own_name = names.all_changes(before.names, (member_id, _, _) => member_id == tx.user_id)
     tx.guard_rule(
@@ -72,5 +82,30 @@ pub State is saved_state.Stored {
       asking_prices_always_buy(before, after),
     )
     proved require kept_asking
+
+    kept_tries =
+      tx.keeps_rule("nobody gets more than three tries", tries_are_limited(before, after))
+    proved require kept_tries
+
+    kept_offers = tx.keeps_rule(
+      "an offer is the caller's own, on someone else's open listing",
+      offers_are_allowed(before, after, tx.user_id),
+    )
+    proved require kept_offers
+
+    kept_good_offers = tx.keeps_rule(
+      "an offer that reaches the lowest price buys the item",
+      good_offers_buy(before, after),
+    )
+    proved require kept_good_offers
+
+    kept_midpoint = tx.keeps_rule(
+      "a sale is halfway between a good offer and the lowest price",
+      sales_meet_in_the_middle(before, after),
+    )
+    proved require kept_midpoint
+
+    kept_sales = tx.keeps_rule("a sale is final", sales_are_final(before, after))
+    proved require kept_sales
   }
 }

@@ -3,21 +3,28 @@
 
 import ../share/catalog
 
-// Returns whether the rules let `user_id` make this edit, starting from a State in which Ann has
-// one listing.
-fn is_allowed(user_id: Str, role: Int = 0, make_edit: fn(edit State)) -> Bool {
+// Returns the name of the first rule that this edit breaks. It starts from a State in which Ann
+// has a lamp for sale, Bo has had one try at it, and Cy has bought another.
+fn broken_rule(user_id: Str, role: Role = :member, make_edit: fn(edit State)) -> Text? {
   var before = State {}
-  list_lamp(edit before, "lamp", "ann")
-  var after = copy before, tx = saved_state.fake_tx(user_id, Moment.epoch(), role)
+  for id in ["lamp", "sold"] { list_lamp(edit before, id, "ann") }
+  put_offer(edit before, ("bo", "lamp", 1), 10)
+  put_offer(edit before, ("cy", "sold", 1), 80)
+  put_sale(edit before, "sold", "cy", fair_sale)
+  var after = copy before, tx = saved_state.fake_tx(user_id, Moment.epoch(), role.rank())
   make_edit(edit after)
   saved_state.run_rules(before, after, edit tx)
-  tx.broken_rule is none  // It's an Error, whose text() is the rule's message, or else its name.
+  tx.broken_rule.map(rule => "{rule.text()}")
+}
+
+fn is_allowed(user_id: Str, role: Role = :member, make_edit: fn(edit State)) -> Bool {
+  broken_rule(user_id, role, make_edit) is none
 }
 
 test "only staff can set someone else's name" {
   expect is_allowed("ann", current => current.names.put("ann", "Ann"))
   expect not is_allowed("bo", current => current.names.put("ann", "Ann"))
-  expect is_allowed("bo", Role.staff.rank(), current => current.names.put("ann", "Ann"))
+  expect is_allowed("bo", :staff, current => current.names.put("ann", "Ann"))
 }
 
 fn lamp_of(seller_id: Str) -> Listing {
@@ -61,4 +68,64 @@ test "a lowest price is never above its asking price" {
   expect not is_allowed("ann", db => set_lowest(edit db, "ann", 100.01))
   expect not is_allowed("ann", db => edit_lamp(edit db, it => { it.details.asking = 59.99 }))
   expect not is_allowed("ann", db => db.listings.put("new", lamp_of("ann")))
+}
+
+const fair_sale = Sale { try_number: 1, lowest: 60, offer: 80, price: 70, sold_at: Moment.epoch() }
+
+fn put_offer(edit db: State, key: OfferKey, amount: Price) {
+  db.offers.put(key, Private(key.0, Offer { amount, made_at: Moment.epoch() }))
+}
+
+fn put_sale(edit db: State, id: Str, buyer_id: Str, sale: Sale) {
+  db.sales.put(id, Private(buyer_id, sale))
+  _ = db.listings.update(id, listing => { listing.status = :sold })
+}
+
+// Cy offers `amount` for the lamp, and `sale` is saved for it.
+fn rule_broken_by_sale(amount: Price, sale: Sale) -> Text? {
+  broken_rule("cy", db => {
+    put_offer(edit db, ("cy", "lamp", 1), amount)
+    put_sale(edit db, "lamp", "cy", sale)
+  })
+}
+
+test "nobody gets more than three tries" {
+  rule = "nobody gets more than three tries"
+  expect is_allowed("bo", db => put_offer(edit db, ("bo", "lamp", each(2, 3)), 20))
+  expect broken_rule("bo", db => put_offer(edit db, ("bo", "lamp", each(0, 1, 4)), 20)) == rule
+  expect broken_rule("bo", db => db.offers.remove(("bo", "lamp", 1))) == rule
+}
+
+test "an offer is the caller's own, on someone else's open listing" {
+  rule = "an offer is the caller's own, on someone else's open listing"
+  expect broken_rule("bo", db => put_offer(edit db, ("cy", "lamp", 1), 20)) == rule
+  expect broken_rule("ann", db => put_offer(edit db, ("ann", "lamp", 1), 20)) == rule
+  expect broken_rule("bo", db => put_offer(edit db, ("bo", each("sold", "missing"), 1), 20)) == rule
+}
+
+test "an offer that reaches the lowest price buys the item" {
+  expect is_allowed("cy", db => put_offer(edit db, ("cy", "lamp", 1), 59.99))
+  expect not is_allowed("cy", db => put_offer(edit db, ("cy", "lamp", 1), 60))
+}
+
+test "a sale is halfway between a good offer and the lowest price" {
+  rule = "a sale is halfway between a good offer and the lowest price"
+  expect rule_broken_by_sale(80, fair_sale) is none
+  expect rule_broken_by_sale(80.01, Sale { ..fair_sale, offer: 80.01, price: 70.01 }) == rule
+  expect rule_broken_by_sale(80, Sale { ..fair_sale, lowest: 40, price: 60 }) == rule
+  expect rule_broken_by_sale(70, fair_sale) == rule
+  expect rule_broken_by_sale(40, Sale { ..fair_sale, offer: 40, price: 50 }) == rule
+  expect rule_broken_by_sale(200, Sale { ..fair_sale, offer: 200, price: 130 }) == rule
+}
+
+test "a sale is final" {
+  expect not is_allowed("cy", db => db.sales.remove("sold"))
+  expect not is_allowed("bo", db => put_sale(edit db, "sold", "bo", fair_sale))
+  expect broken_rule("ann", db => db.listings.put("sold", lamp_of("ann"))) == "a sale is final"
+  left_on_sale = broken_rule("cy", db => {
+    put_offer(edit db, ("cy", "lamp", 1), 80)
+    db.sales.put("lamp", Private("cy", fair_sale))
+  })
+
+  expect left_on_sale == "a sale is final"
 }

@@ -1,0 +1,49 @@
+// One listing, as the person who's looking may see it.
+import server/backend { User }
+import ../share/catalog { Item }
+import ../share/pricing { Price }
+import ./access
+import ./account
+import ./rows { Status }
+import ./state { State }
+
+// What only the seller is shown.
+pub data SellerFacts { lowest: Price, refused_count: Int }
+
+// What the person who's looking is to the listing. A buyer's `obstacle` says why they can't offer.
+pub type Viewer = visitor | seller(SellerFacts) | buyer(obstacle: Text?)
+
+pub data ListingPage {
+  item: Item,
+  seller_name: Text,
+  listed_at: Moment,
+  status: Status,
+  viewer: Viewer = :visitor,
+  my_offers: List<Price> = [],
+}
+
+export query get(user: User?, db: State, id: Text) -> ListingPage by anyone {
+  listing = access.listing_to_read(db, id)
+  var page = ListingPage {
+    item: listing.item(id),
+    seller_name: account.name_of(db, listing.seller_id),
+    listed_at: listing.listed_at,
+    status: listing.status,
+  }
+
+  member = user else return page
+  page.my_offers = access.own_offers(db, member, id).map(offer => offer.amount)
+  page.viewer = match seller_facts(db, member, id) {
+    some(facts) => :seller(facts)
+    none => :buyer(access.offer_obstacle(db, member, id, listing))
+  }
+
+  page
+}
+
+// Returns none for anyone but the seller.
+pub fn seller_facts(db: State, user: User, id: Str) -> SellerFacts? {
+  lowest = try access.lowest_price(db, user, id)
+  accepted_count = if db.sales.has(id) { 1 } else { 0 }
+  SellerFacts { lowest, refused_count: db.offers.count_by(it => it.listing, id) - accepted_count }
+}

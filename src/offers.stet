@@ -1,0 +1,44 @@
+// Making an offer, which either buys the item or is refused.
+import calls { Seen }
+import server/backend { Now, User }
+import server/private_rows { Private }
+import ../share/catalog { Item }
+import ../share/pricing { Price }
+import ./access
+import ./rows { Offer }
+import ./state { State }
+
+// A refusal holds nothing, so it can't say how close the offer came. It's a result and not a
+// failure, since a failure would save nothing, and so would give the try back.
+pub type Answer = bought(price: Price) | refused
+
+// Mutations run one at a time, so the second of two good offers finds that the item has sold.
+export mutation make(
+  user: User,
+  edit db: State,
+  now: Now,
+  seen: Seen<Item>,
+  amount: Price,
+) -> Answer {
+  id = seen.value.id
+  listing = access.listing_to_offer_on(db, user, id)
+  seen.check_unchanged(
+    listing.item(id),
+    message: "The seller has just changed this listing. Look it over, and then offer again. You haven't used a try.",
+  )
+  if amount > listing.details.asking {
+    fail calls.invalid(
+      "That's more than the asking price, which is enough to buy it. You haven't used a try.",
+      field: "amount",
+    )
+  }
+
+  // Nothing from here on may fail, or a buyer could test the lowest price for free.
+  try_number = db.tries_used(user.id, id) + 1
+  db.offers.insert((user.id, id, try_number), Private(user.id, Offer { amount, made_at: now }))
+  sale = access.sale_for_offer(db, user, id, try_number) else return :refused
+
+  db.sales.insert(id, Private(user.id, sale))
+  db.listings.put(id, rows.Listing { ..listing, status: :sold })
+  :bought(sale.price)
+}
