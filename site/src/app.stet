@@ -19,7 +19,9 @@ view ErrorPage(error: CallError) at else in Layout {
   if error.kind is :signed_out and not Server.session_ended {
     <SignInForm/>
   } else {
-    <h1>{error.message}</h1>
-    <a href="/">"Back to the board"</a>
+    <div class="empty">
+      <h1>{error.message}</h1>
+      <a class="button" href="/">"Back to the board"</a>
+    </div>
   }
 }

@@ -5,7 +5,6 @@ import ./layout { Layout }
 view BoardScreen() at "/" in Layout {
   live found = await Server.board.browse()
 
-  <button on.click={Server.sign_out("/")}>"Sign out"</button>
   if @found.is_empty() { <p class="empty">"Nothing is for sale yet."</p> }
   for i, details in @found key i { <p>{details.title}</p> }
 }
