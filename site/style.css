@@ -24,3 +24,25 @@ main { overflow-wrap: break-word }
 .sign-in-again > .row { order: -1 }
 .sign-in-again::backdrop { background: var(--background) }
 fieldset[name=code] { display: contents }
+
+/* An item with no photo gets its category's icon, on that category's color. */
+.cover {
+  display: grid;
+  place-items: center;
+  aspect-ratio: 4 / 3;
+  overflow: hidden;
+  border-radius: var(--radius);
+  color: light-dark(oklch(50% 0.1 var(--tint)), oklch(80% 0.09 var(--tint)));
+  background: light-dark(oklch(94% 0.035 var(--tint)), oklch(30% 0.04 var(--tint)));
+}
+.cover svg { width: 34%; height: auto; stroke-width: 1.25 }
+.cover-furniture { --tint: 55 }
+.cover-home { --tint: 140 }
+.cover-electronics { --tint: 250 }
+.cover-sports { --tint: 180 }
+.cover-music { --tint: 20 }
+.cover-clothing { --tint: 335 }
+.cover-kids { --tint: 100 }
+.cover-books { --tint: 295 }
+.cover-tools { --tint: 215 }
+.cover-other { --tint: 80 }

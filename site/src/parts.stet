@@ -1,0 +1,30 @@
+// Small pieces that several screens draw.
+import icons { Icon }
+import locale
+import ../../share/catalog { Category, Item }
+import ../../share/pricing { Usd }
+
+// Leaves out the cents if there are none.
+pub fn dollars(amount: Usd) -> Text {
+  locale.money(amount, "USD", decimals: if amount.units % 100 == 0 { 0 } else { 2 })
+}
+
+pub table category_icon(category: Category) -> icons.Drawing {
+  :furniture   => icons.armchair
+  :home        => icons.lamp
+  :electronics => icons.laptop
+  :sports      => icons.bike
+  :music       => icons.guitar
+  :clothing    => icons.shirt
+  :kids        => icons.baby
+  :books       => icons.book_open
+  :tools       => icons.hammer
+  :other       => icons.package
+}
+
+// The picture that stands for an item.
+pub view Cover(item: Item) {
+  <div class="cover cover-{item.details.category.name}">
+    <Icon name={category_icon(item.details.category)}/>
+  </div>
+}
