@@ -46,3 +46,15 @@ fieldset[name=code] { display: contents }
 .cover-books { --tint: 295 }
 .cover-tools { --tint: 215 }
 .cover-other { --tint: 80 }
+
+.two-panes {
+  display: grid;
+  grid-template-columns: repeat(auto-fit, minmax(min(100%, 22rem), 1fr));
+  align-items: start;
+  gap: 1.5rem;
+}
+.pair { display: grid; grid-template-columns: repeat(2, minmax(0, 1fr)); align-items: start; gap: 1rem }
+.well { padding: 1rem; border-radius: var(--radius); background: var(--muted) }
+.aside { display: flex; gap: 0.5rem; font-size: 0.875rem; color: var(--muted-foreground) }
+.aside svg { flex: none; width: 1rem; height: 1rem; margin-top: 0.15rem }
+textarea.tall { min-height: 8rem }

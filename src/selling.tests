@@ -1,6 +1,8 @@
+import test_tabs { css, open_tab }
 import server/scenarios { TestClient, anonymous }
 import ./account { joined, signed_in }
 import ./main { play }
+import ./offers { offer_on }
 
 with scenarios
 
@@ -50,5 +52,58 @@ test "an edit from a screen that's out of date doesn't undo a newer one" {
     late = Edit.of(terms_for("Lamp"), terms_for("Brass lamp"))
     expect ann.send(Server.selling.update(lamp, late)) fails e and e.code == "changed_elsewhere"
     expect ann.send(Server.selling.terms_of(lamp)).lowest == 80
+  })
+}
+
+// ## Through the page
+
+test "a seller lists an item, after correcting their lowest price" with test_tabs {
+  play(() => {
+    tab = joined("ann").open_tab("/")
+    tab.click("Sell")
+    tab.type("Title", "Oak desk")
+    tab.type("Category", "furniture")
+    tab.type("Condition", "worn")
+    tab.type("Description", "It has three drawers.")
+    tab.type("Pickup area", "Docks")
+    tab.type("Asking price", "120")
+    tab.type("Lowest price", "0")
+    tab.click("Put it on the board")
+    expect tab.is_visible("Enter an amount from $0.01 to $1,000,000.")
+    tab.type("Lowest price", "130")
+    tab.click("Put it on the board")
+    expect tab.is_visible("Your lowest price can't be above your asking price.")
+
+    tab.type("Lowest price", "83.17")
+    expect tab.has_text(css(".well"), "You'll get from $83.17 to $101.58.")
+    expect tab.texts(css(".meeting dd")) == ["$83.17", "$101.58", "$120"]
+    tab.click("Put it on the board")
+    expect tab.texts(css(".stats dd")) == ["$83.17", "0"]
+
+    visitor = open_tab(tab.address(), browser: "library")
+    expect visitor.texts(css("h1, .asking strong, .description"))
+      == ["Oak desk", "$120", "It has three drawers."]
+    expect visitor.texts(css(".badge")) == ["Furniture", "Condition: Well used", "Docks"]
+    expect not visitor.is_visible("Edit") and not visitor.received_text().contains("83.17")
+  })
+}
+
+test "a seller sees how many offers were refused, lowers their price, and withdraws"
+    with test_tabs {
+  play(() => {
+    (ann, bo) = (joined("ann"), joined("bo"))
+    (lamp, rug) = (list_item(ann, "Lamp"), list_item(ann, "Rug"))
+    for id in [copy lamp, copy lamp, rug] { _ = bo.send(offer_on(id, 43.21)) }
+    tab = ann.open_tab("/listings/{lamp}")
+    tab.click("Edit")
+    tab.type("Lowest price", "40")
+    tab.click("Save")
+
+    // An offer that was refused stays refused, though it would now be enough.
+    expect tab.texts(css(".stats dd")) == ["$40", "2"] and not tab.received_text().contains("43.21")
+    tab.click("Withdraw")
+    expect tab.is_visible("Withdrawn")
+    tab.click("Put it back on sale")
+    expect bo.send(offer_on(lamp, 44)) == :bought(42)
   })
 }

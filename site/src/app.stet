@@ -2,11 +2,13 @@
 // import that file here.
 import calls { CallError }
 import site
-import ./layout { Layout }
 import ./account_screen
 import ./board_screen
+import ./layout { Layout }
+import ./listing_screen
 import ./people_screen
 import ./reset_screens
+import ./sell_screens
 import ./sign_in { SignInForm }
 
 // The page's settings, which an ordinary app leaves as they are.

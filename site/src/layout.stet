@@ -22,6 +22,7 @@ pub view Layout(children: view()) {
       <a class="brand" href="/"><img src="/logo.svg" alt=""/>"Meet in the Middle"</a>
       <nav>
         <a href="/" aria-current={current("")}><Icon name={icons.layout_grid}/>"Board"</a>
+        <a href="/sell" aria-current={current("sell")}><Icon name={icons.circle_plus}/>"Sell"</a>
       </nav>
       <div class="row">
         if @me is some(me) {

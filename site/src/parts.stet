@@ -3,6 +3,7 @@ import icons { Icon }
 import locale
 import ../../share/catalog { Category, Item }
 import ../../share/pricing { Usd }
+import ../../src/rows { Status }
 
 // Leaves out the cents if there are none.
 pub fn dollars(amount: Usd) -> Text {
@@ -27,4 +28,25 @@ pub view Cover(item: Item) {
   <div class="cover cover-{item.details.category.name}">
     <Icon name={category_icon(item.details.category)}/>
   </div>
+}
+
+pub view PriceField(label: Str, hint: Str, ...input) {
+  <div>
+    <label>
+      {label}
+      <span class="input">
+        "$"
+        <input aria-label={label} inputmode="decimal" autocomplete="off" required .../>
+      </span>
+      <small>{hint}</small>
+    </label>
+  </div>
+}
+
+pub view StatusBadge(status: Status) {
+  match status {
+    :on_sale => <span class="badge primary">"For sale"</span>
+    :withdrawn => <span class="badge">"Withdrawn"</span>
+    :sold => <span class="badge success">"Sold"</span>
+  }
 }

@@ -1,0 +1,47 @@
+// One listing, beside a panel that depends on who is looking.
+import avatar { Avatar }
+import icons { Icon }
+import widgets/relative_time { RelativeTime }
+import ../../src/listings { ListingPage }
+import ./layout { Layout }
+import ./parts { Cover, dollars, StatusBadge }
+import ./seller_panel { SellerPanel }
+
+view ListingScreen(id: Text) at "/listings/{id}" in Layout {
+  live page = await Server.listings.get(id)
+  live details = @page.item.details
+
+  <title>{@details.title}</title>
+  <div class="listing">
+    <div class="pictures"><Cover item={@page.item}/></div>
+    <div class="terms stack">
+      <h1>{@details.title}</h1>
+      <p class="asking row">
+        <strong>{dollars(@details.asking)}</strong>
+        <span class="muted">"asking"</span>
+        if @page.status is not :on_sale { <StatusBadge status={@page.status}/> }
+      </p>
+      if @page.viewer is :seller(facts) { <SellerPanel page={@page} facts={facts}/> }
+    </div>
+    <About page={@page}/>
+  </div>
+}
+
+view About(page: ListingPage) {
+  live details = page.item.details
+
+  <div class="about stack">
+    <p class="row">
+      <a class="badge" href="/?category={@details.category.name}">{@details.category.label}</a>
+      <span class="badge">"Condition: {@details.condition.label}"</span>
+      <span class="badge"><Icon name={icons.map_pin}/>{@details.area}</span>
+    </p>
+    if not @details.description.is_blank() { <p class="description">{@details.description}</p> }
+    <p class="row muted">
+      <Avatar name={page.seller_name}/>
+      <span>
+        "Listed by {page.seller_name} · " <RelativeTime at={page.listed_at} is_past={true}/>
+      </span>
+    </p>
+  </div>
+}
