@@ -1,4 +1,5 @@
 // How an item is described. All of this is public. A form shows the message after each `where`.
+import calls
 import ./pricing { Price }
 
 pub table Category | label: Str {
@@ -42,3 +43,15 @@ pub data Details {
 
 // All that a buyer goes by. An offer brings it back, and doesn't count if any of it has changed.
 pub data Item { key id: Text, details: Details }
+
+// Without this, a slip of the finger could cost a buyer far more than the seller was asking.
+pub fn Item.check_offer(self, amount: Price) {
+  claim succeeds == (amount <= @details.asking)
+
+  if amount > @details.asking {
+    fail calls.invalid(
+      "That's more than the asking price, which is enough to buy it. You haven't used a try.",
+      field: "amount",
+    )
+  }
+}

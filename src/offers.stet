@@ -22,16 +22,12 @@ export mutation make(
 ) -> Answer {
   id = seen.value.id
   listing = access.listing_to_offer_on(db, user, id)
+  item = listing.item(id)
   seen.check_unchanged(
-    listing.item(id),
+    item,
     message: "The seller has just changed this listing. Look it over, and then offer again. You haven't used a try.",
   )
-  if amount > listing.details.asking {
-    fail calls.invalid(
-      "That's more than the asking price, which is enough to buy it. You haven't used a try.",
-      field: "amount",
-    )
-  }
+  item.check_offer(amount)
 
   // Nothing from here on may fail, or a buyer could test the lowest price for free.
   try_number = db.tries_used(user.id, id) + 1

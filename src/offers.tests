@@ -1,10 +1,11 @@
 import calls { ExportCall }
 import tasks
-import server/scenarios { TestClient, anonymous, kill, start }
-import ./account { joined }
+import test_tabs { BrowserTab, css, open_tab }
+import server/scenarios { TestClient, anonymous, becomes_true, kill, start, wait }
+import ./account { join_by_form, joined }
+import ./listings
 import ./main { play }
 import ./selling { change_terms, list_item, terms_for }
-import ./listings
 
 with scenarios
 
@@ -140,5 +141,84 @@ test "an offer counts once, even if the server crashes or its disk fails" {
     start([])
     expect second.send(good) == :bought(70)
     expect amounts_offered(bo, lamp) == [10, 80]
+  })
+}
+
+// ## Through the page
+
+pub fn offer_by_form(tab: BrowserTab, amount: Str) {
+  tab.type("Your offer", amount)
+  tab.click("Make an offer")
+  tab.click("Send offer")
+}
+
+test "a visitor joins from a listing, and is refused three times" with test_tabs {
+  play(() => {
+    tab = open_tab("/listings/{list_item(joined("ann"), "Lamp")}")
+    tab.click("Sign in to make an offer")
+    join_by_form(tab, "bo")
+    offer_by_form(tab, "10")
+    expect tab.is_visible("Your offer of $10 was refused. You have 2 tries left.")
+    offer_by_form(tab, "35.5")
+    expect tab.is_visible("Your offer of $35.50 was refused. You have 1 try left.")
+    offer_by_form(tab, "59.99")
+    expect tab.is_visible("Your offer of $59.99 was refused. You have no tries left.")
+    expect tab.texts(css(".tries s")) == ["$10", "$35.50", "$59.99"]
+    expect not tab.is_visible("Make an offer")
+  })
+}
+
+test "a buyer is warned before wasting a try, and can back out" with test_tabs {
+  play(() => {
+    (lamp, bo) = (list_item(joined("ann"), "Lamp"), joined("bo"))
+    _ = bo.send(offer_on(lamp, 40))
+    tab = bo.open_tab("/listings/{lamp}")
+    tab.type("Your offer", "1000")
+    tab.click("Make an offer")
+    expect tab.has_text(css(".field-error"), "more than the asking price")
+
+    tab.type("Your offer", "40")
+    tab.click("Make an offer")
+    expect tab.has_text(css("dialog"), "you'll have 1 try left. Your $40 was refused")
+    tab.click("Cancel")
+    expect amounts_offered(bo, lamp) == [40] and tab.value("Your offer") == "40"
+  })
+}
+
+test "an offer costs one try, whatever the network does" with test_tabs {
+  play(() => {
+    (lamp, bo) = (list_item(joined("ann"), "Lamp"), joined("bo"))
+    tab = bo.open_tab("/listings/{lamp}")
+    tab.set_network(each(:lost_request(1), :lost_reply(1), :repeat(5s)))
+    offer_by_form(tab, "10")
+    wait(45s)
+    expect amounts_offered(bo, lamp) == [10] and tab.texts(css(".tries s")) == ["$10"]
+  })
+}
+
+test "a buyer whose offer is overtaken is told that the item has gone" with test_tabs {
+  play(() => {
+    (lamp, bo, cy) = (list_item(joined("ann"), "Lamp"), joined("bo"), joined("cy"))
+    tab = bo.open_tab("/listings/{lamp}")
+    tab.set_network(:late_request(2s))
+    offer_by_form(tab, "100")
+    expect cy.send(offer_on(lamp, 60)) == :bought(60)
+    wait(5s)
+    expect tab.texts(css(".terms h2")) == ["Someone else has bought this item."]
+    expect amounts_offered(bo, lamp).is_empty()
+  })
+}
+
+test "an offer isn't sent if the listing changes while the buyer is confirming" with test_tabs {
+  play(() => {
+    (ann, bo) = (joined("ann"), joined("bo"))
+    lamp = list_item(ann, "Lamp")
+    tab = bo.open_tab("/listings/{lamp}")
+    tab.type("Your offer", "90")
+    tab.click("Make an offer")
+    change_terms(ann, lamp, terms_for("Lampshade"))
+    expect becomes_true(5s, () => tab.title() == "Lampshade")
+    tab.click("Send offer")
+    expect tab.has_text(css("body"), "has changed since") and amounts_offered(bo, lamp).is_empty()
   })
 }

@@ -4,6 +4,7 @@ import icons { Icon }
 import widgets/relative_time { RelativeTime }
 import ../../src/listings { ListingPage }
 import ./layout { Layout }
+import ./offer_panel { OfferPanel, VisitorPanel }
 import ./parts { Cover, dollars, StatusBadge }
 import ./seller_panel { SellerPanel }
 
@@ -21,7 +22,11 @@ view ListingScreen(id: Text) at "/listings/{id}" in Layout {
         <span class="muted">"asking"</span>
         if @page.status is not :on_sale { <StatusBadge status={@page.status}/> }
       </p>
-      if @page.viewer is :seller(facts) { <SellerPanel page={@page} facts={facts}/> }
+      match @page.viewer {
+        :visitor => if @page.status is :on_sale { <VisitorPanel/> }
+        :seller(facts) => <SellerPanel page={@page} facts={facts}/>
+        :buyer(obstacle) => <OfferPanel page={@page} obstacle={obstacle}/>
+      }
     </div>
     <About page={@page}/>
   </div>
