@@ -58,3 +58,12 @@ fieldset[name=code] { display: contents }
 .aside { display: flex; gap: 0.5rem; font-size: 0.875rem; color: var(--muted-foreground) }
 .aside svg { flex: none; width: 1rem; height: 1rem; margin-top: 0.15rem }
 textarea.tall { min-height: 8rem }
+
+/* The seller's color runs into the buyer's. */
+.sunrise {
+  background: linear-gradient(
+    110deg,
+    color-mix(in srgb, var(--seller) 18%, var(--background)),
+    color-mix(in srgb, var(--buyer) 20%, var(--background))
+  );
+}

@@ -4,7 +4,7 @@ import calls
 import server/backend { User }
 import server/private_rows { Private }
 import ../share/pricing { max_tries, Price }
-import ./rows { Listing, Offer, Sale }
+import ./rows { Contact, Listing, Offer, Sale }
 import ./state { State }
 
 // Returns none if the row is missing, or is someone else's.
@@ -85,4 +85,26 @@ pub fn sale_for_offer(db: State, user: User, id: Str, try_number: Int) -> Sale? 
   lowest = stored.read(private_rows.read_as(stored.owner)) else never
   price = try pricing.settle(lowest, offer.amount)
   Sale { try_number, lowest, offer: offer.amount, price, sold_at: offer.made_at }
+}
+
+// ## Sales
+
+// Returns a listing's sale, with the other person's id and their contact details.
+pub fn sale_and_partner(db: State, user: User, id: Str) -> (Sale, Text, Contact)? {
+  claim if result is some((_, other_id, _)) {
+    db.listings.get(id) is some(listing)
+      and db.sales.get(id) is some(row)
+      and ((user.id == row.owner and other_id == listing.seller_id)
+        or (user.id == listing.seller_id and other_id == row.owner))
+  }
+
+  stored_sale = try db.sales.get(id)
+  (buyer_id, seller_id) = (stored_sale.owner, try db.listings.get(id)?.seller_id)
+  if user.id != buyer_id and user.id != seller_id { return none }
+
+  partner_id = if user.id == buyer_id { seller_id } else { buyer_id }
+  stored_contact = db.contacts.get(partner_id) else panic("every account has a contact")
+  sale = try stored_sale.read(private_rows.read_as(buyer_id))
+  contact = try stored_contact.read(private_rows.read_as(partner_id))
+  (sale, partner_id, contact)
 }

@@ -4,14 +4,15 @@ import ../share/catalog { Item }
 import ../share/pricing { Price }
 import ./access
 import ./account
-import ./rows { Status }
+import ./deals { Deal }
+import ./rows { Listing, Status }
 import ./state { State }
 
 // What only the seller is shown.
 pub data SellerFacts { lowest: Price, refused_count: Int }
 
 // What the person who's looking is to the listing. A buyer's `obstacle` says why they can't offer.
-pub type Viewer = visitor | seller(SellerFacts) | buyer(obstacle: Text?)
+pub type Viewer = visitor | seller(SellerFacts) | buyer(obstacle: Text?) | in_deal(Deal)
 
 pub data ListingPage {
   item: Item,
@@ -33,12 +34,14 @@ export query get(user: User?, db: State, id: Text) -> ListingPage by anyone {
 
   member = user else return page
   page.my_offers = access.own_offers(db, member, id).map(offer => offer.amount)
-  page.viewer = match seller_facts(db, member, id) {
-    some(facts) => :seller(facts)
-    none => :buyer(access.offer_obstacle(db, member, id, listing))
-  }
-
+  page.viewer = viewer_of(db, member, id, listing)
   page
+}
+
+fn viewer_of(db: State, user: User, id: Str, listing: Listing) -> Viewer {
+  if deals.find(db, user, id) is some(deal) { return :in_deal(deal) }
+  if seller_facts(db, user, id) is some(facts) { return :seller(facts) }
+  :buyer(access.offer_obstacle(db, user, id, listing))
 }
 
 // Returns none for anyone but the seller.

@@ -4,6 +4,11 @@ import server/store
 import ../share/catalog { Details, Item }
 import ../share/pricing { Price }
 
+pub type Phone = Text where it.char_count() <= 30, "Enter a phone number of up to 30 characters."
+pub type ContactNote = Text where it.char_count() <= 200, "Keep the note to 200 characters."
+
+pub data Contact { email: Text, phone: Phone = "", note: ContactNote = "" }
+
 pub type Status = on_sale | withdrawn | sold
 
 // The public side of an item. Its lowest price is kept in a table of its own.

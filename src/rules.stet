@@ -8,6 +8,15 @@ fn inside<T: Copy + Owned>(stored: Private<T>?) -> T? {
   copy try row.read(private_rows.read_as(row.owner))
 }
 
+// ## People
+
+// A row comes and goes with its account, which may be an invitation that someone else makes.
+fn only_owners_edit_contacts(before: State, after: State, user_id: Str) -> Bool {
+  after.contacts.all_changes(before.contacts, (id, previous, stored) => {
+    stored is none or (stored?.owner == id and (id == user_id or previous is none))
+  })
+}
+
 // ## Listings
 
 fn only_sellers_edit(before: State, after: State, user_id: Str) -> Bool {

@@ -8,7 +8,7 @@ import server/saved_state
 import server/store
 import ../share/pricing { Price }
 import ./roles { Role }
-import ./rows { Listing, ListingIndexes, Offer, OfferIndexes, OfferKey, Sale }
+import ./rows { Contact, Listing, ListingIndexes, Offer, OfferIndexes, OfferKey, Sale }
 
 // A form shows the message that follows each `where`.
 pub type UserName = Text
@@ -17,6 +17,10 @@ pub type UserName = Text
 pub type State {
   // By user id. Show these to others, and not email addresses.
   pub names: store.Table<Text, UserName> = store.Table(),
+
+  // By user id. Each belongs to that user.
+  pub contacts: store.Table<Text, Private<Contact>> = store.Table(),
+
   pub listings: store.Table<Text, Listing, store.InMemory, ListingIndexes> = store.Table(),
 
   // By listing id. Each belongs to the seller.
@@ -28,6 +32,12 @@ pub type State {
 }
 
 pub State is store.Tables
+
+// Someone who is invited a second time already has their contact details.
+pub fn State.add_person(edit self, id: Str, name: UserName, email: Str) {
+  @names.put(id, name)
+  if not @contacts.has(id) { @contacts.insert(id, Private(id, Contact { email })) }
+}
 
 pub fn State.tries_used(self, buyer_id: Str, listing_id: Str) -> Int {
   @offers.count_under((buyer_id, listing_id))
@@ -57,13 +67,19 @@ pub State is saved_state.Stored {
   // nothing is saved. To add a rule, copy one of these, and test it in state.tests.
   fn rules(before: State, after: State, edit tx: saved_state.Tx) {
     // A new table won't compile until it's listed here. rules.stet reads the others.
-    State { names, listings: _, lowest_prices: _, offers: _, sales: _ } = after
+    State { names, contacts: _, listings: _, lowest_prices: _, offers: _, sales: _ } = after
 
     only_own_name = names.all_changes(before.names, (member_id, _, _) => member_id == tx.user_id)
     tx.guard_rule(
       "only staff can set someone else's name",
       only_own_name or tx.role >= Role.staff.rank(),
     )
+
+    kept_contacts = tx.keeps_rule(
+      "nobody can edit someone else's contact details",
+      only_owners_edit_contacts(before, after, tx.user_id),
+    )
+    proved require kept_contacts
 
     kept_listings = tx.keeps_rule(
       "only its seller can change a listing",

@@ -7,6 +7,7 @@ import ../share/catalog
 // has a lamp for sale, Bo has had one try at it, and Cy has bought another.
 fn broken_rule(user_id: Str, role: Role = :member, make_edit: fn(edit State)) -> Text? {
   var before = State {}
+  before.add_person("ann", "Annie", "ann@example.com")
   for id in ["lamp", "sold"] { list_lamp(edit before, id, "ann") }
   put_offer(edit before, ("bo", "lamp", 1), 10)
   put_offer(edit before, ("cy", "sold", 1), 80)
@@ -25,6 +26,16 @@ test "only staff can set someone else's name" {
   expect is_allowed("ann", current => current.names.put("ann", "Ann"))
   expect not is_allowed("bo", current => current.names.put("ann", "Ann"))
   expect is_allowed("bo", :staff, current => current.names.put("ann", "Ann"))
+}
+
+test "nobody can edit someone else's contact details" {
+  contact = Contact { email: "new@example.com" }
+  expect is_allowed("ann", db => db.contacts.put("ann", Private("ann", contact)))
+  expect not is_allowed(
+    "bo",
+    :admin,
+    db => db.contacts.put("ann", Private(each("ann", "bo"), contact)),
+  )
 }
 
 fn lamp_of(seller_id: Str) -> Listing {

@@ -5,11 +5,6 @@
   gap: 1.5rem 3rem;
   padding: clamp(1rem, 4vw, 2.5rem);
   border-radius: calc(var(--radius) * 2);
-  background: linear-gradient(
-    110deg,
-    color-mix(in srgb, var(--seller) 18%, var(--background)),
-    color-mix(in srgb, var(--buyer) 20%, var(--background))
-  );
 }
 .introduction h1 { max-width: 11em; font-size: clamp(1.75rem, 4vw, 2.75rem); line-height: 1.1 }
 .introduction h1 + p { font-size: 1.0625rem }

@@ -69,7 +69,7 @@ view BoardScreen(
 }
 
 view Introduction() {
-  <div class="introduction">
+  <div class="introduction sunrise">
     <div class="stack">
       <h1>"Skip the haggling. Split the difference."</h1>
       <p>

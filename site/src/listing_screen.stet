@@ -3,6 +3,7 @@ import avatar { Avatar }
 import icons { Icon }
 import widgets/relative_time { RelativeTime }
 import ../../src/listings { ListingPage }
+import ./deal_panel { DealPanel }
 import ./layout { Layout }
 import ./offer_panel { OfferPanel, VisitorPanel }
 import ./parts { Cover, dollars, StatusBadge }
@@ -26,6 +27,7 @@ view ListingScreen(id: Text) at "/listings/{id}" in Layout {
         :visitor => if @page.status is :on_sale { <VisitorPanel/> }
         :seller(facts) => <SellerPanel page={@page} facts={facts}/>
         :buyer(obstacle) => <OfferPanel page={@page} obstacle={obstacle}/>
+        :in_deal(deal) => <DealPanel deal={deal}/>
       }
     </div>
     <About page={@page}/>

@@ -1,0 +1,60 @@
+import calls { Edit }
+import test_tabs { css }
+import server/scenarios { anonymous, becomes_true }
+import ./account { joined, signed_in }
+import ./contacts { Extras }
+import ./main { play }
+import ./offers { offer_by_form, offer_on }
+import ./people { invited }
+import ./selling { list_item }
+
+with scenarios
+
+test "the buyer and the seller both see the price, and how to reach each other" with test_tabs {
+  play(() => {
+    (ann, (bo, _)) = (joined("ann"), invited("bo"))
+    address: Text = "/listings/{list_item(ann, "Lamp", asking: 100, lowest: 60)}"
+    seller = ann.open_tab("/account")
+    seller.type("Phone", "555 0101")
+    seller.type("Note", "Evenings are best.")
+    seller.click("Save")
+    seller.visit(address)
+
+    buyer = bo.open_tab(address)
+    offer_by_form(buyer, "50")
+    expect not buyer.received_text().contains("555 0101")
+    offer_by_form(buyer, "75.55")
+    expect buyer.is_visible("It's a deal! You bought it for $67.77.")
+    expect buyer.texts(css(".meeting dd")) == ["$60", "$67.77", "$75.55"]
+    expect buyer.is_visible("That's $7.78 less than you offered.")
+    expect buyer.texts(css(".partner li > :last-child"))
+      == ["ann", "ann@example.com", "555 0101", "Evenings are best."]
+    expect buyer.attribute("ann@example.com", "href") == "mailto:ann@example.com"
+
+    expect becomes_true(5s, () => seller.is_visible("It's a deal! You sold it for $67.77."))
+    expect seller.is_visible("That's $7.77 more than your lowest price.")
+    expect seller.texts(css(".partner li > :last-child")) == ["bo", "bo@example.com"]
+  })
+}
+
+test "everyone else learns only that the item has sold" with test_tabs {
+  play(() => {
+    (ann, bo, cy) = (joined("ann"), joined("bo"), joined("cy"))
+    _ = ann.send(set_phone("555 0101"))
+    lamp = list_item(ann, "Lamp", lowest: 61.13)
+    _ = cy.send(offer_on(lamp, 10))
+    expect bo.send(offer_on(lamp, 81.13)) == :bought(71.13)
+    for outsider in [cy, signed_in("admin"), anonymous()] {
+      tab = outsider.open_tab("/listings/{lamp}")
+      expect tab.is_visible("Sold")
+      for secret in ["61.13", "71.13", "81.13", "@example.com", "555 0101"] {
+        expect not tab.received_text().contains(secret)
+      }
+    }
+  })
+}
+
+// For someone who has no phone number yet.
+pub fn set_phone(phone: Str) -> calls.ExportCall<Extras> {
+  Server.contacts.update(Edit.of(Extras { phone: "", note: "" }, Extras { phone, note: "" }))
+}
