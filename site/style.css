@@ -67,3 +67,8 @@ textarea.tall { min-height: 8rem }
     color-mix(in srgb, var(--buyer) 20%, var(--background))
   );
 }
+
+.item-link { display: flex; align-items: center; gap: 0.75rem; font-weight: 500; color: inherit; text-decoration: none }
+.item-link:hover { color: var(--primary-text); text-decoration: underline }
+.item-link .cover { flex: none; width: 3.25rem; border-radius: 0.375rem }
+.item-link .cover svg { width: 45%; stroke-width: 1.75 }

@@ -3,7 +3,9 @@ import server/scenarios { anonymous }
 import server/two_worlds
 import ./account { joined, signed_in }
 import ./main { play }
+import ./offers { offer_on }
 import ./people { invited }
+import ./selling { list_item }
 
 // This fails if a user can see or change what's another's, or use what's only for staff. It finds
 // each export by itself, so keep it when you replace the example. If the app is meant to share
@@ -48,6 +50,7 @@ fn set_up_users(name: Str) -> Customer {
   expect signed_out.post("/_calls/sign_out", "").status() == 204
   ((clerk, _), (leaver, leaver_id)) =
     (invited("clerk-{name}", :staff), invited("left-{name}", :staff))
+  _ = user.send(offer_on(list_item(joined("seller-{name}"), "Lamp for {name}"), 80))
   Customer {
     people: [user],
     staff: [copy admin, copy clerk],  // They may see every user's data.

@@ -6,6 +6,8 @@ import ./account_screen
 import ./board_screen
 import ./layout { Layout }
 import ./listing_screen
+import ./my_listings_screen
+import ./my_offers_screen
 import ./people_screen
 import ./reset_screens
 import ./sell_screens

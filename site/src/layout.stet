@@ -23,6 +23,14 @@ pub view Layout(children: view()) {
       <nav>
         <a href="/" aria-current={current("")}><Icon name={icons.layout_grid}/>"Board"</a>
         <a href="/sell" aria-current={current("sell")}><Icon name={icons.circle_plus}/>"Sell"</a>
+        if @me is not none {
+          <a href="/selling" aria-current={current("selling")}>
+            <Icon name={icons.tag}/>"My listings"
+          </a>
+          <a href="/offers" aria-current={current("offers")}>
+            <Icon name={icons.hand_coins}/>"My offers"
+          </a>
+        }
       </nav>
       <div class="row">
         if @me is some(me) {

@@ -50,3 +50,11 @@ pub view StatusBadge(status: Status) {
     :sold => <span class="badge success">"Sold"</span>
   }
 }
+
+// An item as a table's first cell shows it.
+pub view ItemLink(item: Item) {
+  <a class="item-link" href="/listings/{item.id}">
+    <Cover item={item}/>
+    <span>{item.details.title}</span>
+  </a>
+}

@@ -1,0 +1,90 @@
+// All that a member has listed, and what it has earned them.
+import fields
+import extra/data_table { column, DataTable }
+import widgets/relative_time { RelativeTime }
+import ../../share/catalog { Item }
+import ../../share/pricing { Usd }
+import ../../src/activity { OwnListing }
+import ../../src/rows { Status }
+import ./layout { Layout }
+import ./parts { dollars, ItemLink, StatusBadge }
+
+view MyListingsScreen() at "/selling" in Layout {
+  live listings = await Server.activity.my_listings()
+  live sales = @listings.filter_map(listing => copy listing.deal)
+
+  <title>"My listings"</title>
+  <h1>"My listings"</h1>
+  if @listings.is_empty() {
+    <div class="empty">
+      <p>"You haven't listed anything yet."</p>
+      <a class="button primary" href="/sell">"Sell an item"</a>
+    </div>
+  } else {
+    <dl class="stats">
+      <div><dt>"For sale"</dt><dd>"{@listings.count(it => it.status is :on_sale)}"</dd></div>
+      <div><dt>"Sold"</dt><dd>"{@sales.size}"</dd></div>
+      <div><dt>"Earned"</dt><dd>{dollars(@sales.sum(it => Usd(it.price)))}</dd></div>
+      <div>
+        <dt>"Above your lowest"</dt><dd>{dollars(@sales.sum(it => it.price - it.lowest))}</dd>
+      </div>
+    </dl>
+    <ListingsTable rows={@listings.map(listing => Row(listing))}/>
+  }
+}
+
+data Row {
+  item: Item,
+  title: Text,
+  status: Status,
+  asking: Usd,
+  lowest: Usd,
+  refused: Int,
+  price: Usd?,
+  buyer: Text?,
+  listed_at: Moment,
+}
+
+Row is fields.Fields
+
+fn Row.new(listing: OwnListing) -> Row {
+  Row {
+    item: listing.item,
+    title: listing.item.details.title,
+    status: listing.status,
+    asking: listing.item.details.asking,
+    lowest: listing.facts.lowest,
+    refused: listing.facts.refused_count,
+    price: listing.deal?.price,
+    buyer: listing.deal?.partner.name,
+    listed_at: listing.listed_at,
+  }
+}
+
+view ListingsTable(rows: List<Row>) {
+  live columns = [
+    column("title", "Item", cell_class: "wrap"),
+    column("status", "Status"),
+    column("asking", "Asking"),
+    column("lowest", "Lowest"),
+    column("refused", "Refused"),
+    column("price", "Sold for"),
+    column("buyer", "Buyer"),
+    column("listed_at", "Listed"),
+  ]
+  live table = data_table.table(rows, row => row.item.id, @columns, default_sort: "-listed_at")
+
+  <DataTable table={@table} label="Your listings">
+    view cell(row, field) {
+      match field {
+        "title" => <ItemLink item={row.item}/>
+        "status" => <StatusBadge status={row.status}/>
+        "asking" => "{dollars(row.asking)}"
+        "lowest" => "{dollars(row.lowest)}"
+        "price" => if row.price is some(price) { <strong>{dollars(price)}</strong> }
+        "listed_at" => <RelativeTime at={row.listed_at} is_past={true}/>
+        else => "{@table.cell_text(row, field)}"
+      }
+    }
+  </DataTable>
+}

@@ -1,0 +1,104 @@
+// Each item that a member has tried for, and how that ended.
+import fields
+import extra/data_table { column, DataTable }
+import widgets/relative_time { RelativeTime }
+import ../../share/catalog { Item }
+import ../../share/pricing { max_tries, Usd }
+import ../../src/activity { Attempt }
+import ./layout { Layout }
+import ./offer_panel { tries_left }
+import ./parts { dollars, ItemLink }
+
+view MyOffersScreen() at "/offers" in Layout {
+  live attempts = await Server.activity.my_offers()
+  live purchases = @attempts.filter_map(attempt => copy attempt.deal)
+
+  <title>"My offers"</title>
+  <h1>"My offers"</h1>
+  if @attempts.is_empty() {
+    <div class="empty">
+      <p>"You haven't made an offer yet."</p>
+      <a class="button primary" href="/">"See what's for sale"</a>
+    </div>
+  } else {
+    <dl class="stats">
+      <div><dt>"Still in play"</dt><dd>"{@attempts.count(is_in_play)}"</dd></div>
+      <div><dt>"Bought"</dt><dd>"{@purchases.size}"</dd></div>
+      <div><dt>"Spent"</dt><dd>{dollars(@purchases.sum(it => Usd(it.price)))}</dd></div>
+      <div>
+        <dt>"Below your offers"</dt><dd>{dollars(@purchases.sum(it => it.offer - it.price))}</dd>
+      </div>
+    </dl>
+    <OffersTable rows={@attempts.map(attempt => Row(attempt))}/>
+  }
+}
+
+fn is_in_play(attempt: Attempt) -> Bool {
+  attempt.status is :on_sale and attempt.tries_used < max_tries
+}
+
+fn outcome_of(attempt: Attempt) -> Text {
+  if attempt.deal is not none { return "Bought" }
+  match attempt.status {
+    :on_sale => "Refused, {tries_left(attempt.tries_used)}"
+    :sold => "Sold to someone else"
+    :withdrawn => "Withdrawn"
+  }
+}
+
+data Row {
+  item: Item,
+  title: Text,
+  outcome: Text,
+  is_in_play: Bool,
+  asking: Usd,
+  offer: Usd,
+  price: Usd?,
+  offered_at: Moment,
+}
+
+Row is fields.Fields
+
+fn Row.new(attempt: Attempt) -> Row {
+  Row {
+    item: attempt.item,
+    title: attempt.item.details.title,
+    outcome: outcome_of(attempt),
+    is_in_play: is_in_play(attempt),
+    asking: attempt.item.details.asking,
+    offer: attempt.last_offer,
+    price: attempt.deal?.price,
+    offered_at: attempt.last_offer_at,
+  }
+}
+
+view OffersTable(rows: List<Row>) {
+  live columns = [
+    column("title", "Item", cell_class: "wrap"),
+    column("outcome", "Outcome"),
+    column("asking", "Asking"),
+    column("offer", "Last offer"),
+    column("price", "Bought for"),
+    column("offered_at", "Offered"),
+  ]
+  live table = data_table.table(rows, row => row.item.id, @columns, default_sort: "-offered_at")
+
+  <DataTable table={@table} label="Your offers">
+    view cell(row, field) {
+      match field {
+        "title" => <ItemLink item={row.item}/>
+        "outcome" => <span
+          class="badge"
+          class.success={row.price is not none}
+          class.warning={row.is_in_play}
+        >
+          {row.outcome}
+        </span>
+        "asking" => "{dollars(row.asking)}"
+        "offer" => "{dollars(row.offer)}"
+        "price" => if row.price is some(price) { <strong>{dollars(price)}</strong> }
+        else => <RelativeTime at={row.offered_at} is_past={true}/>
+      }
+    }
+  </DataTable>
+}

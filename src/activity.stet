@@ -1,0 +1,63 @@
+// A member's own listings and offers.
+import server/backend { User }
+import ../share/catalog { Item }
+import ../share/pricing { Price }
+import ./access
+import ./deals { Deal }
+import ./listings { SellerFacts }
+import ./rows { Status }
+import ./state { State }
+
+pub data OwnListing {
+  item: Item,
+  listed_at: Moment,
+  status: Status,
+  facts: SellerFacts,
+  deal: Deal?,
+}
+
+export query my_listings(user: User, db: State) -> List<OwnListing> {
+  db.listings.all_with_key(it => it.seller, user.id).map(row => {
+    (id, listing) = (row.key(), row.value())
+    OwnListing {
+      item: listing.item(id),
+      listed_at: listing.listed_at,
+      status: listing.status,
+      facts: listings.seller_facts(db, user, id) else panic("it's the user's own listing"),
+      deal: deals.find(db, user, id),
+    }
+  })
+}
+
+// An item that the member has made at least one offer on.
+pub data Attempt {
+  item: Item,
+  status: Status,
+  tries_used: Int,
+  last_offer: Price,
+  last_offer_at: Moment,
+  deal: Deal?,
+}
+
+export query my_offers(user: User, db: State) -> List<Attempt> {
+  var attempts = List<Attempt>()
+  for (_, id, try_number) in db.offers.all().under(user.id).keys() {
+    if try_number == 1 { attempts.push(attempt_on(db, user, id)) }
+  }
+
+  attempts
+}
+
+fn attempt_on(db: State, user: User, id: Str) -> Attempt {
+  listing = access.listing_to_read(db, id)
+  offers = access.own_offers(db, user, id)
+  last = offers.last() else panic("they've had a first try")
+  Attempt {
+    item: listing.item(id),
+    status: listing.status,
+    tries_used: offers.size,
+    last_offer: last.amount,
+    last_offer_at: last.made_at,
+    deal: deals.find(db, user, id),
+  }
+}

@@ -1,0 +1,77 @@
+import test_tabs { BrowserTab, css }
+import server/scenarios { TestClient, wait }
+import ./account { joined }
+import ./main { play }
+import ./offers { offer_on }
+import ./selling { list_item }
+
+with scenarios
+
+// Ann lists five items, and Bo tries for each. He buys two, Cy buys one, and Ann withdraws one.
+fn trade() -> (TestClient, TestClient) {
+  (ann, bo, cy) = (joined("ann"), joined("bo"), joined("cy"))
+  lamp = list_item(ann, "Lamp", asking: 100, lowest: 60)
+  rug = list_item(ann, "Rug", asking: 50, lowest: 30)
+  desk = list_item(ann, "Desk", asking: 200, lowest: 150)
+  vase = list_item(ann, "Vase", asking: 20, lowest: 15)
+  kite = list_item(ann, "Kite", asking: 10, lowest: 9)
+  offers: List<(Text, Price)> = [
+    (lamp, 50),
+    (rug, 33.01),
+    (desk, 100),
+    (vase, 8),
+    (vase, 7),
+    (kite, 1),
+    (lamp, 90),
+  ]
+  for (id, amount) in offers {
+    _ = bo.send(offer_on(id, amount))
+    wait(1s)
+  }
+
+  _ = cy.send(offer_on(desk, 160))
+  _ = list_item(cy, "Sled")
+  ann.send(Server.selling.set_withdrawn(kite, true))
+  (ann, bo)
+}
+
+pub fn table_column(tab: BrowserTab, number: Int) -> List<Text> {
+  tab.texts(css("tbody tr > :nth-child({number})"))
+}
+
+test "a seller sees each listing, and what they've earned" with test_tabs {
+  play(() => {
+    tab = trade().0.open_tab("/selling")
+    expect tab.texts(css(".stats dd")) == ["1", "3", "$261.50", "$21.50"]
+    expect table_column(tab, 1) == ["Kite", "Vase", "Desk", "Rug", "Lamp"]
+    expect table_column(tab, 2) == ["Withdrawn", "For sale", "Sold", "Sold", "Sold"]
+    expect table_column(tab, 3) == ["$10", "$20", "$200", "$50", "$100"]
+    expect table_column(tab, 4) == ["$9", "$15", "$150", "$30", "$60"]
+    expect table_column(tab, 5) == ["1", "2", "1", "0", "1"]
+    expect table_column(tab, 6) == ["", "", "$155", "$31.50", "$75"]
+    expect table_column(tab, 7) == ["", "", "cy", "bo", "bo"]
+  })
+}
+
+test "a buyer sees how each attempt ended, and what they've spent" with test_tabs {
+  play(() => {
+    tab = trade().1.open_tab("/offers")
+    expect tab.texts(css(".stats dd")) == ["1", "2", "$106.50", "$16.51"]
+    expect table_column(tab, 1) == ["Lamp", "Kite", "Vase", "Desk", "Rug"]
+    expect table_column(tab, 2)
+      == ["Bought", "Withdrawn", "Refused, 1 try left", "Sold to someone else", "Bought"]
+    expect table_column(tab, 3) == ["$100", "$10", "$20", "$200", "$50"]
+    expect table_column(tab, 4) == ["$90", "$1", "$7", "$100", "$33.01"]
+    expect table_column(tab, 5) == ["$75", "", "", "", "$31.50"]
+  })
+}
+
+test "a newcomer is told that they have no listings or offers" with test_tabs {
+  play(() => {
+    tab = joined("ann").open_tab("/")
+    tab.click("My listings")
+    expect tab.is_visible("You haven't listed anything yet.")
+    tab.click("My offers")
+    expect tab.is_visible("You haven't made an offer yet.")
+  })
+}
