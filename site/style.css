@@ -4,6 +4,7 @@
 
 :root {
   --radius: 0.75rem;
+  --font-size: 0.9375rem;
   --font-heading: "Iowan Old Style", "Palatino Linotype", Charter, Georgia, serif;
 
   /* Wherever the two figures are drawn, the seller's is violet and the buyer's is amber. */
@@ -11,9 +12,10 @@
   --buyer: #f5a524;
 }
 
-.brand { font-family: var(--font-heading); white-space: nowrap }
+.brand { font-family: var(--font-heading); font-size: 1.125rem; white-space: nowrap }
 .brand img { width: 1.75rem; height: 1.75rem }
 main { overflow-wrap: break-word }
+main > .stats { margin-bottom: 1.5rem }
 .short-form { max-width: 28rem }
 
 .sign-in-dialog { width: 24rem; padding: 0; border: 0; background: none }
@@ -52,6 +54,7 @@ fieldset[name=code] { display: contents }
   grid-template-columns: repeat(auto-fit, minmax(min(100%, 22rem), 1fr));
   align-items: start;
   gap: 1.5rem;
+  max-width: none;
 }
 .pair { display: grid; grid-template-columns: repeat(2, minmax(0, 1fr)); align-items: start; gap: 1rem }
 .well { padding: 1rem; border-radius: var(--radius); background: var(--muted) }

@@ -24,7 +24,7 @@
   padding: 0;
   list-style: none;
 }
-.cards li { margin: 0 }
+.cards li, .cards p { margin: 0 }
 .cards a { display: grid; grid-template-columns: minmax(0, 1fr); color: inherit; text-decoration: none }
 .cards a:hover h2 { color: var(--primary-text); text-decoration: underline }
 .cards h2 { margin: 0.625rem 0 0; font: 500 1rem/1.3 var(--font-sans) }

@@ -1,3 +1,5 @@
+hgroup h2 { font: 700 1.5rem/1.2 var(--font-heading) }
+
 .partner { display: grid; gap: 0.5rem; padding: 0; list-style: none }
 .partner li {
   display: grid;

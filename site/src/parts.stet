@@ -35,7 +35,7 @@ pub view PriceField(label: Str, hint: Str, ...input) {
     <label>
       {label}
       <span class="input">
-        "$"
+        <span>"$"</span>
         <input aria-label={label} inputmode="decimal" autocomplete="off" required .../>
       </span>
       <small>{hint}</small>
