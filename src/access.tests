@@ -49,7 +49,7 @@ fn set_up_users(name: Str) -> Customer {
   (user, signed_out, admin) = (joined(name), joined("old-{name}"), signed_in("admin"))
   expect signed_out.post("/_calls/sign_out", "").status() == 204
   ((clerk, _), (leaver, leaver_id)) =
-    (invited("clerk-{name}", :staff), invited("left-{name}", :staff))
+    (invited("clerk-{name}", :moderator), invited("left-{name}", :moderator))
   _ = user.send(offer_on(list_item(joined("seller-{name}"), "Lamp for {name}"), 80))
   Customer {
     people: [user],

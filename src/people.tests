@@ -19,7 +19,7 @@ fn id_of(staff: TestClient, name: Str) -> Text {
   copy (everyone.first_where(it => it.email == "{name}@example.com") else panic("not listed")).id
 }
 
-test "an admin invites someone as staff, demotes them, and disables them"
+test "an admin invites someone as a moderator, demotes them, and disables them"
     with scenarios, test_tabs {
   play(() => {
     (office, since) = (signed_in("admin").open_tab("/account"), checkpoint())
@@ -27,23 +27,25 @@ test "an admin invites someone as staff, demotes them, and disables them"
     office.click("People")
     office.type("Their name", "ann")
     office.type("Their email", "ann@example.com")
-    office.type("Their role", "staff")
+    office.type("Their role", "moderator")
     office.click("Invite")
     anonymous().send(Server.reset.set_password(mailed_code("ann", since), "a-password"))
 
     ann = signed_in("ann")
     expect ann.send(Server.people.list()).size == 2
-    office.click("Make ann@example.com member")
+    office.click("Manage ann@example.com")
+    office.click("Make member")
     expect ann.send(Server.people.list()) fails e and e.kind is :forbidden
-    office.click("Disable ann@example.com")
+    office.click("Manage ann@example.com")
+    office.click("Disable")
     expect ann.send(Server.people.list()) fails e and e.kind is :signed_out
   })
 }
 
 test "staff can't give a role, or change their equals or an admin" with scenarios {
   play(() => {
-    ((ann, _), _) = (invited("ann", :staff), invited("bo", :staff))
-    inviting = Server.people.invite("cy", "cy@example.com", :staff)
+    ((ann, _), _) = (invited("ann", :moderator), invited("bo", :moderator))
+    inviting = Server.people.invite("cy", "cy@example.com", :moderator)
     expect ann.send(inviting) fails e and e.kind is :forbidden
     for person in ann.send(Server.people.list()) {
       expect ann.send(Server.people.set_disabled(person.id, true)) fails e and e.kind is :forbidden

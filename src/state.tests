@@ -25,7 +25,7 @@ fn is_allowed(user_id: Str, role: Role = :member, make_edit: fn(edit State)) -> 
 test "only staff can set someone else's name" {
   expect is_allowed("ann", current => current.names.put("ann", "Ann"))
   expect not is_allowed("bo", current => current.names.put("ann", "Ann"))
-  expect is_allowed("bo", :staff, current => current.names.put("ann", "Ann"))
+  expect is_allowed("bo", :moderator, current => current.names.put("ann", "Ann"))
 }
 
 test "nobody can edit someone else's contact details" {

@@ -25,7 +25,13 @@ view BoardScreen(
 
   if @me is none { <Introduction/> } else { <h1>"What would you pay?"</h1> }
   <div class="search" role="search">
-    <input type="search" aria-label="Search" placeholder="Search the board" value={edit @words} on.input={@page = 1}/>
+    <input
+      type="search"
+      aria-label="Search"
+      placeholder="Search the board"
+      value={edit @words}
+      on.input={@page = 1}
+    />
     <select aria-label="Order" value={edit @order} on.change={@page = 1}>
       for choice in Order.all { <option value={choice.name}>{choice.label}</option> }
     </select>
