@@ -44,3 +44,7 @@
 - Prices are in US dollars, from $0.01 to $1,000,000.
 - A seller may change either price until the item sells. Buyers aren't told that a lowest price has changed, and get no new tries.
 - An offer that comes too late, or that's sent back for a mistake, costs no try.
+- A withdrawn listing can still be read by its seller, by moderators and by people who made an offer on it. Its seller can put it back on sale.
+- A listing that's taken down can be read only by its seller, its buyer and moderators, who all see the reason. It can't be edited, and it leaves other buyers' lists of offers. If it had sold, the sale stands.
+- Disabling a member takes down all that they have for sale. A moderator can put each listing back once the member is enabled again.
+- A moderator can't put their own listing back if another moderator took it down.

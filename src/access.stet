@@ -1,9 +1,10 @@
 // Who may see and do what. Queries and mutations get their rows from these functions, and don't
 // test the user themselves.
 import calls
-import server/backend { User }
+import server/backend { Staff, User }
 import server/private_rows { Private }
 import ../share/pricing { max_tries, Price }
+import ./roles { Role }
 import ./rows { Contact, Listing, Offer, Sale }
 import ./state { State }
 
@@ -17,24 +18,59 @@ pub fn own<T: Copy + Owned>(user: User, stored: Private<T>?) -> T? {
 
 // ## Listings
 
-pub fn listing_to_read(db: State, id: Str) -> Listing {
-  db.listings.get(id) else fail no_such_listing()
+const taken_down = "A moderator has taken this listing down."
+const withdrawn = "The seller has withdrawn this item."
+
+pub fn is_moderator(user: User) -> Bool { user.role >= Role.moderator.rank() }
+
+pub fn may_read(db: State, user: User?, id: Str, listing: Listing) -> Bool {
+  if listing.status() is :on_sale | :sold { return true }
+  member = user else return false
+  if member.id == listing.seller_id or is_moderator(member) { return true }
+  if listing.status() is :withdrawn {
+    db.tries_used(member.id, id) > 0
+  } else {
+    db.buyer_of(id) == member.id
+  }
+}
+
+pub fn listing_to_read(db: State, user: User?, id: Str) -> Listing {
+  listing = find_listing(db, id)
+  if may_read(db, user, id, listing) { return listing }
+  fail calls.not_found(if listing.status() is :withdrawn { withdrawn } else { taken_down })
+}
+
+pub fn listing_to_moderate(db: State, _moderator: Staff, id: Str) -> Listing {
+  find_listing(db, id)
+}
+
+pub fn listing_to_put_back(db: State, moderator: Staff, id: Str) -> Listing {
+  listing = find_listing(db, id)
+  is_own = listing.seller_id == moderator.id
+  if is_own and listing.takedown is some(takedown) and takedown.moderator_id != moderator.id {
+    fail calls.forbidden("It's your own listing, so another moderator has to put it back.")
+  }
+
+  listing
 }
 
 pub fn listing_to_change(db: State, user: User, id: Str) -> Listing {
-  saved = db.listings.get(id) else fail no_such_listing()
+  saved = find_listing(db, id)
   if saved.seller_id != user.id {
     fail calls.forbidden("Only its seller can change a listing.")
   }
 
-  if saved.status is :sold {
+  if saved.takedown is not none { fail calls.forbidden(taken_down) }
+  if saved.stage is :sold {
     fail calls.invalid("This item has sold, so its listing can't change.")
   }
 
   saved
 }
 
-fn no_such_listing() -> calls.CallError { calls.not_found("There's no such listing.") }
+fn find_listing(db: State, id: Str) -> Listing {
+  db.listings.get(id) else fail calls.not_found("There's no such listing.")
+}
 
 // Returns none for anyone but the seller.
 pub fn lowest_price(db: State, user: User, id: Str) -> Price? {
@@ -48,22 +84,21 @@ pub fn lowest_price(db: State, user: User, id: Str) -> Price? {
 pub fn offer_obstacle(db: State, user: User, id: Str, listing: Listing) -> Text? {
   // The rules would all hold if every offer were turned away, so this says exactly when one isn't.
   claim (result is none)
-    == (listing.status is :on_sale
-      and listing.seller_id != user.id
-      and db.tries_used(user.id, id) < 3)
+    == (listing.is_open() and listing.seller_id != user.id and db.tries_used(user.id, id) < 3)
 
   if listing.seller_id == user.id { return "You can't make an offer on your own item." }
-  match listing.status {
+  match listing.status() {
+    :taken_down => taken_down
     :sold if db.buyer_of(id) == user.id => "You've already bought this item."
     :sold => "Someone else has bought this item."
-    :withdrawn => "The seller has withdrawn this item."
+    :withdrawn => withdrawn
     :on_sale if db.tries_used(user.id, id) >= max_tries => "You've used all three of your tries."
     :on_sale => none
   }
 }
 
 pub fn listing_to_offer_on(db: State, user: User, id: Str) -> Listing {
-  listing = db.listings.get(id) else fail no_such_listing()
+  listing = find_listing(db, id)
   if offer_obstacle(db, user, id, listing) is some(reason) { fail calls.forbidden(reason) }
   listing
 }

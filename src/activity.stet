@@ -22,7 +22,7 @@ export query my_listings(user: User, db: State) -> List<OwnListing> {
     OwnListing {
       item: listing.item(id),
       listed_at: listing.listed_at,
-      status: listing.status,
+      status: listing.status(),
       facts: listings.seller_facts(db, user, id) else panic("it's the user's own listing"),
       deal: deals.find(db, user, id),
     }
@@ -42,19 +42,21 @@ pub data Attempt {
 export query my_offers(user: User, db: State) -> List<Attempt> {
   var attempts = List<Attempt>()
   for (_, id, try_number) in db.offers.all().under(user.id).keys() {
-    if try_number == 1 { attempts.push(attempt_on(db, user, id)) }
+    if try_number == 1 and attempt_on(db, user, id) is some(attempt) { attempts.push(attempt) }
   }
 
   attempts
 }
 
-fn attempt_on(db: State, user: User, id: Str) -> Attempt {
-  listing = access.listing_to_read(db, id)
+// Returns none if a takedown has hidden the listing from them.
+fn attempt_on(db: State, user: User, id: Str) -> Attempt? {
+  listing = try db.listings.get(id)
+  if not access.may_read(db, user, id, listing) { return none }
   offers = access.own_offers(db, user, id)
   last = offers.last() else panic("they've had a first try")
   Attempt {
     item: listing.item(id),
-    status: listing.status,
+    status: listing.status(),
     tries_used: offers.size,
     last_offer: last.amount,
     last_offer_at: last.made_at,

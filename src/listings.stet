@@ -5,6 +5,7 @@ import ../share/pricing { Price }
 import ./access
 import ./account
 import ./deals { Deal }
+import ./moderation { TakedownNotice }
 import ./rows { Listing, Status }
 import ./state { State }
 
@@ -19,21 +20,25 @@ pub data ListingPage {
   seller_name: Text,
   listed_at: Moment,
   status: Status,
+  takedown: TakedownNotice?,
   viewer: Viewer = :visitor,
+  may_moderate: Bool = false,
   my_offers: List<Price> = [],
 }
 
 export query get(user: User?, db: State, id: Text) -> ListingPage by anyone {
-  listing = access.listing_to_read(db, id)
+  listing = access.listing_to_read(db, user, id)
   var page = ListingPage {
     item: listing.item(id),
     seller_name: account.name_of(db, listing.seller_id),
     listed_at: listing.listed_at,
-    status: listing.status,
+    status: listing.status(),
+    takedown: moderation.notice_for(id, listing),
   }
 
   member = user else return page
   page.my_offers = access.own_offers(db, member, id).map(offer => offer.amount)
+  page.may_moderate = access.is_moderator(member)
   page.viewer = viewer_of(db, member, id, listing)
   page
 }

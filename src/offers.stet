@@ -35,6 +35,6 @@ export mutation make(
   sale = access.sale_for_offer(db, user, id, try_number) else return :refused
 
   db.sales.insert(id, Private(user.id, sale))
-  db.listings.put(id, rows.Listing { ..listing, status: :sold })
+  db.listings.put(id, rows.Listing { ..listing, stage: :sold })
   :bought(sale.price)
 }

@@ -7,6 +7,7 @@ import ./activity
 import ./board
 import ./contacts
 import ./listings
+import ./moderation
 import ./offers
 import ./people
 import ./reset
@@ -27,6 +28,7 @@ pub fn add(edit router: backend.Router) {
   board.add_routes(edit router)
   contacts.add_routes(edit router)
   listings.add_routes(edit router)
+  moderation.add_routes(edit router)
   offers.add_routes(edit router)
   people.add_routes(edit router)
   reset.add_routes(edit router)

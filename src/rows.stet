@@ -9,13 +9,42 @@ pub type ContactNote = Text where it.char_count() <= 200, "Keep the note to 200 
 
 pub data Contact { email: Text, phone: Phone = "", note: ContactNote = "" }
 
-pub type Status = on_sale | withdrawn | sold
+pub type Reason = Text
+  where not it.is_blank() and it.char_count() <= 300, "Give a reason, in up to 300 characters."
+
+pub data Takedown { moderator_id: Text, reason: Reason, at: Moment }
+
+// How far the seller has got. A takedown leaves this alone, so that it can be undone.
+pub type Stage = on_sale | withdrawn | sold
 
 // The public side of an item. Its lowest price is kept in a table of its own.
-pub data Listing { seller_id: Text, details: Details, listed_at: Moment, status: Status = :on_sale }
+pub data Listing {
+  seller_id: Text,
+  details: Details,
+  listed_at: Moment,
+  stage: Stage = :on_sale,
+  takedown: Takedown? = none,
+}
+
+// What people are told of a listing.
+pub type Status = on_sale | withdrawn | sold | taken_down
+
+pub fn Listing.status(self) -> Status {
+  if @takedown is not none { return :taken_down }
+  match @stage {
+    :on_sale => :on_sale
+    :withdrawn => :withdrawn
+    :sold => :sold
+  }
+}
 
 // Whether it's on the board, and takes offers.
-pub fn Listing.is_open(self) -> Bool { @status is :on_sale }
+pub fn Listing.is_open(self) -> Bool {
+  // The rules and the code both call this, so only this claim would notice a mistake in it.
+  claim result == (@stage is :on_sale and @takedown is none)
+
+  @status() is :on_sale
+}
 
 pub fn Listing.item(self, id: Str) -> Item { Item { id, details: @details } }
 

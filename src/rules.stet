@@ -23,10 +23,18 @@ fn only_sellers_edit(before: State, after: State, user_id: Str) -> Bool {
   after.listings.all_changes(before.listings, (id, old_row, new_row) => {
     listing = new_row else return false
     previous = old_row else return listing.seller_id == user_id
-    is_purchase =
-      listing == Listing { ..previous, status: :sold } and is_new_sale(before, after, id)
-    listing.seller_id == previous.seller_id and (listing.seller_id == user_id or is_purchase)
+    is_purchase = listing == Listing { ..previous, stage: :sold } and is_new_sale(before, after, id)
+    is_takedown = listing == Listing { ..previous, takedown: listing.takedown }
+    listing.seller_id == previous.seller_id
+      and (listing.seller_id == user_id or is_purchase or is_takedown)
   })
+}
+
+fn takedowns_are_unchanged(before: State, after: State) -> Bool {
+  after.listings.all_changes(
+    before.listings,
+    (_, previous, listing) => previous?.takedown == listing?.takedown,
+  )
 }
 
 fn only_sellers_set_prices(before: State, after: State, user_id: Str) -> Bool {
@@ -97,8 +105,12 @@ fn sales_meet_in_the_middle(before: State, after: State) -> Bool {
 }
 
 fn sales_are_final(before: State, after: State) -> Bool {
-  after.listings.all_old_rows(before.listings, listing => listing.status != :sold)
-    and after.sales.all_changes(before.sales, (id, previous, _) => {
-      previous is none and after.listings.get(id)?.status == :sold
-    })
+  only_takedowns = after.listings.all_changes(before.listings, (_, old_row, listing) => {
+    previous = old_row else return true
+    previous.stage != :sold or listing == Listing { ..previous, takedown: listing?.takedown }
+  })
+
+  only_takedowns and after.sales.all_changes(before.sales, (id, previous, _) => {
+    previous is none and after.listings.get(id)?.stage == :sold
+  })
 }

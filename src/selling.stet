@@ -37,7 +37,7 @@ export mutation update(user: User, edit db: State, id: Text, change: Edit<Terms>
 
 export mutation set_withdrawn(user: User, edit db: State, id: Text, is_withdrawn: Bool) {
   var listing = access.listing_to_change(db, user, id)
-  listing.status = if is_withdrawn { :withdrawn } else { :on_sale }
+  listing.stage = if is_withdrawn { :withdrawn } else { :on_sale }
   db.listings.put(id, listing)
 }
 

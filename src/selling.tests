@@ -3,6 +3,7 @@ import server/scenarios { TestClient, anonymous }
 import ./account { joined, signed_in }
 import ./main { play }
 import ./offers { offer_on }
+import ./listings
 
 with scenarios
 
@@ -52,6 +53,20 @@ test "an edit from a screen that's out of date doesn't undo a newer one" {
     late = Edit.of(terms_for("Lamp"), terms_for("Brass lamp"))
     expect ann.send(Server.selling.update(lamp, late)) fails e and e.code == "changed_elsewhere"
     expect ann.send(Server.selling.terms_of(lamp)).lowest == 80
+  })
+}
+
+test "a withdrawn listing is hidden, except from those who made an offer on it" {
+  play(() => {
+    (ann, bo) = (joined("ann"), joined("bo"))
+    lamp = list_item(ann, "Lamp")
+    _ = bo.send(offer_on(lamp, 10))
+    ann.send(Server.selling.set_withdrawn(lamp, true))
+    expect bo.send(Server.listings.get(lamp)).status is :withdrawn
+    for other in [joined("cy"), anonymous()] {
+      expect other.send(Server.listings.get(lamp)) fails e
+        and e.message == "The seller has withdrawn this item."
+    }
   })
 }
 

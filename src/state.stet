@@ -68,12 +68,10 @@ pub State is saved_state.Stored {
   fn rules(before: State, after: State, edit tx: saved_state.Tx) {
     // A new table won't compile until it's listed here. rules.stet reads the others.
     State { names, contacts: _, listings: _, lowest_prices: _, offers: _, sales: _ } = after
+    is_moderator = tx.role >= Role.moderator.rank()
 
     only_own_name = names.all_changes(before.names, (member_id, _, _) => member_id == tx.user_id)
-    tx.guard_rule(
-      "only staff can set someone else's name",
-      only_own_name or tx.role >= Role.moderator.rank(),
-    )
+    tx.guard_rule("only staff can set someone else's name", only_own_name or is_moderator)
 
     kept_contacts = tx.keeps_rule(
       "nobody can edit someone else's contact details",
@@ -86,6 +84,12 @@ pub State is saved_state.Stored {
       only_sellers_edit(before, after, tx.user_id),
     )
     proved require kept_listings
+
+    kept_takedowns = tx.keeps_rule(
+      "only a moderator can take a listing down or put it back",
+      is_moderator or takedowns_are_unchanged(before, after),
+    )
+    proved require kept_takedowns
 
     kept_prices = tx.keeps_rule(
       "only its seller can set a lowest price",

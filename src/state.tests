@@ -64,8 +64,19 @@ test "only its seller can change a listing" {
   user_id = each("ann", "bo")
   expect is_allowed(user_id, db => edit_lamp(edit db, it => { it.details.title = "Rug" }))
     == (user_id == "ann")
-  expect is_allowed(user_id, db => edit_lamp(edit db, it => { it.status = :withdrawn }))
+  expect is_allowed(user_id, db => edit_lamp(edit db, it => { it.stage = :withdrawn }))
     == (user_id == "ann")
+}
+
+test "only a moderator can take a listing down, and that's all that they can do to it" {
+  takedown = rows.Takedown { moderator_id: "mo", reason: "Spam", at: Moment.epoch() }
+  down = Listing { ..lamp_of("ann"), takedown }
+  expect is_allowed("mo", :moderator, db => db.listings.put("lamp", down))
+  expect not is_allowed(each("ann", "bo"), db => db.listings.put("lamp", down))
+  expect not is_allowed("mo", :moderator, db => db.listings.put("lamp", Listing {
+    ..down,
+    stage: :sold,
+  }))
 }
 
 test "only its seller can set a lowest price" {
@@ -89,7 +100,7 @@ fn put_offer(edit db: State, key: OfferKey, amount: Price) {
 
 fn put_sale(edit db: State, id: Str, buyer_id: Str, sale: Sale) {
   db.sales.put(id, Private(buyer_id, sale))
-  _ = db.listings.update(id, listing => { listing.status = :sold })
+  _ = db.listings.update(id, listing => { listing.stage = :sold })
 }
 
 // Cy offers `amount` for the lamp, and `sale` is saved for it.

@@ -5,6 +5,7 @@ import widgets/relative_time { RelativeTime }
 import ../../src/listings { ListingPage }
 import ./deal_panel { DealPanel }
 import ./layout { Layout }
+import ./moderation_buttons { PutBackButton, TakeDownButton }
 import ./offer_panel { OfferPanel, VisitorPanel }
 import ./parts { Cover, dollars, StatusBadge }
 import ./seller_panel { SellerPanel }
@@ -14,6 +15,11 @@ view ListingScreen(id: Text) at "/listings/{id}" in Layout {
   live details = @page.item.details
 
   <title>{@details.title}</title>
+  if @page.takedown is some(notice) {
+    <div class="alert danger">
+      <div><strong>"A moderator took this listing down."</strong><p>{notice.reason}</p></div>
+    </div>
+  }
   <div class="listing">
     <div class="pictures"><Cover item={@page.item}/></div>
     <div class="terms stack">
@@ -50,5 +56,13 @@ view About(page: ListingPage) {
         "Listed by {page.seller_name} · " <RelativeTime at={page.listed_at} is_past={true}/>
       </span>
     </p>
+    <div class="row">
+      if page.may_moderate {
+        match page.takedown {
+          some(notice) => <PutBackButton title={@details.title} notice={notice}/>
+          none => <TakeDownButton item={page.item}/>
+        }
+      }
+    </div>
   </div>
 }

@@ -38,11 +38,13 @@ fn is_in_play(attempt: Attempt) -> Bool {
 }
 
 fn outcome_of(attempt: Attempt) -> Text {
-  if attempt.deal is not none { return "Bought" }
   match attempt.status {
     :on_sale => "Refused, {tries_left(attempt.tries_used)}"
+    :sold if attempt.deal is not none => "Bought"
     :sold => "Sold to someone else"
     :withdrawn => "Withdrawn"
+    :taken_down if attempt.deal is not none => "Bought, then taken down"
+    :taken_down => "Taken down"
   }
 }
 

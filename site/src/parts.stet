@@ -48,6 +48,7 @@ pub view StatusBadge(status: Status) {
     :on_sale => <span class="badge primary">"For sale"</span>
     :withdrawn => <span class="badge">"Withdrawn"</span>
     :sold => <span class="badge success">"Sold"</span>
+    :taken_down => <span class="badge danger">"Taken down"</span>
   }
 }
 

@@ -1,0 +1,60 @@
+// The buttons that act on a listing which may not belong on the board.
+import calls
+import icons { Icon }
+import widgets/dialog
+import ../../share/catalog { Item }
+import ../../src/moderation { TakedownNotice }
+import ../../src/rows { Reason }
+
+pub view TakeDownButton(item: Item) {
+  var is_asking = false
+
+  <button class="small" aria-label="Take down {item.details.title}" on.click={@is_asking = true}>
+    <Icon name={icons.ban}/>
+    "Take down"
+  </button>
+  if @is_asking {
+    <ReasonDialog
+      question="Take down {item.details.title}?"
+      hint="The seller will see this, and so will the buyer if it has sold."
+      accept="Take it down"
+      on.send={await Server.moderation.take_down(item.id, value)}
+      on.close={@is_asking = false}
+    />
+  }
+}
+
+pub view PutBackButton(title: Str, notice: TakedownNotice) {
+  live decision = calls.deciding_on(notice)
+
+  <button
+    class="small"
+    aria-label="Put back {title}"
+    on.click={await Server.moderation.put_back(@decision.seen)}
+  >
+    <Icon name={icons.undo_2}/>
+    "Put back"
+  </button>
+}
+
+view ReasonDialog(question: Str, hint: Str, accept: Str, on.send: Reason, on.close) {
+  fn send(reason: Reason) {
+    await on.send(reason)
+    await on.close()
+  }
+
+  <dialog.Dialog aria-label={question} on.close={on.close()}>
+    <form on.submit={await send(form)}>
+      <h2>{question}</h2>
+      <label>
+        "Reason"
+        <textarea name="reason" aria-label="Reason" required autofocus></textarea>
+        <small>{hint}</small>
+      </label>
+      <footer>
+        <button type="button" on.click={on.close()}>"Cancel"</button>
+        <button class="danger">{accept}</button>
+      </footer>
+    </form>
+  </dialog.Dialog>
+}

@@ -1,0 +1,48 @@
+// Taking listings down, and putting them back.
+import calls { Seen }
+import server/backend { Staff, Tx }
+import ./access
+import ./rows { Reason, Takedown }
+import ./state { State }
+
+// A takedown, as the page shows it.
+pub data TakedownNotice { listing_id: Text, reason: Text, at: Moment }
+
+pub fn notice_for(id: Str, listing: rows.Listing) -> TakedownNotice? {
+  takedown = try listing.takedown
+  TakedownNotice { listing_id: id, reason: takedown.reason, at: takedown.at }
+}
+
+// This goes by the id, and not by what the moderator saw, or a seller could stay on the board by
+// editing. If two moderators act at once, the first one's reason stands.
+export mutation take_down(staff: Staff, edit db: State, edit tx: Tx, id: Text, reason: Reason) {
+  var listing = access.listing_to_moderate(db, staff, id)
+  if listing.takedown is not none { return }
+  listing.takedown = Takedown { moderator_id: tx.user_id, reason, at: tx.now }
+  db.listings.put(id, listing)
+}
+
+export mutation put_back(staff: Staff, edit db: State, edit tx: Tx, seen: Seen<TakedownNotice>) {
+  id = seen.value.listing_id
+  var listing = access.listing_to_put_back(db, staff, id)
+  seen.check_unchanged(notice_for(id, listing) else return)
+  if tx.members.get(listing.seller_id)?.disabled == true {
+    fail calls.invalid("The seller's account is disabled. Enable it first, under People.")
+  }
+
+  listing.takedown = none
+  db.listings.put(id, listing)
+}
+
+// Someone who can't sign in couldn't withdraw an item, or see who had bought it.
+pub fn take_down_all_of(staff: Staff, edit db: State, edit tx: Tx, seller_id: Str) {
+  for id in db.listings.all_with_key(it => it.seller, seller_id).keys() {
+    invariant every key: Text {
+      db.listings.row(key)?.details.asking == (old db.listings).row(key)?.details.asking
+    }
+
+    if access.listing_to_moderate(db, staff, id).is_open() {
+      take_down(staff, edit db, edit tx, id, "The seller's account was disabled.")
+    }
+  }
+}
