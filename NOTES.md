@@ -48,3 +48,4 @@
 - A listing that's taken down can be read only by its seller, its buyer and moderators, who all see the reason. It can't be edited, and it leaves other buyers' lists of offers. If it had sold, the sale stands.
 - Disabling a member takes down all that they have for sale. A moderator can put each listing back once the member is enabled again.
 - A moderator can't put their own listing back if another moderator took it down.
+- A member has one report for each listing, and a second replaces it. Reports go when they're dismissed, or when the listing is taken down.

@@ -40,6 +40,10 @@ pub fn listing_to_read(db: State, user: User?, id: Str) -> Listing {
   fail calls.not_found(if listing.status() is :withdrawn { withdrawn } else { taken_down })
 }
 
+pub fn may_report(user: User, listing: Listing) -> Bool {
+  listing.seller_id != user.id and listing.takedown is none
+}
+
 pub fn listing_to_moderate(db: State, _moderator: Staff, id: Str) -> Listing {
   find_listing(db, id)
 }

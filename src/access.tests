@@ -1,3 +1,4 @@
+import calls { Seen }
 import server/access_test { Customer }
 import server/scenarios { anonymous }
 import server/two_worlds
@@ -5,11 +6,11 @@ import ./account { joined, signed_in }
 import ./main { play }
 import ./offers { offer_on }
 import ./people { invited }
+import ./reports
 import ./selling { list_item }
 
 // This fails if a user can see or change what's another's, or use what's only for staff. It finds
-// each export by itself, so keep it when you replace the example. If the app is meant to share
-// something, list that here.
+// each export by itself, so what the app is meant to share has to be listed here.
 test "each route keeps users apart" with scenarios {
   set_time_limit(5m)
   access_test.run(play, set_up_users, [
@@ -18,6 +19,7 @@ test "each route keeps users apart" with scenarios {
     :shared("/_calls/board/browse"),
     :shared("/_calls/listings/get"),
     :shared("/_calls/offers/make"),
+    :shared("/_calls/reports/send"),
   ])
 }
 
@@ -50,11 +52,18 @@ fn set_up_users(name: Str) -> Customer {
   expect signed_out.post("/_calls/sign_out", "").status() == 204
   ((clerk, _), (leaver, leaver_id)) =
     (invited("clerk-{name}", :moderator), invited("left-{name}", :moderator))
-  _ = user.send(offer_on(list_item(joined("seller-{name}"), "Lamp for {name}"), 80))
+  lamp = list_item(joined("seller-{name}"), "Lamp for {name}")
+  _ = user.send(offer_on(lamp, 80))
+  user.send(Server.reports.send(lamp, "Reported by {name}"))
+  admin.send(Server.reports.dismiss(Seen.of(admin.send(Server.reports.waiting())[0])))
   Customer {
     people: [user],
     staff: [copy admin, copy clerk],  // They may see every user's data.
-    staff_only: ["/_calls/people/*", "/_calls/moderation/*"],
+    staff_only: [
+      "/_calls/people/*",
+      "/_calls/moderation/*",
+      "/_calls/reports/* except /_calls/reports/send",
+    ],
     refused: [(signed_out, "/_calls/account/my_name"), (clerk, only_for_admins)],
     leavers: [(leaver, admin.new_call(Server.people.set_disabled(leaver_id, true)))],
   }

@@ -22,6 +22,7 @@ pub data ListingPage {
   status: Status,
   takedown: TakedownNotice?,
   viewer: Viewer = :visitor,
+  may_report: Bool = false,
   may_moderate: Bool = false,
   my_offers: List<Price> = [],
 }
@@ -38,6 +39,7 @@ export query get(user: User?, db: State, id: Text) -> ListingPage by anyone {
 
   member = user else return page
   page.my_offers = access.own_offers(db, member, id).map(offer => offer.amount)
+  page.may_report = access.may_report(member, listing)
   page.may_moderate = access.is_moderator(member)
   page.viewer = viewer_of(db, member, id, listing)
   page

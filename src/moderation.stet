@@ -20,6 +20,7 @@ export mutation take_down(staff: Staff, edit db: State, edit tx: Tx, id: Text, r
   if listing.takedown is not none { return }
   listing.takedown = Takedown { moderator_id: tx.user_id, reason, at: tx.now }
   db.listings.put(id, listing)
+  _ = db.reports.remove_range(:under(id))
 }
 
 export mutation put_back(staff: Staff, edit db: State, edit tx: Tx, seen: Seen<TakedownNotice>) {

@@ -2,13 +2,13 @@ import tasks
 import test_tabs { css }
 import server/scenarios { TestClient, anonymous, becomes_true }
 import ./account { joined, signed_in }
-import ./activity { table_column }
 import ./board { Search }
 import ./listings
 import ./main { play }
 import ./offers { offer_on }
 import ./people { invited }
 import ./selling { change_terms, list_item, terms_for }
+import ./activity
 
 with scenarios
 

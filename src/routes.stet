@@ -10,6 +10,7 @@ import ./listings
 import ./moderation
 import ./offers
 import ./people
+import ./reports
 import ./reset
 import ./selling
 import ./state { database }
@@ -31,6 +32,7 @@ pub fn add(edit router: backend.Router) {
   moderation.add_routes(edit router)
   offers.add_routes(edit router)
   people.add_routes(edit router)
+  reports.add_routes(edit router)
   reset.add_routes(edit router)
   selling.add_routes(edit router)
   backend.add_sign_out(edit router, database)

@@ -12,6 +12,7 @@ pub data Contact { email: Text, phone: Phone = "", note: ContactNote = "" }
 pub type Reason = Text
   where not it.is_blank() and it.char_count() <= 300, "Give a reason, in up to 300 characters."
 
+pub data Report { reason: Reason, at: Moment }
 pub data Takedown { moderator_id: Text, reason: Reason, at: Moment }
 
 // How far the seller has got. A takedown leaves this alone, so that it can be undone.
@@ -48,12 +49,17 @@ pub fn Listing.is_open(self) -> Bool {
 
 pub fn Listing.item(self, id: Str) -> Item { Item { id, details: @details } }
 
-pub data ListingIndexes { seller: store.Index<Text>, open: store.Index<Moment> }
+pub data ListingIndexes {
+  seller: store.Index<Text>,
+  open: store.Index<Moment>,
+  taken_down: store.Index<Moment>,
+}
 
 pub ListingIndexes is store.Indexes<Text, Listing> {
   fn add_keys(edit self, _id: Text, listing: Listing) {
     @seller.add(listing.seller_id)
     if listing.is_open() { @open.add(listing.listed_at) }
+    if listing.takedown is some(takedown) { @taken_down.add(takedown.at) }
   }
 }
 

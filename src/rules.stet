@@ -114,3 +114,11 @@ fn sales_are_final(before: State, after: State) -> Bool {
     previous is none and after.listings.get(id)?.stage == :sold
   })
 }
+
+// ## Reports
+
+fn reports_are_genuine(before: State, after: State, user_id: Str, is_moderator: Bool) -> Bool {
+  after.reports.all_changes(before.reports, ((_, reporter_id), _, report) => {
+    if report is none { is_moderator } else { reporter_id == user_id }
+  })
+}

@@ -8,7 +8,7 @@ import server/saved_state
 import server/store
 import ../share/pricing { Price }
 import ./roles { Role }
-import ./rows { Contact, Listing, ListingIndexes, Offer, OfferIndexes, OfferKey, Sale }
+import ./rows { Contact, Listing, ListingIndexes, Offer, OfferIndexes, OfferKey, Report, Sale }
 
 // A form shows the message that follows each `where`.
 pub type UserName = Text
@@ -29,6 +29,9 @@ pub type State {
   // Each of these belongs to the buyer. Sales are by listing id.
   pub offers: store.Table<OfferKey, Private<Offer>, store.InMemory, OfferIndexes> = store.Table(),
   pub sales: store.Table<Text, Private<Sale>> = store.Table(),
+
+  // By the listing's id and then the reporter's. A report goes once a moderator has dealt with it.
+  pub reports: store.Table<(Text, Text), Report> = store.Table(),
 }
 
 pub State is store.Tables
@@ -67,7 +70,8 @@ pub State is saved_state.Stored {
   // nothing is saved. To add a rule, copy one of these, and test it in state.tests.
   fn rules(before: State, after: State, edit tx: saved_state.Tx) {
     // A new table won't compile until it's listed here. rules.stet reads the others.
-    State { names, contacts: _, listings: _, lowest_prices: _, offers: _, sales: _ } = after
+    State { names, contacts: _, listings: _, lowest_prices: _, offers: _, sales: _, reports: _ } =
+      after
     is_moderator = tx.role >= Role.moderator.rank()
 
     only_own_name = names.all_changes(before.names, (member_id, _, _) => member_id == tx.user_id)
@@ -127,5 +131,11 @@ pub State is saved_state.Stored {
 
     kept_sales = tx.keeps_rule("a sale is final", sales_are_final(before, after))
     proved require kept_sales
+
+    kept_reports = tx.keeps_rule(
+      "a report is its sender's own, and only a moderator can remove it",
+      reports_are_genuine(before, after, tx.user_id, is_moderator),
+    )
+    proved require kept_reports
   }
 }

@@ -4,7 +4,7 @@
 import ../share/catalog
 
 // Returns the name of the first rule that this edit breaks. It starts from a State in which Ann
-// has a lamp for sale, Bo has had one try at it, and Cy has bought another.
+// has a lamp for sale, Bo has had one try at it and reported it, and Cy has bought another.
 fn broken_rule(user_id: Str, role: Role = :member, make_edit: fn(edit State)) -> Text? {
   var before = State {}
   before.add_person("ann", "Annie", "ann@example.com")
@@ -12,6 +12,7 @@ fn broken_rule(user_id: Str, role: Role = :member, make_edit: fn(edit State)) ->
   put_offer(edit before, ("bo", "lamp", 1), 10)
   put_offer(edit before, ("cy", "sold", 1), 80)
   put_sale(edit before, "sold", "cy", fair_sale)
+  before.reports.put(("lamp", "bo"), Report { reason: "Too dear", at: Moment.epoch() })
   var after = copy before, tx = saved_state.fake_tx(user_id, Moment.epoch(), role.rank())
   make_edit(edit after)
   saved_state.run_rules(before, after, edit tx)
@@ -150,4 +151,12 @@ test "a sale is final" {
   })
 
   expect left_on_sale == "a sale is final"
+}
+
+test "a report is its sender's own, and only a moderator can remove it" {
+  report = Report { reason: "Spam", at: Moment.epoch() }
+  expect is_allowed("cy", db => db.reports.put(("lamp", "cy"), report))
+  expect not is_allowed("mo", :moderator, db => db.reports.put(("lamp", "cy"), report))
+  expect is_allowed("mo", :moderator, db => db.reports.remove(("lamp", "bo")))
+  expect not is_allowed("ann", db => db.reports.remove(("lamp", "bo")))
 }

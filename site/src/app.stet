@@ -6,6 +6,7 @@ import ./account_screen
 import ./board_screen
 import ./layout { Layout }
 import ./listing_screen
+import ./moderation_screen
 import ./my_listings_screen
 import ./my_offers_screen
 import ./people_screen

@@ -6,6 +6,7 @@ import widgets/dialog
 import widgets/menus
 import widgets/toasts
 import ../../src/account { Me }
+import ../../src/reports
 import ./sign_in { SignInAgain, SignInButton }
 
 pub view Layout(children: view()) {
@@ -31,6 +32,7 @@ pub view Layout(children: view()) {
             <Icon name={icons.hand_coins}/>"My offers"
           </a>
         }
+        if @me is some(me) and me.role is not :member { <ModerationLink/> }
       </nav>
       <div class="row">
         if @me is some(me) {
@@ -52,6 +54,16 @@ pub view Layout(children: view()) {
 // The `aria-current` for a link to the addresses that begin with `section`.
 fn current(section: Str) -> Literal? {
   if (router.segments().first() else "") == section { "page" } else { none }
+}
+
+view ModerationLink() {
+  live waiting = Server.reports.waiting_count()
+
+  <a href="/moderation" aria-current={current("moderation")}>
+    <Icon name={icons.shield}/>
+    "Moderation"
+    if @waiting is some(count) and count > 0 { <span class="badge danger">"{count}"</span> }
+  </a>
 }
 
 view AccountMenu(me: Me) {

@@ -5,7 +5,7 @@ import widgets/relative_time { RelativeTime }
 import ../../src/listings { ListingPage }
 import ./deal_panel { DealPanel }
 import ./layout { Layout }
-import ./moderation_buttons { PutBackButton, TakeDownButton }
+import ./moderation_buttons { PutBackButton, ReportButton, TakeDownButton }
 import ./offer_panel { OfferPanel, VisitorPanel }
 import ./parts { Cover, dollars, StatusBadge }
 import ./seller_panel { SellerPanel }
@@ -62,6 +62,8 @@ view About(page: ListingPage) {
           some(notice) => <PutBackButton title={@details.title} notice={notice}/>
           none => <TakeDownButton item={page.item}/>
         }
+      } else if page.may_report {
+        <ReportButton item={page.item}/>
       }
     </div>
   </div>

@@ -2,9 +2,31 @@
 import calls
 import icons { Icon }
 import widgets/dialog
+import widgets/toasts
 import ../../share/catalog { Item }
 import ../../src/moderation { TakedownNotice }
+import ../../src/reports
 import ../../src/rows { Reason }
+
+pub view ReportButton(item: Item) {
+  var is_asking = false
+
+  <button class="small ghost" on.click={@is_asking = true}>
+    <Icon name={icons.flag}/>"Report"
+  </button>
+  if @is_asking {
+    <ReasonDialog
+      question="What's wrong with this listing?"
+      hint="Only moderators will see this."
+      accept="Send report"
+      on.send={
+        await Server.reports.send(item.id, value)
+        toasts.show("Thank you. A moderator will take a look.", kind: :success)
+      }
+      on.close={@is_asking = false}
+    />
+  }
+}
 
 pub view TakeDownButton(item: Item) {
   var is_asking = false

@@ -1,0 +1,117 @@
+// The reports that are waiting for a moderator, and the listings that have been taken down.
+import calls
+import fields
+import extra/data_table { column, DataTable }
+import widgets/relative_time { RelativeTime }
+import widgets/tabs
+import ../../share/catalog { Item }
+import ../../src/moderation { TakedownNotice }
+import ../../src/reports { Reported, TakenDown }
+import ./layout { Layout }
+import ./moderation_buttons { PutBackButton, TakeDownButton }
+import ./parts { ItemLink }
+
+type Section = reported | taken_down
+
+view ModerationScreen(edit show: Section = :reported) at "/moderation" in Layout {
+  live waiting = await Server.reports.waiting()
+  live taken_down = await Server.reports.taken_down()
+
+  <title>"Moderation"</title>
+  <h1>"Moderation"</h1>
+  <tabs.Tabs
+    id="moderation"
+    aria-label="Listings"
+    items={Section.all}
+    selected={@show}
+    on.select={@show = value}
+  >
+    view label(section) {
+      match section {
+        :reported => "Reported ({@waiting.size})"
+        :taken_down => "Taken down ({@taken_down.size})"
+      }
+    }
+  </tabs.Tabs>
+  <tabs.Panel id="moderation" class="stack">
+    if @show is :taken_down {
+      <TakenDownTable rows={@taken_down.map(listing => Row(listing))}/>
+    } else if @waiting.is_empty() {
+      <p class="empty">
+        "No reports are waiting. You can take down any listing from its own page."
+      </p>
+    } else {
+      for reported in @waiting key reported.item.id { <ReportedCard reported={reported}/> }
+    }
+  </tabs.Panel>
+}
+
+view ReportedCard(reported: Reported) {
+  live decision = calls.deciding_on(reported)
+
+  <div class="card stack">
+    <div class="row">
+      <ItemLink item={reported.item}/>
+      <span class="muted">"listed by {reported.seller_name}"</span>
+      <div class="row end">
+        <button
+          class="small ghost"
+          aria-label="Dismiss the reports of {reported.item.details.title}"
+          on.click={await Server.reports.dismiss(@decision.seen)}
+        >
+          "Dismiss"
+        </button>
+        <TakeDownButton item={reported.item}/>
+      </div>
+    </div>
+    <ul class="list">
+      for i, complaint in reported.complaints key i {
+        <li>
+          <div>
+            <q>{complaint.reason}</q>
+            <small>
+              "{complaint.reporter_name} · " <RelativeTime at={complaint.at} is_past={true}/>
+            </small>
+          </div>
+        </li>
+      }
+    </ul>
+  </div>
+}
+
+data Row { item: Item, title: Text, seller: Text, moderator: Text, notice: TakedownNotice }
+
+Row is fields.Fields
+
+fn Row.new(listing: TakenDown) -> Row {
+  Row {
+    item: listing.item,
+    title: listing.item.details.title,
+    seller: listing.seller_name,
+    moderator: listing.moderator_name,
+    notice: listing.notice,
+  }
+}
+
+view TakenDownTable(rows: List<Row>) {
+  live columns = [
+    column("title", "Item", cell_class: "wrap"),
+    column("seller", "Seller"),
+    column("notice.reason", "Reason", cell_class: "wrap"),
+    column("moderator", "By"),
+    column("notice.at", "When"),
+    data_table.actions_column("Actions", width: 130),
+  ]
+  live table = data_table.table(rows, row => row.item.id, @columns, default_sort: "-notice.at")
+
+  <DataTable table={@table} label="Listings that are down" empty="Nothing has been taken down.">
+    view cell(row, field) {
+      match field {
+        "title" => <ItemLink item={row.item}/>
+        "notice.at" => <RelativeTime at={row.notice.at} is_past={true}/>
+        "actions" => <PutBackButton title={row.title} notice={row.notice}/>
+        else => "{@table.cell_text(row, field)}"
+      }
+    }
+  </DataTable>
+}

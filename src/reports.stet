@@ -1,0 +1,70 @@
+// Members report listings, and moderators go through them.
+import calls { Seen }
+import server/backend { Now, Staff, User }
+import ../share/catalog { Item }
+import ./access
+import ./account
+import ./moderation { TakedownNotice }
+import ./rows { Reason, Report }
+import ./state { State }
+
+// A second report of the same listing replaces the member's first.
+export mutation send(user: User, edit db: State, now: Now, id: Text, reason: Reason) {
+  if not access.may_report(user, access.listing_to_read(db, user, id)) {
+    fail calls.forbidden("You can't report your own listing, or one that's already down.")
+  }
+
+  db.reports.put((id, user.id), Report { reason, at: now })
+}
+
+pub data Complaint { reporter_name: Text, reason: Text, at: Moment }
+pub data Reported { item: Item, seller_name: Text, complaints: List<Complaint> }
+
+export query waiting_count(_: Staff, db: State) -> Int { reported_ids(db).size }
+
+export query waiting(staff: Staff, db: State) -> List<Reported> {
+  reported_ids(db).map(id => reported(db, staff, id))
+}
+
+fn reported_ids(db: State) -> List<Text> {
+  var ids = List<Text>()
+  for (id, _) in db.reports.all().keys() {
+    if ids.last() != id { ids.push(id) }
+  }
+
+  ids
+}
+
+fn reported(db: State, staff: Staff, id: Str) -> Reported {
+  listing = access.listing_to_moderate(db, staff, id)
+  complaints = db.reports.all().under(id).to_list().map((((_, reporter_id), report)) => Complaint {
+    reporter_name: account.name_of(db, reporter_id),
+    reason: report.reason,
+    at: report.at,
+  })
+
+  Reported {
+    item: listing.item(id),
+    seller_name: account.name_of(db, listing.seller_id),
+    complaints,
+  }
+}
+
+// This takes what the moderator saw, so that a report which has just come isn't dismissed unread.
+export mutation dismiss(staff: Staff, edit db: State, seen: Seen<Reported>) {
+  id = seen.value.item.id
+  if db.reports.count_under(id) == 0 { return }
+  seen.check_unchanged(reported(db, staff, id))
+  _ = db.reports.remove_range(:under(id))
+}
+
+pub data TakenDown { item: Item, seller_name: Text, moderator_name: Text, notice: TakedownNotice }
+
+export query taken_down(_: Staff, db: State) -> List<TakenDown> {
+  db.listings.all_by(it => it.taken_down).to_list().filter_map(((id, listing)) => TakenDown {
+    item: listing.item(id),
+    seller_name: account.name_of(db, listing.seller_id),
+    moderator_name: account.name_of(db, try listing.takedown?.moderator_id),
+    notice: try moderation.notice_for(id, listing),
+  })
+}

@@ -1,0 +1,59 @@
+import test_tabs { css }
+import server/scenarios { anonymous, wait }
+import ./account { joined, signed_in }
+import ./activity { table_column }
+import ./main { play }
+import ./selling { list_item }
+
+with scenarios
+
+test "members report listings, and a moderator takes one down and dismisses the other"
+    with test_tabs {
+  play(() => {
+    (ann, bo, cy) = (joined("ann"), joined("bo"), joined("cy"))
+    (lamp, rug) = (list_item(ann, "Lamp"), list_item(ann, "Rug"))
+    member = bo.open_tab("/listings/{lamp}")
+    member.click("Report")
+    member.type("Reason", "That's my lamp!")
+    member.click("Send report")
+    cy.send(Server.reports.send(lamp, "Stolen"))
+    cy.send(Server.reports.send(rug, "Ugly"))
+
+    tab = signed_in("admin").open_tab("/moderation")
+    expect tab.texts(css("q")) == ["That's my lamp!", "Stolen", "Ugly"]
+    expect tab.is_visible("Reported (2)") and tab.texts(css("nav .badge")) == ["2"]
+    tab.click("Dismiss the reports of Rug")
+    wait(1s)
+    tab.click("Take down Lamp")
+    tab.type("Reason", "It may be stolen.")
+    tab.click("Take it down")
+    expect tab.is_visible("Reported (0)")
+
+    tab.click("Taken down (1)")
+    expect [1, 2, 3, 4].flat_map(n => table_column(tab, n))
+      == ["Lamp", "ann", "It may be stolen.", "Admin"]
+    tab.click("Put back Lamp")
+    expect tab.is_visible("Nothing has been taken down.")
+  })
+}
+
+test "a report isn't dismissed unread, or by a member" {
+  play(() => {
+    (ann, admin) = (joined("ann"), signed_in("admin"))
+    lamp = list_item(ann, "Lamp")
+    joined("bo").send(Server.reports.send(lamp, "Ugly"))
+    dismissing = Server.reports.dismiss(Seen.of(admin.send(Server.reports.waiting())[0]))
+    expect ann.send(dismissing) fails e and e.kind is :forbidden
+    joined("cy").send(Server.reports.send(lamp, "Stolen"))
+    expect admin.send(dismissing) fails e and e.code == "changed_elsewhere"
+  })
+}
+
+test "neither a visitor nor its seller can report a listing" {
+  play(() => {
+    ann = joined("ann")
+    reporting = Server.reports.send(list_item(ann, "Lamp"), "Ugly")
+    expect ann.send(reporting) fails e and e.kind is :forbidden
+    expect anonymous().send(reporting) fails e and e.kind is :signed_out
+  })
+}
