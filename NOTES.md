@@ -49,3 +49,4 @@
 - Disabling a member takes down all that they have for sale. A moderator can put each listing back once the member is enabled again.
 - A moderator can't put their own listing back if another moderator took it down.
 - A member has one report for each listing, and a second replaces it. Reports go when they're dismissed, or when the listing is taken down.
+- A listing has up to six photos, which are shown to whoever can read it. A member can store up to 3,000 photos, or 500 MB.

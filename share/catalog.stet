@@ -2,6 +2,8 @@
 import calls
 import ./pricing { Price }
 
+pub const max_photos = 6
+
 pub table Category | label: Str {
   furniture        | "Furniture"
   home             | "Home & garden"
@@ -42,7 +44,7 @@ pub data Details {
 }
 
 // All that a buyer goes by. An offer brings it back, and doesn't count if any of it has changed.
-pub data Item { key id: Text, details: Details }
+pub data Item { key id: Text, details: Details, photo_ids: List<Text> }
 
 // Without this, a slip of the finger could cost a buyer far more than the seller was asking.
 pub fn Item.check_offer(self, amount: Price) {

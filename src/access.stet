@@ -2,6 +2,7 @@
 // test the user themselves.
 import calls
 import server/backend { Staff, User }
+import server/backend_uploads { SavedFile }
 import server/private_rows { Private }
 import ../share/pricing { max_tries, Price }
 import ./roles { Role }
@@ -23,10 +24,15 @@ const withdrawn = "The seller has withdrawn this item."
 
 pub fn is_moderator(user: User) -> Bool { user.role >= Role.moderator.rank() }
 
-pub fn may_read(db: State, user: User?, id: Str, listing: Listing) -> Bool {
+// Who is reading. The route for photos isn't an export, so it has no User to pass.
+pub data Asker { id: Text, rank: Int }
+
+pub fn Asker.new(user: User) -> Asker { Asker { id: user.id, rank: user.role } }
+
+pub fn may_read(db: State, asker: Asker?, id: Str, listing: Listing) -> Bool {
   if listing.status() is :on_sale | :sold { return true }
-  member = user else return false
-  if member.id == listing.seller_id or is_moderator(member) { return true }
+  member = asker else return false
+  if member.id == listing.seller_id or member.rank >= Role.moderator.rank() { return true }
   if listing.status() is :withdrawn {
     db.tries_used(member.id, id) > 0
   } else {
@@ -36,8 +42,14 @@ pub fn may_read(db: State, user: User?, id: Str, listing: Listing) -> Bool {
 
 pub fn listing_to_read(db: State, user: User?, id: Str) -> Listing {
   listing = find_listing(db, id)
-  if may_read(db, user, id, listing) { return listing }
+  if may_read(db, user.map(member => Asker(member)), id, listing) { return listing }
   fail calls.not_found(if listing.status() is :withdrawn { withdrawn } else { taken_down })
+}
+
+pub fn photo(db: State, asker: Asker?, id: Str, photo_id: Str) -> SavedFile? {
+  listing = try db.listings.get(id)
+  if not may_read(db, asker, id, listing) { return none }
+  listing.photos.first_where(it => it.id == photo_id)?.file
 }
 
 pub fn may_report(user: User, listing: Listing) -> Bool {

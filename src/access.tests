@@ -6,6 +6,7 @@ import ./account { joined, signed_in }
 import ./main { play }
 import ./offers { offer_on }
 import ./people { invited }
+import ./photos { add_photo }
 import ./reports
 import ./selling { list_item }
 
@@ -18,6 +19,7 @@ test "each route keeps users apart" with scenarios {
     :shared("/_calls/reset/*"),
     :shared("/_calls/board/browse"),
     :shared("/_calls/listings/get"),
+    :shared("GET /photos/*"),
     :shared("/_calls/offers/make"),
     :shared("/_calls/reports/send"),
   ])
@@ -36,6 +38,7 @@ test "only staff can tell what a member's email address is" with scenarios {
       () => admin.post_call(Server.people.invite("Ann", "ann@example.com", :member)),
       () => admin.post_call(Server.people.invite("Ann", "amy@example.com", :member)),
     )
+    add_photo(bo, list_item(bo, "Rug"))  // The test can't make up a file.
   })
 }
 
@@ -52,6 +55,7 @@ fn set_up_users(name: Str) -> Customer {
   expect signed_out.post("/_calls/sign_out", "").status() == 204
   ((clerk, _), (leaver, leaver_id)) =
     (invited("clerk-{name}", :moderator), invited("left-{name}", :moderator))
+  add_photo(user, list_item(user, "Rug of {name}"))
   lamp = list_item(joined("seller-{name}"), "Lamp for {name}")
   _ = user.send(offer_on(lamp, 80))
   user.send(Server.reports.send(lamp, "Reported by {name}"))

@@ -51,7 +51,7 @@ export query my_offers(user: User, db: State) -> List<Attempt> {
 // Returns none if a takedown has hidden the listing from them.
 fn attempt_on(db: State, user: User, id: Str) -> Attempt? {
   listing = try db.listings.get(id)
-  if not access.may_read(db, user, id, listing) { return none }
+  if not access.may_read(db, access.Asker(user), id, listing) { return none }
   offers = access.own_offers(db, user, id)
   last = offers.last() else panic("they've had a first try")
   Attempt {

@@ -1,6 +1,7 @@
 // The server's routes.
 import server/backend
 import server/http
+import server/verbs { Verbs }
 import ./account
 import ./account_mail
 import ./activity
@@ -10,6 +11,7 @@ import ./listings
 import ./moderation
 import ./offers
 import ./people
+import ./photos
 import ./reports
 import ./reset
 import ./selling
@@ -32,9 +34,11 @@ pub fn add(edit router: backend.Router) {
   moderation.add_routes(edit router)
   offers.add_routes(edit router)
   people.add_routes(edit router)
+  photos.add_routes(edit router)
   reports.add_routes(edit router)
   reset.add_routes(edit router)
   selling.add_routes(edit router)
+  router.stream("GET /photos/:id/:photo_id", photos.send)
   backend.add_sign_out(edit router, database)
   router.background(() => account_mail.send_codes(database))
   router.background(() => account_mail.send_links(database))

@@ -1,4 +1,5 @@
 // The rows that the server saves. state.stet has their tables.
+import server/backend_uploads { SavedFile }
 import server/private_rows { Private }
 import server/store
 import ../share/catalog { Details, Item }
@@ -15,6 +16,8 @@ pub type Reason = Text
 pub data Report { reason: Reason, at: Moment }
 pub data Takedown { moderator_id: Text, reason: Reason, at: Moment }
 
+pub data Photo { id: Text, file: SavedFile }
+
 // How far the seller has got. A takedown leaves this alone, so that it can be undone.
 pub type Stage = on_sale | withdrawn | sold
 
@@ -22,6 +25,7 @@ pub type Stage = on_sale | withdrawn | sold
 pub data Listing {
   seller_id: Text,
   details: Details,
+  photos: List<Photo> = [],
   listed_at: Moment,
   stage: Stage = :on_sale,
   takedown: Takedown? = none,
@@ -47,7 +51,9 @@ pub fn Listing.is_open(self) -> Bool {
   @status() is :on_sale
 }
 
-pub fn Listing.item(self, id: Str) -> Item { Item { id, details: @details } }
+pub fn Listing.item(self, id: Str) -> Item {
+  Item { id, details: @details, photo_ids: @photos.map(photo => copy photo.id) }
+}
 
 pub data ListingIndexes {
   seller: store.Index<Text>,

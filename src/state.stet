@@ -2,6 +2,7 @@
 // synced to a log on disk before the reply is sent.
 part rules
 
+import server/attachments
 import server/members
 import server/private_rows { Private }
 import server/saved_state
@@ -59,11 +60,14 @@ pub const store_options: saved_state.Options = saved_state.Options {
     // the rest, so say that in your README.
     top_role: Role.admin.rank(),
   },
+  // Anyone can join, so no one member may fill the disk.
+  files: attachments.Options { max_bytes_per_owner: 500_000_000, max_files_per_owner: 3_000 },
 }
 
 pub State is saved_state.Stored {
   keeps_members = true
   keeps_jobs = true
+  keeps_files = true
   staff_role = Role.moderator.rank()  // The lowest rank for an export that takes `Staff`.
 
   // This runs after every change, whichever mutation, job or sign-up made it. If a rule is broken,

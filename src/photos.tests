@@ -1,0 +1,73 @@
+import codec
+import server/scenarios { TestClient, anonymous, kill, start }
+import ./account { joined, signed_in }
+import ./listings
+import ./main { play }
+import ./moderation
+import ./offers { offer_on }
+import ./selling { list_item }
+
+with scenarios
+
+fn red_dot() -> List<u8> {
+  png =
+    "iVBORw0KGgoAAAANSUhEUgAAAAEAAAABCAIAAACQd1PeAAAADElEQVR42mP4z8AAAAMBAQD3A0FDAAAAAElFTkSuQmCC"
+  codec.from_base64(png) else panic("that's base64")
+}
+
+pub fn add_photo(seller: TestClient, id: Str) { upload(seller, id, red_dot()) }
+
+fn upload(seller: TestClient, id: Str, bytes: [u8]) {
+  seller.send(Server.photos.add(id, calls.Upload {
+    client_file_name: "a.png",
+    client_content_type: "image/png",
+    bytes,
+  }))
+}
+
+fn photo_ids(id: Str) -> List<Text> { anonymous().send(Server.listings.get(id)).item.photo_ids }
+
+test "anyone can see a photo, even after a restart, until its listing is taken down" {
+  play(() => {
+    ann = joined("ann")
+    lamp = list_item(ann, "Lamp")
+    add_photo(ann, lamp)
+    kill()
+    start([])
+    address: Text = "/photos/{lamp}/{photo_ids(lamp)[0]}"
+    expect anonymous().get(address).status() == 200
+
+    admin = signed_in("admin")
+    admin.send(Server.moderation.take_down(lamp, "Spam"))
+    statuses =
+      [anonymous(), joined("bo"), ann, admin].map(client => Int(client.get(address).status()))
+    expect statuses == [404, 404, 200, 200]
+  })
+}
+
+test "a listing takes up to six pictures, and only from its seller" {
+  play(() => {
+    (ann, bo) = (joined("ann"), joined("bo"))
+    lamp = list_item(ann, "Lamp")
+    expect add_photo(bo, lamp) fails e and e.kind is :forbidden
+    expect upload(ann, lamp, "<script>") fails e and e.message == "That file isn't a picture."
+    for _ in 0..6 { add_photo(ann, lamp) }
+    expect add_photo(ann, lamp) fails e and e.message == "A listing can have up to 6 photos."
+    first = copy photo_ids(lamp)[0]
+    expect bo.send(Server.photos.remove(lamp, first)) fails e and e.kind is :forbidden
+    expect bo.send(Server.photos.move(lamp, first, none)) fails e and e.kind is :forbidden
+  })
+}
+
+test "a buyer gets the item in the photos that they saw" {
+  play(() => {
+    (ann, bo) = (joined("ann"), joined("bo"))
+    lamp = list_item(ann, "Lamp")
+    stale = offer_on(lamp, 90)
+    add_photo(ann, lamp)
+    expect bo.send(stale) fails e and e.code == "changed_elsewhere"
+    _ = bo.send(offer_on(lamp, 90))
+    expect ann.send(Server.photos.remove(lamp, photo_ids(lamp)[0])) fails e
+      and e.message.contains("has sold")
+  })
+}
