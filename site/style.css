@@ -37,6 +37,7 @@ fieldset[name=code] { display: contents }
   color: light-dark(oklch(50% 0.1 var(--tint)), oklch(80% 0.09 var(--tint)));
   background: light-dark(oklch(94% 0.035 var(--tint)), oklch(30% 0.04 var(--tint)));
 }
+.cover img { width: 100%; aspect-ratio: 4 / 3; object-fit: cover }
 .cover svg { width: 34%; height: auto; stroke-width: 1.25 }
 .cover-furniture { --tint: 55 }
 .cover-home { --tint: 140 }
@@ -75,3 +76,5 @@ textarea.tall { min-height: 8rem }
 .item-link:hover { color: var(--primary-text); text-decoration: underline }
 .item-link .cover { flex: none; width: 3.25rem; border-radius: 0.375rem }
 .item-link .cover svg { width: 45%; stroke-width: 1.75 }
+
+.thumbnails img { width: 4.5rem; aspect-ratio: 4 / 3; object-fit: cover; border-radius: 0.375rem }

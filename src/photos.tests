@@ -1,5 +1,6 @@
 import codec
-import server/scenarios { TestClient, anonymous, kill, start }
+import test_tabs { css }
+import server/scenarios { TestClient, anonymous, becomes_true, kill, start }
 import ./account { joined, signed_in }
 import ./listings
 import ./main { play }
@@ -69,5 +70,29 @@ test "a buyer gets the item in the photos that they saw" {
     _ = bo.send(offer_on(lamp, 90))
     expect ann.send(Server.photos.remove(lamp, photo_ids(lamp)[0])) fails e
       and e.message.contains("has sold")
+  })
+}
+
+test "a seller adds, reorders and removes photos, and the first is on the board" with test_tabs {
+  set_time_limit(2m)
+  play(() => {
+    ann = joined("ann")
+    lamp = list_item(ann, "Lamp")
+    tab = ann.open_tab("/listings/{lamp}")
+    tab.add_file("a.png", "image/png", concat([red_dot(), "taken at 12 Elm Street"]))
+    tab.add_file("notes.txt", "text/plain", "Not a picture")
+    tab.drop_files(css(".drop-zone"), ["a.png", "notes.txt", "a.png"])
+    expect becomes_true(20s, () => tab.count(css(".strip img")) == 2)
+    expect tab.has_text(css(".uploads"), "can't be read as a picture")
+    [first, second] = photo_ids(lamp) else panic("there are two")
+    expect not ann.get("/photos/{lamp}/{first}").contains("Elm Street")
+
+    tab.press_in(css(".thumbnails li:first-child button:first-child"), "space")
+    tab.press("arrowright")
+    tab.press("space")
+    expect photo_ids(lamp) == [second, first]
+    expect ann.open_tab("/").attribute(css(".cards img"), "src") == "/photos/{lamp}/{second}"
+    tab.click("Remove photo 1")
+    expect photo_ids(lamp) == [first]
   })
 }

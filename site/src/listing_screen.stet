@@ -4,10 +4,11 @@ import icons { Icon }
 import widgets/relative_time { RelativeTime }
 import ../../src/listings { ListingPage }
 import ./deal_panel { DealPanel }
+import ./gallery { Gallery }
 import ./layout { Layout }
 import ./moderation_buttons { PutBackButton, ReportButton, TakeDownButton }
 import ./offer_panel { OfferPanel, VisitorPanel }
-import ./parts { Cover, dollars, StatusBadge }
+import ./parts { dollars, StatusBadge }
 import ./seller_panel { SellerPanel }
 
 view ListingScreen(id: Text) at "/listings/{id}" in Layout {
@@ -21,7 +22,7 @@ view ListingScreen(id: Text) at "/listings/{id}" in Layout {
     </div>
   }
   <div class="listing">
-    <div class="pictures"><Cover item={@page.item}/></div>
+    <div class="pictures"><Gallery item={@page.item}/></div>
     <div class="terms stack">
       <h1>{@details.title}</h1>
       <p class="asking row">

@@ -26,7 +26,10 @@ pub table category_icon(category: Category) -> icons.Drawing {
 // The picture that stands for an item.
 pub view Cover(item: Item) {
   <div class="cover cover-{item.details.category.name}">
-    <Icon name={category_icon(item.details.category)}/>
+    match item.photo_ids.first() {
+      some(photo_id) => <img src="/photos/{item.id}/{photo_id}" alt="" loading="lazy"/>
+      none => <Icon name={category_icon(item.details.category)}/>
+    }
   </div>
 }
 

@@ -16,7 +16,10 @@ view SellScreen() at "/sell" in Layout {
   var draft = Draft<Terms>.blank()
 
   <title>"Sell an item"</title>
-  <hgroup><h1>"Sell an item"</h1><p>"It will be listed under the name {@name}."</p></hgroup>
+  <hgroup>
+    <h1>"Sell an item"</h1>
+    <p>"It will be listed under the name {@name}. You can add photos next."</p>
+  </hgroup>
   <form
     class="two-panes"
     edits={edit @draft}

@@ -3,10 +3,12 @@ import icons { Icon }
 import ../../src/listings { ListingPage, SellerFacts }
 import ../../src/selling
 import ./parts { dollars }
+import ./photo_editor { PhotoEditor }
 
 pub view SellerPanel(page: ListingPage, facts: SellerFacts) {
   live id = page.item.id
   live is_withdrawn = page.status is :withdrawn
+  live may_change = page.status is :on_sale | :withdrawn
 
   <div class="card stack">
     <h2>"Your listing"</h2>
@@ -15,7 +17,7 @@ pub view SellerPanel(page: ListingPage, facts: SellerFacts) {
       <div><dt>"Offers refused"</dt><dd>"{facts.refused_count}"</dd></div>
     </dl>
     <p class="aside"><Icon name={icons.lock}/>"Only you can see these figures."</p>
-    if page.status is :on_sale | :withdrawn {
+    if @may_change {
       <div class="row">
         <a class="button primary" href="/listings/{@id}/edit">"Edit"</a>
         <button on.click={await Server.selling.set_withdrawn(@id, not @is_withdrawn)}>
@@ -24,4 +26,5 @@ pub view SellerPanel(page: ListingPage, facts: SellerFacts) {
       </div>
     }
   </div>
+  if @may_change { <PhotoEditor item={page.item}/> }
 }

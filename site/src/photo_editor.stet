@@ -1,0 +1,89 @@
+// Where a seller adds, orders and removes a listing's photos.
+import browser
+import calls
+import icons { Icon }
+import uploads
+import extra/sortable { Sortable }
+import ../../share/catalog { Item, max_photos }
+import ../../src/photos
+
+pub view PhotoEditor(item: Item) {
+  <uploads.DropZone class="card stack" on.files={for file in value { add_photo(item.id, file) }}>
+    <hgroup>
+      <h2>"Photos"</h2>
+      <p>"Drop up to {max_photos} here. The first one goes on the board."</p>
+    </hgroup>
+    if not item.photo_ids.is_empty() { <Thumbnails item={item}/> }
+    <uploads.UploadList group={item.id}/>
+    <uploads.FileButton
+      accept="image/*"
+      disabled={item.photo_ids.size >= max_photos}
+      on.files={for file in value { add_photo(item.id, file) }}
+    >
+      <Icon name={icons.image_plus}/>
+      "Add photos"
+    </uploads.FileButton>
+  </uploads.DropZone>
+}
+
+view Thumbnails(item: Item) {
+  <Sortable
+    class="thumbnails"
+    items={item.photo_ids}
+    id={photo_id => copy photo_id}
+    name={photo_id => name_of(item, photo_id)}
+    label="Photos in order"
+    flow={:across}
+    on.move={Server.photos.move(item.id, value.id, value.before)}
+  >
+    view row(photo_id) {
+      <img src="/photos/{item.id}/{photo_id}" alt="" draggable="false"/>
+      <button
+        class="ghost icon small"
+        aria-label="Remove {name_of(item, photo_id)}"
+        on.click={await Server.photos.remove(item.id, photo_id)}
+      >
+        <Icon name={icons.trash_2}/>
+      </button>
+    }
+  </Sortable>
+}
+
+fn name_of(item: Item, photo_id: Str) -> Text {
+  "photo {(item.photo_ids.find(photo_id) else 0) + 1}"
+}
+
+action add_photo(listing_id: Text, file: File) {
+  overlap if running
+
+  _ = await uploads.send(
+    file,
+    () => await Server.photos.add(listing_id, await shrink(file)),
+    group: listing_id,
+  )
+}
+
+const longest_side = 1_400
+
+// Drawing a photo afresh also drops its metadata, which may say where the seller lives.
+fn shrink(file: File) -> File {
+  picture = await window.create_image_bitmap(file) catch _ { fail unreadable() }
+  side = max(longest_side, max(picture.width, picture.height))
+  width = max(1, picture.width * longest_side / side)
+  height = max(1, picture.height * longest_side / side)
+
+  canvas = OffscreenCanvas(width, height)
+  pen = canvas.get_context("2d") else panic("a new canvas has a 2D context")
+  pen.fill_style = "white"  // A JPEG can't be transparent.
+  pen.fill_rect(0, 0, width, height)
+  pen.draw_image(picture, 0, 0, width, height)
+  jpeg = await canvas.convert_to_blob(quality: 0.82, type: "image/jpeg") catch _ {
+    fail unreadable()
+  }
+
+  File([jpeg], "photo.jpg", type: "image/jpeg")
+}
+
+fn unreadable() -> calls.CallError {
+  calls.invalid("That file can't be read as a picture. Try a JPEG or a PNG.")
+}
