@@ -50,3 +50,4 @@
 - A moderator can't put their own listing back if another moderator took it down.
 - A member has one report for each listing, and a second replaces it. Reports go when they're dismissed, or when the listing is taken down.
 - A listing has up to six photos, which are shown to whoever can read it. A member can store up to 3,000 photos, or 500 MB.
+- A seller is emailed a link when their item sells or is taken down.

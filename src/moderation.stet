@@ -2,6 +2,7 @@
 import calls { Seen }
 import server/backend { Staff, Tx }
 import ./access
+import ./news
 import ./rows { Reason, Takedown }
 import ./state { State }
 
@@ -21,6 +22,7 @@ export mutation take_down(staff: Staff, edit db: State, edit tx: Tx, id: Text, r
   listing.takedown = Takedown { moderator_id: tx.user_id, reason, at: tx.now }
   db.listings.put(id, listing)
   _ = db.reports.remove_range(:under(id))
+  news.tell_seller(edit tx, listing.seller_id, id, :taken_down)
 }
 
 export mutation put_back(staff: Staff, edit db: State, edit tx: Tx, seen: Seen<TakedownNotice>) {

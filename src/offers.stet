@@ -1,10 +1,11 @@
 // Making an offer, which either buys the item or is refused.
 import calls { Seen }
-import server/backend { Now, User }
+import server/backend { Tx, User }
 import server/private_rows { Private }
 import ../share/catalog { Item }
 import ../share/pricing { Price }
 import ./access
+import ./news
 import ./rows { Offer }
 import ./state { State }
 
@@ -16,7 +17,7 @@ pub type Answer = bought(price: Price) | refused
 export mutation make(
   user: User,
   edit db: State,
-  now: Now,
+  edit tx: Tx,
   seen: Seen<Item>,
   amount: Price,
 ) -> Answer {
@@ -31,10 +32,11 @@ export mutation make(
 
   // Nothing from here on may fail, or a buyer could test the lowest price for free.
   try_number = db.tries_used(user.id, id) + 1
-  db.offers.insert((user.id, id, try_number), Private(user.id, Offer { amount, made_at: now }))
+  db.offers.insert((user.id, id, try_number), Private(user.id, Offer { amount, made_at: tx.now }))
   sale = access.sale_for_offer(db, user, id, try_number) else return :refused
 
   db.sales.insert(id, Private(user.id, sale))
   db.listings.put(id, rows.Listing { ..listing, stage: :sold })
+  news.tell_seller(edit tx, listing.seller_id, id, :sold)
   :bought(sale.price)
 }

@@ -9,6 +9,7 @@ import ./board
 import ./contacts
 import ./listings
 import ./moderation
+import ./news
 import ./offers
 import ./people
 import ./photos
@@ -42,6 +43,7 @@ pub fn add(edit router: backend.Router) {
   backend.add_sign_out(edit router, database)
   router.background(() => account_mail.send_codes(database))
   router.background(() => account_mail.send_links(database))
+  router.background(() => news.send_all())
 }
 
 // Says who sent each request.

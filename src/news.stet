@@ -1,0 +1,56 @@
+// Email that tells a seller what has happened to a listing while they were away. It has a link, and
+// no figures or contact details.
+import error
+import json { Json }
+import smtp
+import server/backend { Tx }
+import server/jobs
+import server/mail
+import ./mail_settings
+import ./state { database }
+
+pub table Event | subject: Str                  | advice: Str {
+  sold          | "Your item has sold"          | "Sign in to see the price, and how to reach the buyer"
+  taken_down    | "Your listing was taken down" | "Sign in to see the moderator's reason"
+}
+
+pub Event is Json
+
+data News { listing_id: Text, event: Event }
+
+News is Json { is_saved = true }
+
+data Outbox {}
+
+Outbox is jobs.Queue {
+  name = "news"
+  Value = News
+}
+
+// Call this in the change that it's about. A mail server that's down then delays only the mail.
+pub fn tell_seller(edit tx: Tx, seller_id: Str, listing_id: Str, event: Event) {
+  Outbox {}.add(edit tx, seller_id, News { listing_id, event })
+}
+
+// Sends the news until the server stops.
+pub fn send_all() { Outbox {}.run_calls(database, :one_peer, send) }
+
+fn send(job: jobs.Job<News>) {
+  News { listing_id, event } = job.value
+  listing = database.state().listings.get(listing_id) else return
+  seller = database.members().get(listing.seller_id) else return
+  if seller.disabled { return }
+  address = smtp.Address.parse_international(seller.name)
+    else fail jobs.give_up(error.other("the seller's address can't be mailed"))
+
+  mailer = mail_settings.mailer()
+  link: Href = "{mail_settings.site_url()}/listings/{listing_id}"
+  message = smtp.Mail {
+    sender: smtp.Mailbox { name: "Meet in the Middle", address: mailer.sender },
+    to: [smtp.Mailbox { name: "", address }],
+    subject: event.subject,
+    text: "{event.subject}: {listing.details.title}\n\n{event.advice}:\n{link}\n",
+  }
+
+  jobs.require_sent(mail.try_send_smtp(mailer.relay, job.idempotency_key, message))
+}
