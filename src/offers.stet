@@ -21,6 +21,13 @@ export mutation make(
   seen: Seen<Item>,
   amount: Price,
 ) -> Answer {
+  // Every answer costs a try, and no buyer pays more than the amount that they sent.
+  claim if succeeds {
+    db.tries_used(user.id, seen.value.id) == (old db).tries_used(user.id, seen.value.id) + 1
+  }
+
+  claim if succeeds and result is :bought(price) { price <= amount }
+
   id = seen.value.id
   listing = access.listing_to_offer_on(db, user, id)
   item = listing.item(id)

@@ -1,0 +1,94 @@
+// Each test plays a scene twice, changing only a secret, and fails if any route then sends an
+// outsider something different. That includes routes that are added later.
+import calls { Edit }
+import server/scenarios { TestClient, anonymous }
+import server/two_worlds
+import ./account { joined, signed_in }
+import ./deals { set_phone }
+import ./main { play }
+import ./offers { offer_on }
+import ./people { invited }
+import ./photos { add_photo }
+import ./reports
+import ./selling { list_item, terms_for }
+
+with scenarios
+
+fn set_lowest(id: Str, lowest: Price) -> calls.ExportCall<selling.Terms> {
+  Server.selling.update(id, Edit.of(terms_for("Lamp"), terms_for("Lamp", lowest: lowest)))
+}
+
+// The test can't make up a file to send.
+fn try_uploads(outsiders: [TestClient], id: Str) {
+  for outsider in outsiders {
+    add_photo(outsider, id) catch _ {}
+  }
+}
+
+test "a refused buyer can't tell whether they missed by a cent or by a mile" {
+  set_time_limit(5m)
+  two_worlds.run(play, worlds => {
+    (ann, bo) = (joined("ann"), invited("bo").0)
+    (lamp, outsiders) = (list_item(ann, "Lamp"), [copy bo, anonymous()])
+    _ = worlds.secretly_either(
+      owner: ann,
+      outsiders: outsiders,
+      () => ann.post_call(set_lowest(lamp, 50.01)),
+      () => ann.post_call(set_lowest(lamp, 100)),
+    )
+
+    amounts: List<Price> = [20, 40, 50]
+    for amount in amounts { expect bo.send(offer_on(lamp, amount)) is :refused }
+    expect bo.send(offer_on(lamp, 75)) fails _
+    try_uploads(outsiders, lamp)
+  })
+}
+
+test "nobody else can tell how much was offered, whether it was refused or bought the item" {
+  set_time_limit(5m)
+  is_sale = each(false, true)
+  two_worlds.run(play, worlds => {
+    (ann, bo, cy) = (joined("ann"), invited("bo").0, joined("cy"))
+    lamp = list_item(ann, "Lamp")
+    _ = cy.send(offer_on(lamp, 59))
+    outsiders = [if is_sale { cy } else { ann }, signed_in("admin")]
+    _ = worlds.secretly_either(
+      owner: bo,
+      outsiders: outsiders,
+      () => bo.post_call(offer_on(lamp, if is_sale { 60 } else { 10 })),
+      () => bo.post_call(offer_on(lamp, if is_sale { 90 } else { 50 })),
+    )
+    try_uploads(outsiders, lamp)
+  })
+}
+
+test "neither a refused buyer nor an admin can tell a seller's phone number" {
+  set_time_limit(5m)
+  two_worlds.run(play, worlds => {
+    (ann, bo) = (joined("ann"), invited("bo").0)
+    (lamp, outsiders) = (list_item(ann, "Lamp"), [copy bo, signed_in("admin")])
+    _ = bo.send(offer_on(lamp, 59))
+    _ = joined("cy").send(offer_on(lamp, 60))
+    _ = worlds.secretly(
+      owner: ann,
+      outsiders: outsiders,
+      () => ann.post_call(set_phone("555 0101")),
+    )
+    try_uploads(outsiders, lamp)
+  })
+}
+
+test "a seller can't tell who reported them, or why" {
+  set_time_limit(5m)
+  two_worlds.run(play, worlds => {
+    (ann, bo, cy) = (joined("ann"), invited("bo").0, joined("cy"))
+    lamp = list_item(ann, "Lamp")
+    _ = worlds.secretly_either(
+      owner: signed_in("admin"),
+      outsiders: [copy ann],
+      () => bo.post_call(Server.reports.send(lamp, "Stolen")),
+      () => cy.post_call(Server.reports.send(lamp, "Broken")),
+    )
+    try_uploads([ann], lamp)
+  })
+}
