@@ -4,3 +4,6 @@
 .strip button { padding: 0; overflow: hidden; border: 2px solid transparent; border-radius: 0.5rem }
 .strip button[aria-pressed=true] { border-color: var(--primary) }
 .strip img { display: block; width: 100%; aspect-ratio: 4 / 3; object-fit: cover }
+
+.no-photo :global(.cover) { aspect-ratio: 2 / 1 }
+.no-photo :global(.cover svg) { width: 22% }

@@ -23,7 +23,7 @@ pub view Gallery(item: Item) {
       </Zoomable>
     </div>
   } else {
-    <Cover item={item}/>
+    <div class="no-photo"><Cover item={item}/></div>
   }
   if @count > 1 {
     <div class="strip">

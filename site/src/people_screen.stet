@@ -2,6 +2,7 @@
 // page.
 import icons { Icon }
 import extra/data_table { column, DataTable }
+import widgets/dialog
 import widgets/menus
 import ../../src/account
 import ../../src/people { Person }
@@ -66,6 +67,20 @@ view PeopleTable(everyone: List<Person>, is_admin: Bool) {
 }
 
 view PersonMenu(person: Person, is_admin: Bool) {
+  action disable() {
+    skip if running
+
+    detail = "They'll be signed out, and all that they have for sale will be taken down."
+    if await dialog.confirm(
+      "Disable {person.name}?",
+      detail: detail,
+      accept: "Disable them",
+      is_destructive: true,
+    ) {
+      await Server.people.set_disabled(person.id, true)
+    }
+  }
+
   <menus.Menu aria-label="Manage {person.email}" class="ghost icon">
     view label() { <Icon name={icons.ellipsis}/> }
     for role in Role.all.filter(it => is_admin and it != person.role) key role {
@@ -73,9 +88,13 @@ view PersonMenu(person: Person, is_admin: Bool) {
         "Make {role.name}"
       </menus.MenuItem>
     }
-    <menus.MenuItem on.click={Server.people.set_disabled(person.id, not person.is_disabled)}>
-      if person.is_disabled { "Enable" } else { "Disable" }
-    </menus.MenuItem>
+    if person.is_disabled {
+      <menus.MenuItem on.click={Server.people.set_disabled(person.id, false)}>
+        "Enable"
+      </menus.MenuItem>
+    } else {
+      <menus.MenuItem on.click={disable()}>"Disable"</menus.MenuItem>
+    }
     if person.is_invited {
       <menus.MenuItem on.click={Server.people.withdraw(person.id)}>
         "Withdraw the invitation"

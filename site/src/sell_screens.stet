@@ -135,6 +135,6 @@ view PriceFields(edit terms: Draft<Terms>, children: view()) {
       <Icon name={icons.lock}/>
       "The first offer to reach your lowest price buys the item, without asking you. Only that buyer learns your lowest price and your contact details."
     </p>
-    children()
+    <div class="row">children()</div>
   </div>
 }
