@@ -11,9 +11,15 @@ fn inside<T: Copy + Owned>(stored: Private<T>?) -> T? {
 // ## People
 
 // A row comes and goes with its account, which may be an invitation that someone else makes.
-fn only_owners_edit_contacts(before: State, after: State, user_id: Str) -> Bool {
+fn only_owners_edit_contacts(
+  before: State,
+  after: State,
+  user_id: Str,
+  is_moderator: Bool,
+) -> Bool {
   after.contacts.all_changes(before.contacts, (id, previous, stored) => {
-    stored is none or (stored?.owner == id and (id == user_id or previous is none))
+    row = stored else return is_moderator
+    row.owner == id and (id == user_id or previous is none)
   })
 }
 

@@ -83,7 +83,7 @@ pub State is saved_state.Stored {
 
     kept_contacts = tx.keeps_rule(
       "nobody can edit someone else's contact details",
-      only_owners_edit_contacts(before, after, tx.user_id),
+      only_owners_edit_contacts(before, after, tx.user_id, is_moderator),
     )
     proved require kept_contacts
 

@@ -31,6 +31,7 @@ test "only staff can set someone else's name" {
 
 test "nobody can edit someone else's contact details" {
   contact = Contact { email: "new@example.com" }
+  expect not is_allowed("bo", db => db.contacts.remove("ann"))
   expect is_allowed("ann", db => db.contacts.put("ann", Private("ann", contact)))
   expect not is_allowed(
     "bo",
