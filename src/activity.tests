@@ -66,6 +66,16 @@ test "a buyer sees how each attempt ended, and what they've spent" with test_tab
   })
 }
 
+test "an item is out of play for a buyer who has no tries left" with test_tabs {
+  play(() => {
+    (lamp, bo) = (list_item(joined("ann"), "Lamp"), joined("bo"))
+    for _ in 0..3 { _ = bo.send(offer_on(lamp, 10)) }
+    tab = bo.open_tab("/offers")
+    expect tab.texts(css(".stats dd")) == ["0", "0", "$0", "$0"]
+    expect table_column(tab, 2) == ["Refused, no tries left"]
+  })
+}
+
 test "a newcomer is told that they have no listings or offers" with test_tabs {
   play(() => {
     tab = joined("ann").open_tab("/")

@@ -87,6 +87,9 @@ test "a seller adds, reorders and removes photos, and the first is on the board"
     [first, second] = photo_ids(lamp) else panic("there are two")
     expect not ann.get("/photos/{lamp}/{first}").contains("Elm Street")
 
+    tab.click("Show photo 2")
+    expect tab.attribute(css(".frame img"), "src") == "/photos/{lamp}/{second}"
+
     tab.press_in(css(".thumbnails li:first-child button:first-child"), "space")
     tab.press("arrowright")
     tab.press("space")
