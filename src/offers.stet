@@ -21,9 +21,11 @@ export mutation make(
   seen: Seen<Item>,
   amount: Price,
 ) -> Answer {
-  // Every answer costs a try, and no buyer pays more than the amount that they sent.
+  // Every answer costs a try, which is saved with the amount that was sent. No buyer pays more.
+  spec used = (old db).tries_used(user.id, seen.value.id)
+  claim if succeeds { db.tries_used(user.id, seen.value.id) == used + 1 }
   claim if succeeds {
-    db.tries_used(user.id, seen.value.id) == (old db).tries_used(user.id, seen.value.id) + 1
+    access.own(user, db.offers.row((user.id, seen.value.id, used + 1)))?.amount == amount
   }
 
   claim if succeeds and result is :bought(price) { price <= amount }
