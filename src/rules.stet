@@ -43,9 +43,23 @@ fn takedowns_are_unchanged(before: State, after: State) -> Bool {
   )
 }
 
+fn takedowns_stop_edits(before: State, after: State) -> Bool {
+  after.listings.all_changes(before.listings, (_, old_row, listing) => {
+    previous = old_row else return true
+    previous.takedown is none or listing == Listing { ..previous, takedown: listing?.takedown }
+  })
+}
+
 fn only_sellers_set_prices(before: State, after: State, user_id: Str) -> Bool {
   after.lowest_prices.all_changes(before.lowest_prices, (id, _, stored) => {
     stored?.owner == user_id and after.listings.get(id)?.seller_id == user_id
+  })
+}
+
+fn closed_prices_are_fixed(before: State, after: State) -> Bool {
+  after.lowest_prices.all_changes(before.lowest_prices, (id, _, _) => {
+    listing = before.listings.get(id) else return true
+    listing.stage != :sold and listing.takedown is none
   })
 }
 
@@ -93,6 +107,12 @@ fn good_offers_buy(before: State, after: State) -> Bool {
 
 fn is_new_sale(before: State, after: State, id: Str) -> Bool {
   after.sales.has(id) and not before.sales.has(id)
+}
+
+fn only_sales_mark_sold(before: State, after: State) -> Bool {
+  after.listings.all_changes(before.listings, (id, previous, listing) => {
+    listing?.stage != :sold or previous?.stage == :sold or is_new_sale(before, after, id)
+  })
 }
 
 // This doesn't call `pricing.settle`, or a mistake there would change the rule too.

@@ -99,11 +99,23 @@ pub State is saved_state.Stored {
     )
     proved require kept_takedowns
 
+    kept_down = tx.keeps_rule(
+      "a listing that's taken down can't be edited",
+      takedowns_stop_edits(before, after),
+    )
+    proved require kept_down
+
     kept_prices = tx.keeps_rule(
       "only its seller can set a lowest price",
       only_sellers_set_prices(before, after, tx.user_id),
     )
     proved require kept_prices
+
+    kept_closed_prices = tx.keeps_rule(
+      "a lowest price is fixed once its listing is sold or taken down",
+      closed_prices_are_fixed(before, after),
+    )
+    proved require kept_closed_prices
 
     kept_asking = tx.keeps_rule(
       "a lowest price is never above its asking price",
@@ -132,6 +144,10 @@ pub State is saved_state.Stored {
       sales_meet_in_the_middle(before, after),
     )
     proved require kept_midpoint
+
+    kept_sold =
+      tx.keeps_rule("a listing is only marked sold by a sale", only_sales_mark_sold(before, after))
+    proved require kept_sold
 
     kept_sales = tx.keeps_rule("a sale is final", sales_are_final(before, after))
     proved require kept_sales

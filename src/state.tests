@@ -4,11 +4,14 @@
 import ../share/catalog
 
 // Returns the name of the first rule that this edit breaks. It starts from a State in which Ann
-// has a lamp for sale, Bo has had one try at it and reported it, and Cy has bought another.
+// has a lamp for sale, Bo has had one try at it and reported it, and Cy has bought another. She has
+// withdrawn a third, and Mo has taken down a fourth.
 fn broken_rule(user_id: Str, role: Role = :member, make_edit: fn(edit State)) -> Text? {
   var before = State {}
   before.add_person("ann", "Annie", "ann@example.com")
-  for id in ["lamp", "sold"] { list_lamp(edit before, id, "ann") }
+  for id in ["lamp", "sold", "withdrawn", "down"] { list_lamp(edit before, id, "ann") }
+  edit_listing(edit before, "withdrawn", it => { it.stage = :withdrawn })
+  edit_listing(edit before, "down", it => { it.takedown = takedown_by("mo") })
   put_offer(edit before, ("bo", "lamp", 1), 10)
   put_offer(edit before, ("cy", "sold", 1), 80)
   put_sale(edit before, "sold", "cy", fair_sale)
@@ -53,7 +56,15 @@ fn list_lamp(edit db: State, id: Str, seller_id: Str) {
   db.lowest_prices.put(id, Private<Price>(seller_id, 60))
 }
 
-fn edit_lamp(edit db: State, change: fn(edit Listing)) { _ = db.listings.update("lamp", change) }
+fn edit_listing(edit db: State, id: Str, change: fn(edit Listing)) {
+  expect db.listings.update(id, change)
+}
+
+fn edit_lamp(edit db: State, change: fn(edit Listing)) { edit_listing(edit db, "lamp", change) }
+
+fn takedown_by(moderator_id: Str) -> rows.Takedown {
+  rows.Takedown { moderator_id, reason: "Spam", at: Moment.epoch() }
+}
 
 fn set_lowest(edit db: State, owner_id: Str, lowest: Price) {
   db.lowest_prices.put("lamp", Private(owner_id, lowest))
@@ -71,8 +82,7 @@ test "only its seller can change a listing" {
 }
 
 test "only a moderator can take a listing down, and that's all that they can do to it" {
-  takedown = rows.Takedown { moderator_id: "mo", reason: "Spam", at: Moment.epoch() }
-  down = Listing { ..lamp_of("ann"), takedown }
+  down = Listing { ..lamp_of("ann"), takedown: takedown_by("mo") }
   expect is_allowed("mo", :moderator, db => db.listings.put("lamp", down))
   expect not is_allowed(each("ann", "bo"), db => db.listings.put("lamp", down))
   expect not is_allowed("mo", :moderator, db => db.listings.put("lamp", Listing {
@@ -124,7 +134,8 @@ test "an offer is the caller's own, on someone else's open listing" {
   rule = "an offer is the caller's own, on someone else's open listing"
   expect broken_rule("bo", db => put_offer(edit db, ("cy", "lamp", 1), 20)) == rule
   expect broken_rule("ann", db => put_offer(edit db, ("ann", "lamp", 1), 20)) == rule
-  expect broken_rule("bo", db => put_offer(edit db, ("bo", each("sold", "missing"), 1), 20)) == rule
+  closed_id = each("sold", "withdrawn", "down", "missing")
+  expect broken_rule("bo", db => put_offer(edit db, ("bo", closed_id, 1), 20)) == rule
 }
 
 test "an offer that reaches the lowest price buys the item" {
@@ -152,6 +163,34 @@ test "a sale is final" {
   })
 
   expect left_on_sale == "a sale is final"
+}
+
+test "a listing is only marked sold by a sale" {
+  rule = "a listing is only marked sold by a sale"
+  expect broken_rule("ann", db => edit_lamp(edit db, it => { it.stage = :sold })) == rule
+  sold_from_the_start = broken_rule("ann", db => {
+    list_lamp(edit db, "new", "ann")
+    edit_listing(edit db, "new", it => { it.stage = :sold })
+  })
+
+  expect sold_from_the_start == rule
+}
+
+test "a lowest price is fixed once its listing is sold or taken down" {
+  rule = "a lowest price is fixed once its listing is sold or taken down"
+  lower = Private<Price>("ann", 50)
+  expect is_allowed("ann", db => db.lowest_prices.put("withdrawn", lower))
+  expect broken_rule("ann", db => db.lowest_prices.put(each("sold", "down"), lower)) == rule
+}
+
+test "a listing that's taken down can't be edited" {
+  rule = "a listing that's taken down can't be edited"
+  down = Listing { ..lamp_of("ann"), takedown: takedown_by("mo") }
+  renamed = Listing { ..down, details: catalog.Details { ..down.details, title: "Rug" } }
+  expect broken_rule("ann", db => db.listings.put("down", renamed)) == rule
+  expect broken_rule("ann", db => db.listings.put("down", Listing { ..down, stage: :withdrawn }))
+    == rule
+  expect is_allowed("mo", :moderator, db => db.listings.put("down", lamp_of("ann")))
 }
 
 test "a report is its sender's own, and only a moderator can remove it" {
