@@ -1,6 +1,7 @@
 import test_tabs { open_tab }
 import server/scenarios { TestClient, anonymous, checkpoint }
 import ./account { mailed_code, signed_in }
+import ./contacts
 import ./main { play }
 import ./people
 import ./reset
@@ -60,5 +61,18 @@ test "an admin can disable another, even the first, but not themselves" with sce
     ann.send(Server.people.set_disabled(id_of(ann, "admin"), true))
     expect first.send(Server.people.list()) fails e and e.kind is :signed_out
     expect ann.send(Server.people.set_disabled(ann_id, true)) fails e and e.kind is :forbidden
+  })
+}
+
+test "staff can withdraw an invitation, but can't remove or replace a member" with scenarios {
+  play(() => {
+    ((ann, ann_id), admin) = (invited("ann"), signed_in("admin"))
+    admin.send(Server.people.invite("bo", "bo@example.com", :member))
+    admin.send(Server.people.withdraw(id_of(admin, "bo")))
+    expect admin.send(Server.people.withdraw(ann_id)) fails e and e.code == "in_use"
+    expect admin.send(Server.people.invite("cy", "ann@example.com", :member)) fails e
+      and e.code == "taken"
+    expect admin.send(Server.people.list()).map(person => copy person.name) == ["Admin", "ann"]
+    expect ann.send(Server.contacts.mine()).email == "ann@example.com"
   })
 }

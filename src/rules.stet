@@ -23,6 +23,13 @@ fn only_owners_edit_contacts(
   })
 }
 
+// Otherwise a moderator could remove a member's row, and then add another in its place.
+fn accounts_keep_contacts(before: State, after: State, accounts: members.Members) -> Bool {
+  after.contacts.all_changes(before.contacts, (id, _, stored) => {
+    stored is not none or accounts.get(id) is none
+  })
+}
+
 // ## Listings
 
 fn only_sellers_edit(before: State, after: State, user_id: Str) -> Bool {

@@ -87,6 +87,13 @@ pub State is saved_state.Stored {
     )
     proved require kept_contacts
 
+    // This is only guarded, since a proof can't see that withdrawing an invitation ends its
+    // account.
+    tx.guard_rule(
+      "contact details are only removed with their account",
+      accounts_keep_contacts(before, after, tx.members),
+    )
+
     kept_listings = tx.keeps_rule(
       "only its seller can change a listing",
       only_sellers_edit(before, after, tx.user_id),

@@ -43,6 +43,17 @@ test "nobody can edit someone else's contact details" {
   )
 }
 
+test "contact details are only removed with their account" {
+  var before = State {}, tx = saved_state.fake_tx("mo", Moment.epoch(), Role.admin.rank())
+  ann = members.add_account(edit tx, "ann", members.no_password(), database)
+  id = each(copy ann.id, "gone")
+  before.add_person(id, "Annie", "ann@example.com")
+  var after = copy before
+  after.contacts.remove(id)
+  saved_state.run_rules(before, after, edit tx)
+  expect (tx.broken_rule is none) == (id == "gone")
+}
+
 fn lamp_of(seller_id: Str) -> Listing {
   Listing {
     seller_id,
