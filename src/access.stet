@@ -1,7 +1,7 @@
 // Who may see and do what. Queries and mutations get their rows from these functions, and don't
 // test the user themselves.
 import calls
-import server/backend { Staff, User }
+import server/backend { Staff, Tx, User }
 import server/backend_uploads { SavedFile }
 import server/private_rows { Private }
 import ../share/pricing { max_tries, Price }
@@ -60,10 +60,11 @@ pub fn listing_to_moderate(db: State, _moderator: Staff, id: Str) -> Listing {
   find_listing(db, id)
 }
 
-pub fn listing_to_put_back(db: State, moderator: Staff, id: Str) -> Listing {
+// This goes by `tx.user_id`, as the rules do. A proof doesn't know that it's the moderator's id.
+pub fn listing_to_put_back(db: State, _moderator: Staff, tx: Tx, id: Str) -> Listing {
   listing = find_listing(db, id)
-  is_own = listing.seller_id == moderator.id
-  if is_own and listing.takedown is some(takedown) and takedown.moderator_id != moderator.id {
+  is_own = listing.seller_id == tx.user_id
+  if is_own and listing.takedown is some(takedown) and takedown.moderator_id != tx.user_id {
     fail calls.forbidden("It's your own listing, so another moderator has to put it back.")
   }
 

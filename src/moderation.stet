@@ -27,7 +27,7 @@ export mutation take_down(staff: Staff, edit db: State, edit tx: Tx, id: Text, r
 
 export mutation put_back(staff: Staff, edit db: State, edit tx: Tx, seen: Seen<TakedownNotice>) {
   id = seen.value.listing_id
-  var listing = access.listing_to_put_back(db, staff, id)
+  var listing = access.listing_to_put_back(db, staff, tx, id)
   seen.check_unchanged(notice_for(id, listing) else return)
   if tx.members.get(listing.seller_id)?.disabled == true {
     fail calls.invalid("The seller's account is disabled. Enable it first, under People.")

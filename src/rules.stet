@@ -50,6 +50,15 @@ fn takedowns_are_unchanged(before: State, after: State) -> Bool {
   )
 }
 
+fn sellers_never_overrule(before: State, after: State, user_id: Str) -> Bool {
+  after.listings.all_changes(before.listings, (_, previous, listing) => {
+    if previous?.takedown == listing?.takedown { return true }
+    if listing?.takedown is some(made) and made.moderator_id != user_id { return false }
+    undone = previous?.takedown else return true
+    previous?.seller_id != user_id or undone.moderator_id == user_id
+  })
+}
+
 fn takedowns_stop_edits(before: State, after: State) -> Bool {
   after.listings.all_changes(before.listings, (_, old_row, listing) => {
     previous = old_row else return true

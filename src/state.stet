@@ -106,6 +106,12 @@ pub State is saved_state.Stored {
     )
     proved require kept_takedowns
 
+    kept_decisions = tx.keeps_rule(
+      "a takedown names its moderator, and a seller can't undo another's",
+      sellers_never_overrule(before, after, tx.user_id),
+    )
+    proved require kept_decisions
+
     kept_down = tx.keeps_rule(
       "a listing that's taken down can't be edited",
       takedowns_stop_edits(before, after),

@@ -102,6 +102,16 @@ test "only a moderator can take a listing down, and that's all that they can do 
   }))
 }
 
+test "a takedown names its moderator, and a seller can't undo another's" {
+  rule = "a takedown names its moderator, and a seller can't undo another's"
+  by_ann = Listing { ..lamp_of("ann"), takedown: takedown_by("ann") }
+  expect is_allowed("ann", :moderator, db => db.listings.put("lamp", by_ann))
+  expect broken_rule("mo", :moderator, db => db.listings.put("lamp", by_ann)) == rule
+  expect is_allowed("di", :moderator, db => db.listings.put("down", lamp_of("ann")))
+  expect broken_rule("ann", :admin, db => db.listings.put("down", lamp_of("ann"))) == rule
+  expect broken_rule("ann", :admin, db => db.listings.put("down", by_ann)) == rule
+}
+
 test "only its seller can set a lowest price" {
   expect is_allowed("ann", db => set_lowest(edit db, "ann", 1))
   expect not is_allowed("ann", db => set_lowest(edit db, "bo", 1))
