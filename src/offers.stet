@@ -30,6 +30,32 @@ export mutation make(
 
   claim if succeeds and result is :bought(price) { price <= amount }
 
+  // Every valid offer is answered, and no other is. One that's sent back changes nothing.
+  claim succeeds == is_valid_offer(old db, user, seen.value, amount)
+  claim if fails { identical(db, old db) }
+
+  // The answer goes by the lowest price that was saved, and the price is the midpoint.
+  claim if succeeds {
+    state.held_in((old db).lowest_prices.row(seen.value.id)) is some(lowest) and match result {
+      :bought(price) => lowest <= amount and price.units == (lowest.units + amount.units) / 2
+      :refused => amount < lowest
+    }
+  }
+
+  // The answer is what was saved: a sale to this buyer at that price, or else just the try.
+  claim if succeeds and result is :bought(price) {
+    db.sales.row(seen.value.id)?.owner == user.id
+      and state.held_in(db.sales.row(seen.value.id)) is some(sale)
+      and sale.price == price
+      and sale.offer == amount
+  }
+
+  claim if succeeds and result is :refused {
+    identical(db.sales, (old db).sales) and identical(db.listings, (old db).listings)
+  }
+
+  claim if tx.saves_nothing() { (old tx).saves_nothing() }
+
   id = seen.value.id
   listing = access.listing_to_offer_on(db, user, id)
   item = listing.item(id)
@@ -48,4 +74,15 @@ export mutation make(
   db.listings.put(id, rows.Listing { ..listing, stage: :sold })
   news.tell_seller(edit tx, listing.seller_id, id, :sold)
   :bought(sale.price)
+}
+
+// This doesn't call `Listing.item`, or a field that it left out could change unnoticed.
+spec fn is_valid_offer(db: State, user: User, seen: Item, amount: Price) -> Bool {
+  db.listings.row(seen.id) is some(listing)
+    and listing.is_open()
+    and listing.seller_id != user.id
+    and db.offers.count_in(:under((user.id, seen.id))) < 3
+    and seen.details == listing.details
+    and seen.photo_ids == listing.photos.map(photo => copy photo.id)
+    and amount <= listing.details.asking
 }

@@ -8,6 +8,9 @@ fn inside<T: Copy + Owned>(stored: Private<T>?) -> T? {
   copy try row.read(private_rows.read_as(row.owner))
 }
 
+// The same for claims. No code that runs can call this.
+pub spec fn held_in<T: Copy + Owned>(stored: Private<T>?) -> T? { inside(stored) }
+
 // ## People
 
 // A row comes and goes with its account, which may be an invitation that someone else makes.
