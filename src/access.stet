@@ -150,6 +150,18 @@ pub fn sale_and_partner(db: State, user: User, id: Str) -> (Sale, Text, Contact)
         or (user.id == listing.seller_id and other_id == row.owner))
   }
 
+  // The sale is the one that was saved, and the details are the other person's.
+  claim if result is some((sale, other_id, contact)) {
+    state.held_in(db.sales.row(id)) == sale
+      and state.held_in(db.contacts.row(other_id)) == contact
+      and has_contact(db, other_id)
+  }
+
+  // Both of them get it, whatever has happened to the listing since.
+  claim if partner_of(db, user, id) is some(other_id) and has_contact(db, other_id) {
+    result is not none
+  }
+
   stored_sale = try db.sales.get(id)
   (buyer_id, seller_id) = (stored_sale.owner, try db.listings.get(id)?.seller_id)
   if user.id != buyer_id and user.id != seller_id { return none }
@@ -159,4 +171,16 @@ pub fn sale_and_partner(db: State, user: User, id: Str) -> (Sale, Text, Contact)
   sale = try stored_sale.read(private_rows.read_as(buyer_id))
   contact = try stored_contact.read(private_rows.read_as(partner_id))
   (sale, partner_id, contact)
+}
+
+// The other person in a listing's sale, or none if the user isn't in it.
+pub spec fn partner_of(db: State, user: User, id: Str) -> Text? {
+  buyer_id = try db.sales.row(id)?.owner
+  seller_id = try db.listings.row(id)?.seller_id
+  if user.id == buyer_id { seller_id } else if user.id == seller_id { buyer_id } else { none }
+}
+
+// Each account is given this row when it's made, and the rules keep it for as long as the account.
+pub spec fn has_contact(db: State, user_id: Str) -> Bool {
+  db.contacts.row(user_id)?.owner == user_id
 }

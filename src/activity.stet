@@ -17,6 +17,8 @@ pub data OwnListing {
 }
 
 export query my_listings(user: User, db: State) -> List<OwnListing> {
+  claim succeeds and every own in result { deals.is_right_deal(db, user, own.item.id, own.deal) }
+
   db.listings.all_with_key(it => it.seller, user.id).map(row => {
     (id, listing) = (row.key(), row.value())
     OwnListing {
@@ -40,6 +42,9 @@ pub data Attempt {
 }
 
 export query my_offers(user: User, db: State) -> List<Attempt> {
+  claim succeeds
+    and every attempt in result { deals.is_right_deal(db, user, attempt.item.id, attempt.deal) }
+
   var attempts = List<Attempt>()
   for (_, id, try_number) in db.offers.all().under(user.id).keys() {
     if try_number == 1 and attempt_on(db, user, id) is some(attempt) { attempts.push(attempt) }

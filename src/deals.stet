@@ -19,6 +19,8 @@ pub data Deal {
 
 // Returns none unless the user bought or sold this listing's item.
 pub fn find(db: State, user: User, id: Str) -> Deal? {
+  claim is_right_deal(db, user, id, result)
+
   (sale, partner_id, contact) = try access.sale_and_partner(db, user, id)
   name = account.name_of(db, partner_id)
   Deal {
@@ -29,4 +31,19 @@ pub fn find(db: State, user: User, id: Str) -> Deal? {
     sold_at: sale.sold_at,
     partner: Partner { name, email: contact.email, phone: contact.phone, note: contact.note },
   }
+}
+
+// What a reply has to say about a listing's sale. The buyer and the seller get the saved figures
+// and each other's details, and anyone else gets none.
+pub spec fn is_right_deal(db: State, user: User, id: Str, shown: Deal?) -> Bool {
+  partner_id = access.partner_of(db, user, id) else return shown is none
+  deal = shown else return not access.has_contact(db, partner_id)
+  state.held_in(db.sales.row(id)) is some(sale)
+    and (deal.lowest, deal.offer, deal.price) == (sale.lowest, sale.offer, sale.price)
+    and deal.is_buyer == (db.sales.row(id)?.owner == user.id)
+    and state.held_in(db.contacts.row(partner_id)) is some(contact)
+    and deal.partner.name == (db.names.row(partner_id) else "")
+    and deal.partner.email == contact.email
+    and deal.partner.phone == contact.phone
+    and deal.partner.note == contact.note
 }

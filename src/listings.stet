@@ -28,6 +28,12 @@ pub data ListingPage {
 }
 
 export query get(user: User?, db: State, id: Text) -> ListingPage by anyone {
+  claim if succeeds and user is some(member) {
+    deals.is_right_deal(db, member, id, if result.viewer is :in_deal(deal) { deal } else { none })
+  }
+
+  claim if succeeds and user is none { result.viewer is :visitor }
+
   listing = access.listing_to_read(db, user, id)
   var page = ListingPage {
     item: listing.item(id),
