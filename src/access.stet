@@ -27,9 +27,28 @@ pub fn is_moderator(user: User) -> Bool { user.role >= Role.moderator.rank() }
 // Who is reading. The route for photos isn't an export, so it has no User to pass.
 pub data Asker { id: Text, rank: Int }
 
-pub fn Asker.new(user: User) -> Asker { Asker { id: user.id, rank: user.role } }
+pub fn Asker.new(user: User) -> Asker {
+  claim result.id == user.id and result.rank == user.role
+
+  Asker { id: user.id, rank: user.role }
+}
+
+// Who can read a listing, as NOTES.md has it. This doesn't call `Listing.status`, or a mistake
+// there would change the rule too.
+pub spec fn is_readable(db: State, asker: Asker?, id: Str, listing: Listing) -> Bool {
+  is_down = listing.takedown is not none
+  is_public = not is_down and listing.stage != :withdrawn
+  member = asker else return is_public
+  is_public
+    or member.id == listing.seller_id
+    or member.rank >= Role.moderator.rank()
+    or (is_down and db.sales.row(id)?.owner == member.id)
+    or (not is_down and db.offers.count_in(:under((member.id, id))) > 0)
+}
 
 pub fn may_read(db: State, asker: Asker?, id: Str, listing: Listing) -> Bool {
+  claim result == is_readable(db, asker, id, listing)
+
   if listing.status() is :on_sale | :sold { return true }
   member = asker else return false
   if member.id == listing.seller_id or member.rank >= Role.moderator.rank() { return true }
@@ -47,6 +66,16 @@ pub fn listing_to_read(db: State, user: User?, id: Str) -> Listing {
 }
 
 pub fn photo(db: State, asker: Asker?, id: Str, photo_id: Str) -> SavedFile? {
+  // A photo goes to whoever can read its listing, and to nobody else.
+  claim (result is not none)
+    == (db.listings.row(id) is some(saved)
+      and is_readable(db, asker, id, saved)
+      and saved.photos.any(it => it.id == photo_id))
+  claim if result is some(file) {
+    db.listings.row(id) is some(saved)
+      and saved.photos.any(it => it.id == photo_id and it.file == file)
+  }
+
   listing = try db.listings.get(id)
   if not may_read(db, asker, id, listing) { return none }
   listing.photos.first_where(it => it.id == photo_id)?.file

@@ -18,6 +18,7 @@ pub data OwnListing {
 
 export query my_listings(user: User, db: State) -> List<OwnListing> {
   claim succeeds and every own in result { deals.is_right_deal(db, user, own.item.id, own.deal) }
+  claim succeeds and every own in result { db.listings.row(own.item.id)?.seller_id == user.id }
 
   db.listings.all_with_key(it => it.seller, user.id).map(row => {
     (id, listing) = (row.key(), row.value())
@@ -44,6 +45,11 @@ pub data Attempt {
 export query my_offers(user: User, db: State) -> List<Attempt> {
   claim succeeds
     and every attempt in result { deals.is_right_deal(db, user, attempt.item.id, attempt.deal) }
+  claim succeeds and every attempt in result {
+    db.listings.row(attempt.item.id) is some(listing)
+      and access.is_readable(db, access.Asker(user), attempt.item.id, listing)
+      and attempt.item == listing.item(attempt.item.id)
+  }
 
   var attempts = List<Attempt>()
   for (_, id, try_number) in db.offers.all().under(user.id).keys() {

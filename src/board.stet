@@ -27,6 +27,8 @@ const page_size = 24
 const max_search_bytes = 200
 
 export query browse(db: State, search: Search) -> Results by anyone {
+  claim succeeds and every card in result.cards { is_for_sale(db, card.item) }
+
   var found = matching_cards(db, search)
   match search.order {
     :newest => {}
@@ -40,8 +42,14 @@ export query browse(db: State, search: Search) -> Results by anyone {
   Results { cards, total: found.size, page, page_count }
 }
 
+spec fn is_for_sale(db: State, item: Item) -> Bool {
+  db.listings.row(item.id) is some(listing) and listing.is_open() and item == listing.item(item.id)
+}
+
 // The newest come first.
 fn matching_cards(db: State, search: Search) -> List<Card> {
+  claim every card in result { is_for_sale(db, card.item) }
+
   words = text_search.fold(search.words.first_bytes(max_search_bytes))
   var cards = List<Card>()
   for row in db.listings.all_by(it => it.open).reversed() {

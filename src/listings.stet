@@ -28,6 +28,17 @@ pub data ListingPage {
 }
 
 export query get(user: User?, db: State, id: Text) -> ListingPage by anyone {
+  claim succeeds
+    == (db.listings.row(id) is some(saved)
+      and access.is_readable(db, user.map(member => access.Asker(member)), id, saved))
+  claim if succeeds { db.listings.row(id)?.item(id) == result.item }
+
+  // What a moderator has taken down never reaches a visitor, or a member who has no part in it.
+  claim if succeeds and db.listings.row(id) is some(saved) and saved.takedown is not none {
+    user is some(member)
+      and (member.role > 0 or member.id == saved.seller_id or db.sales.row(id)?.owner == member.id)
+  }
+
   claim if succeeds and user is some(member) {
     deals.is_right_deal(db, member, id, if result.viewer is :in_deal(deal) { deal } else { none })
   }

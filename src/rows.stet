@@ -52,6 +52,10 @@ pub fn Listing.is_open(self) -> Bool {
 }
 
 pub fn Listing.item(self, id: Str) -> Item {
+  // The claims about replies call this too, so none of those would notice a mistake in it.
+  claim result.id == id and result.details == @details
+  claim result.photo_ids == @photos.map(photo => copy photo.id)
+
   Item { id, details: @details, photo_ids: @photos.map(photo => copy photo.id) }
 }
 
