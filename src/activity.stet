@@ -20,8 +20,7 @@ export query my_listings(user: User, db: State) -> List<OwnListing> {
   claim succeeds and every own in result { deals.is_right_deal(db, user, own.item.id, own.deal) }
   claim succeeds and every own in result { db.listings.row(own.item.id)?.seller_id == user.id }
 
-  db.listings.all_with_key(it => it.seller, user.id).map(row => {
-    (id, listing) = (row.key(), row.value())
+  db.listings.all_with_key(it => it.seller, user.id).to_list().map(((id, listing)) => {
     OwnListing {
       item: listing.item(id),
       listed_at: listing.listed_at,
@@ -51,16 +50,18 @@ export query my_offers(user: User, db: State) -> List<Attempt> {
       and attempt.item == listing.item(attempt.item.id)
   }
 
-  var attempts = List<Attempt>()
-  for (_, id, try_number) in db.offers.all().under(user.id).keys() {
-    if try_number == 1 and attempt_on(db, user, id) is some(attempt) { attempts.push(attempt) }
-  }
+  found_only(ids_offered_on(db, user).map(id => attempt_on(db, user, id)))
+}
 
-  attempts
+// This is kept apart from the State, since secrecy.stet can't follow a `filter_map` that reads it.
+fn found_only(attempts: [Attempt?]) -> List<Attempt> { attempts.filter_map(attempt => attempt) }
+
+pub fn ids_offered_on(db: State, user: User) -> List<Text> {
+  db.offers.all().under(user.id).keys().filter(key => key.2 == 1).map(key => copy key.1)
 }
 
 // Returns none if a takedown has hidden the listing from them.
-fn attempt_on(db: State, user: User, id: Str) -> Attempt? {
+pub fn attempt_on(db: State, user: User, id: Str) -> Attempt? {
   listing = try db.listings.get(id)
   if not access.may_read(db, access.Asker(user), id, listing) { return none }
   offers = access.own_offers(db, user, id)

@@ -1,12 +1,18 @@
-// Proofs that a lowest price stays hidden. Nothing calls these functions. Each makes a call with
-// one lowest price and again with another, and `stet prove` shows that the caller can't tell which.
+// Proofs that the secrets stay hidden. Nothing calls these functions. Each makes a call with one
+// value of a secret and again with another, and `stet prove` shows that the caller can't tell
+// which.
 import calls { Seen }
 import server/backend { Tx, User }
 import server/private_rows { Private }
 import ../share/catalog { Item }
 import ../share/pricing { Price }
+import ./access
+import ./activity
+import ./board
 import ./listings
 import ./offers
+import ./rows { Contact, Sale }
+import ./selling
 import ./state { State }
 
 // A failure could give a secret away too, so it's compared as well.
@@ -16,22 +22,103 @@ fn outcome<T, E>(call: fn() -> T fails E) -> Outcome<T, E> {
   :replied(call() catch failure { return :failed(failure) })
 }
 
-// No listing's page depends on someone else's lowest price.
-pub fn listing_hides_lowest_price(
+// A private row, and another value that it might have held. Changing one doesn't alter what's
+// hidden from whom, so a proof about one covers any number of them.
+pub type Secret =
+  | lowest_price(listing_id: Text, other: Price)
+  | sale(listing_id: Text, other: Sale)
+  | contact(member_id: Text, other: Contact)
+
+// A role makes no difference, so these are hidden from moderators and admins too.
+spec fn is_hidden(db: State, user: User?, secret: Secret) -> Bool {
+  member = user else return true
+  match secret {
+    :lowest_price(id, _) => db.lowest_prices.row(id)?.owner != member.id
+    :sale(id, _) => access.partner_of(db, member, id) is none
+    :contact(owner_id, _) => owner_id != member.id
+      and every id: Text { access.partner_of(db, member, id) != owner_id }
+  }
+}
+
+fn change_secret(edit db: State, secret: Secret) {
+  match secret {
+    :lowest_price(id, other) => if db.lowest_prices.get(id) is some(row) {
+      db.lowest_prices.put(id, Private(row.owner, other))
+    }
+    :sale(id, other) => if db.sales.get(id) is some(row) {
+      db.sales.put(id, Private(row.owner, other))
+    }
+    :contact(id, other) => if db.contacts.get(id) is some(row) {
+      db.contacts.put(id, Private(row.owner, other))
+    }
+  }
+}
+
+pub fn listing_hides_secrets(
   edit db: State,
   user: User?,
-  viewed_id: Text,
   id: Text,
-  other_lowest: Price,
+  secret: Secret,
 ) -> ProofOnly<Bool> fails nothing {
+  proved require is_hidden(db, user, secret)
   claim result
 
-  seller_id = db.lowest_prices.get(id)?.owner else return proof_only(true)
-  if user?.id == seller_id { return proof_only(true) }
+  first = outcome(() => listings.get(user, db, id))
+  change_secret(edit db, secret)
+  second = outcome(() => listings.get(user, db, id))
+  proof_only(identical(first, second))
+}
 
-  first = outcome(() => listings.get(user, db, viewed_id))
-  db.lowest_prices.put(id, Private(seller_id, other_lowest))
-  second = outcome(() => listings.get(user, db, viewed_id))
+// The board is the same for everyone, so no secret at all may affect it.
+pub fn board_hides_secrets(edit db: State, search: board.Search, secret: Secret) -> ProofOnly<Bool>
+    fails nothing {
+  claim result
+
+  first = outcome(() => board.browse(db, search))
+  change_secret(edit db, secret)
+  second = outcome(() => board.browse(db, search))
+  proof_only(identical(first, second))
+}
+
+pub fn my_offers_hide_secrets(edit db: State, user: User, secret: Secret) -> ProofOnly<Bool>
+    fails nothing {
+  proved require is_hidden(db, user, secret)
+  claim result
+
+  first = outcome(() => activity.my_offers(user, db))
+  change_secret(edit db, secret)
+  prove identical(activity.ids_offered_on(old db, user), activity.ids_offered_on(db, user))
+  prove every id: Text {
+    identical(activity.attempt_on(old db, user, id), activity.attempt_on(db, user, id))
+  }
+
+  second = outcome(() => activity.my_offers(user, db))
+  proof_only(identical(first, second))
+}
+
+pub fn my_listings_hide_secrets(edit db: State, user: User, secret: Secret) -> ProofOnly<Bool>
+    fails nothing {
+  proved require is_hidden(db, user, secret)
+  claim result
+
+  first = outcome(() => activity.my_listings(user, db))
+  change_secret(edit db, secret)
+  second = outcome(() => activity.my_listings(user, db))
+  proof_only(identical(first, second))
+}
+
+pub fn edit_form_hides_secrets(
+  edit db: State,
+  user: User,
+  id: Text,
+  secret: Secret,
+) -> ProofOnly<Bool> fails nothing {
+  proved require is_hidden(db, user, secret)
+  claim result
+
+  first = outcome(() => selling.terms_of(user, db, id))
+  change_secret(edit db, secret)
+  second = outcome(() => selling.terms_of(user, db, id))
   proof_only(identical(first, second))
 }
 
