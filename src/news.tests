@@ -1,8 +1,11 @@
+import calls { Edit }
 import server/scenarios { checkpoint, last_as_reply, wait }
 import ./account { joined, signed_in }
+import ./contacts { Extras }
 import ./main { play }
 import ./moderation
 import ./offers { offer_on }
+import ./reports
 import ./selling { list_item }
 
 test "a seller is mailed about a sale and a takedown, but not a refusal" with scenarios {
@@ -20,5 +23,37 @@ test "a seller is mailed about a sale and a takedown, but not a refusal" with sc
     signed_in("admin").send(Server.moderation.take_down(lamp, "Spam"))
     wait(1m)
     expect last_as_reply(since.outgoing_calls(to_ann)).contains("Your listing was taken down: Lamp")
+  })
+}
+
+test "a seller's mail has a title and a link, and no figures or contact details" with scenarios {
+  play(() => {
+    (ann, bo, cy, admin) = (joined("ann"), joined("bo"), joined("cy"), signed_in("admin"))
+    extras =
+      Edit.of(Extras { phone: "", note: "" }, Extras { phone: "555 0101", note: "Ring twice" })
+    for party in [copy ann, copy bo] { _ = party.send(Server.contacts.update(extras)) }
+    (lamp, since) = (list_item(ann, "Lamp", asking: 91.13, lowest: 61.13), checkpoint())
+    expect cy.send(offer_on(lamp, 51.13)) is :refused
+    cy.send(Server.reports.send(lamp, "It's stolen"))
+    expect bo.send(offer_on(lamp, 81.13)) == :bought(71.13)
+    wait(1m)
+    admin.send(Server.moderation.take_down(lamp, "It was recalled"))
+    wait(1m)
+
+    // This is the mail to everyone, and the whole of each body, so nothing can be added unnoticed.
+    sent = since.outgoing_calls("MAIL")
+    link: Text = "https://app.example/listings/{lamp}"
+    expect sent.map(it => it.header("To")) == ["ann@example.com", "ann@example.com"]
+    expect sent.map(it => it.header("Subject"))
+      == ["Your item has sold", "Your listing was taken down"]
+    expect sent.map(it => it.body.replace("\r\n", "\n")) == [
+      "Your item has sold: Lamp\n\nSign in to see the price, and how to reach the buyer:\n{link}\n",
+      "Your listing was taken down: Lamp\n\nSign in to see the moderator's reason:\n{link}\n",
+    ]
+
+    // A header such as Reply-To could carry one too. Every figure above ends in 1.13.
+    for secret in ["1.13", "555 0101", "Ring twice", "bo@example", "cy@example", "admin@example"] {
+      expect not sent.any(it => it.contains(secret))
+    }
   })
 }
