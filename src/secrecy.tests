@@ -44,6 +44,26 @@ test "a refused buyer can't tell whether they missed by a cent or by a mile" {
   })
 }
 
+test "a refused buyer can't tell how close they came once the item has sold" {
+  set_time_limit(5m)
+  two_worlds.run(play, worlds => {
+    (ann, bo) = (joined("ann"), invited("bo").0)
+    (lamp, outsiders) = (list_item(ann, "Lamp"), [copy bo, signed_in("admin")])
+    _ = worlds.secretly_either(
+      owner: ann,
+      outsiders: outsiders,
+      () => ann.post_call(set_lowest(lamp, 50.01)),
+      () => ann.post_call(set_lowest(lamp, 90)),
+    )
+
+    expect bo.send(offer_on(lamp, 50)) is :refused
+    expect joined("cy").send(offer_on(lamp, 95)) is :bought(_)
+    expect bo.send(offer_on(lamp, 75)) fails _
+    bo.send(Server.reports.send(lamp, "Too dear"))  // so that it's in the admin's queue
+    try_uploads(outsiders, lamp)
+  })
+}
+
 test "nobody else can tell how much was offered, whether it was refused or bought the item" {
   set_time_limit(5m)
   is_sale = each(false, true)
