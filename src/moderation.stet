@@ -17,6 +17,9 @@ pub fn notice_for(id: Str, listing: rows.Listing) -> TakedownNotice? {
 // This goes by the id, and not by what the moderator saw, or a seller could stay on the board by
 // editing. If two moderators act at once, the first one's reason stands.
 export mutation take_down(staff: Staff, edit db: State, edit tx: Tx, id: Text, reason: Reason) {
+  claim succeeds == (old db).listings.has(id)
+  claim if succeeds { db.listings.row(id)?.takedown is not none }
+
   var listing = access.listing_to_moderate(db, staff, id)
   if listing.takedown is not none { return }
   listing.takedown = Takedown { moderator_id: tx.user_id, reason, at: tx.now }

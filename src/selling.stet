@@ -12,6 +12,11 @@ import ./state { State }
 pub data Terms { details: Details, lowest: Price }
 
 export mutation create(user: User, edit db: State, edit tx: Tx, terms: Terms) -> Text {
+  claim succeeds == (terms.lowest <= terms.details.asking)
+  claim if succeeds {
+    has_terms(db, result, terms) and db.listings.row(result)?.is_open() == true
+  }
+
   check_prices(terms)
   id = tx.new_id()
   db.listings.insert(id, Listing { seller_id: user.id, details: terms.details, listed_at: tx.now })
@@ -20,6 +25,8 @@ export mutation create(user: User, edit db: State, edit tx: Tx, terms: Terms) ->
 }
 
 export query terms_of(user: User, db: State, id: Text) -> Terms {
+  claim if succeeds { has_terms(db, id, result) }
+
   listing = access.listing_to_change(db, user, id)
   lowest = access.lowest_price(db, user, id) else panic("every listing has a lowest price")
   Terms { details: listing.details, lowest }
@@ -27,6 +34,8 @@ export query terms_of(user: User, db: State, id: Text) -> Terms {
 
 // A listing has no time of last edit, which would tell buyers when the lowest price had moved.
 export mutation update(user: User, edit db: State, id: Text, change: Edit<Terms>) -> Terms {
+  claim if succeeds { has_terms(db, id, result) }
+
   listing = access.listing_to_change(db, user, id)
   terms = change.over(terms_of(user, db, id))
   check_prices(terms)
@@ -36,6 +45,8 @@ export mutation update(user: User, edit db: State, id: Text, change: Edit<Terms>
 }
 
 export mutation set_withdrawn(user: User, edit db: State, id: Text, is_withdrawn: Bool) {
+  claim if succeeds { db.listings.row(id)?.is_open() == (not is_withdrawn) }
+
   var listing = access.listing_to_change(db, user, id)
   listing.stage = if is_withdrawn { :withdrawn } else { :on_sale }
   db.listings.put(id, listing)
@@ -45,4 +56,10 @@ fn check_prices(terms: Terms) {
   if terms.lowest > terms.details.asking {
     fail calls.invalid("Your lowest price can't be above your asking price.", field: "lowest")
   }
+}
+
+// The rules protect the lowest price that's saved, which only helps if it's the one that was meant.
+spec fn has_terms(db: State, id: Str, terms: Terms) -> Bool {
+  db.listings.row(id)?.details == terms.details
+    and state.held_in(db.lowest_prices.row(id)) == terms.lowest
 }
