@@ -12,7 +12,7 @@ import ./activity
 
 with scenarios
 
-fn put_back_call(reader: TestClient, id: Str) -> calls.ExportCall<()> {
+pub fn put_back_call(reader: TestClient, id: Str) -> calls.ExportCall<()> {
   notice = reader.send(Server.listings.get(id)).takedown else panic("it isn't down")
   Server.moderation.put_back(Seen.of(notice))
 }

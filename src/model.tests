@@ -1,0 +1,186 @@
+// Plays generated steps on the real server and on a plain model of NOTES.md, and compares what
+// everyone is shown after each. It covers what the proofs leave out: that no call panics, that no
+// list misses a row, and that the route for photos knows who is asking.
+import calls { Seen }
+import server/scenarios { TestClient, anonymous, kill, start }
+import ../share/pricing { Price }
+import ./account { joined, signed_in }
+import ./activity
+import ./board { Search }
+import ./listings
+import ./main { play }
+import ./moderation { put_back_call }
+import ./offers
+import ./people { invited }
+import ./photos { add_photo }
+import ./selling { change_terms, list_item, terms_for }
+
+// Ann sells the lamp. Between them, they've got their accounts in each of the three ways.
+type Person = ann | bo | cy | admin | visitor
+
+// She asks $100.
+table Amount | price: Price {
+  cent       | 0.01
+  just_under | 59.99
+  sixty      | 60
+  odd        | 75.55
+  too_much   | 100.01
+}
+
+type Step =
+  | offer(Person, Amount)
+  | set_lowest(Amount)
+  | set_withdrawn(Bool)
+  | set_down(Bool)
+  | crash
+
+type Steps = List<Step> where it.size <= 12
+
+data Lamp {
+  lowest: Price = 60,
+  is_withdrawn: Bool = false,
+  is_down: Bool = false,
+  tries: List<(Person, Price)> = [],
+  buyer: Person? = none,
+  cents_paid: Int = 0,
+}
+
+fn Lamp.offers_by(self, person: Person) -> List<Price> {
+  @tries.filter(it => it.0 == person).map(it => it.1)
+}
+
+fn Lamp.may_change(self) -> Bool { @buyer is none and not @is_down }
+fn Lamp.is_for_sale(self) -> Bool { @may_change() and not @is_withdrawn }
+
+fn Lamp.is_shown_to(self, person: Person) -> Bool {
+  if person is :ann | :admin { return true }
+  if @is_down { return @buyer == person }
+  not @is_withdrawn or not @offers_by(person).is_empty()
+}
+
+fn compare_with_model(steps: [Step]) {
+  (ann, admin) = (joined("ann"), signed_in("admin"))
+  clients = [copy ann, joined("bo"), invited("cy").0, copy admin, anonymous()]
+  id = list_item(ann, "Lamp", asking: 100, lowest: 60)
+  add_photo(ann, id)
+  item = ann.send(Server.listings.get(id)).item
+  var lamp = Lamp {}
+  for step in steps {
+    match step {
+      :offer(person, amount) => {
+        answer: offers.Answer? = clients[Int(person)].send(
+          Server.offers.make(Seen.of(item), amount.price)
+        ) catch e {
+          expect e.kind is :forbidden | :invalid | :signed_out
+          none
+        }
+
+        compare_answer(edit lamp, person, amount.price, answer)
+      }
+      :set_lowest(amount) => {
+        terms = terms_for("Lamp", lowest: amount.price)
+        if lamp.may_change() and amount.price <= 100 {
+          change_terms(ann, id, terms)
+          lamp.lowest = amount.price
+        } else {
+          expect change_terms(ann, id, terms) fails e and e.kind is :forbidden | :invalid
+        }
+      }
+      :set_withdrawn(is_withdrawn) => {
+        reply = ann.post_call(Server.selling.set_withdrawn(id, is_withdrawn))
+        expect (reply.status() == 200) == lamp.may_change()
+        if lamp.may_change() { lamp.is_withdrawn = is_withdrawn }
+      }
+      :set_down(is_down) => {
+        if is_down { admin.send(Server.moderation.take_down(id, "Spam")) }
+        if lamp.is_down and not is_down { admin.send(put_back_call(admin, id)) }
+        lamp.is_down = is_down
+      }
+      :crash => {
+        kill()
+        start([])
+      }
+    }
+
+    expect anonymous().send(Server.board.browse(Search {})).cards.is_empty() != lamp.is_for_sale()
+    for person in Person.all {
+      compare_screens(lamp, person, clients[Int(person)], id, item.photo_ids[0])
+    }
+  }
+}
+
+// `answer` is none if the offer was sent back.
+fn compare_answer(edit lamp: Lamp, person: Person, amount: Price, answer: offers.Answer?) {
+  has_try = person is not :ann | :visitor and lamp.offers_by(person).size < 3
+  if not (has_try and lamp.is_for_sale() and amount <= 100) {
+    expect answer is none
+    return
+  }
+
+  lamp.tries.push((person, amount))
+  if amount < lamp.lowest {
+    expect answer is some(:refused)
+    return
+  }
+
+  lamp.buyer = person
+  lamp.cents_paid = (lamp.lowest.units + amount.units) / 2
+  expect answer is some(:bought(price)) and price.units == lamp.cents_paid
+}
+
+fn compare_screens(lamp: Lamp, person: Person, client: TestClient, id: Str, photo_id: Str) {
+  (is_shown, offered) = (lamp.is_shown_to(person), lamp.offers_by(person))
+  expect client.get("/photos/{id}/{photo_id}").status() == if is_shown { 200 } else { 404 }
+  if person is not :visitor {
+    listed = client.send(Server.activity.my_offers())
+    expect listed.size == if is_shown and not offered.is_empty() { 1 } else { 0 }
+    expect listed.all(it => it.tries_used == offered.size and it.last_offer == offered.last())
+    own = client.send(Server.activity.my_listings())
+    expect own.size == if person is :ann { 1 } else { 0 }
+    expect own.all(it => it.facts.lowest == lamp.lowest)
+  }
+
+  if not is_shown {
+    expect client.send(Server.listings.get(id)) fails e and e.kind is :not_found
+    return
+  }
+
+  page = client.send(Server.listings.get(id))
+  expect page.my_offers == offered and (page.takedown is not none) == lamp.is_down
+  if lamp.buyer is some(buyer) and (person is :ann or person == buyer) {
+    partner = if person is :ann { buyer } else { Person.ann }
+    expect page.viewer is :in_deal(deal)
+      and deal.price.units == lamp.cents_paid
+      and deal.partner.email == "{partner.name}@example.com"
+  } else {
+    expect page.viewer is not :in_deal(_)
+  }
+}
+
+test "the server agrees with a plain model of a listing" (steps: Steps) with scenarios {
+  set_time_limit(5m)
+  play(() => compare_with_model(steps))
+}
+
+// Generated steps seldom get this far.
+test "it agrees with the model through a listing's whole life" with scenarios {
+  play(() => compare_with_model([
+    :offer(:bo, :cent),
+    :set_withdrawn(true),
+    :set_down(true),
+    :set_withdrawn(false),
+    :set_down(false),
+    :set_withdrawn(false),
+    :offer(:bo, :too_much),
+    :offer(:bo, :just_under),
+    :set_lowest(:odd),
+    :offer(:bo, :sixty),
+    :set_lowest(:sixty),
+    :offer(:bo, :odd),
+    :offer(each(:cy, :admin), :odd),
+    :crash,
+    :set_lowest(:cent),
+    :set_down(true),
+    :set_down(false),
+  ]))
+}
