@@ -5,6 +5,7 @@
 - **Is the lowest price still hidden from the person who buys?** It can't be, since their offer and the price give it away to within a cent. So the buyer and the seller are both shown all three figures, and sellers are told so before they list.
 - **Is a buyer a person or an account?** Tries are counted by account, and an account takes a confirmed email address. Someone with two addresses gets six tries.
 - **May a seller see refused offers?** Here they see how many there were, but not whose or how much.
+- **May a moderator handle reports of their own listing?** Here they can, so they see who reported it, and can dismiss the reports.
 
 ## Rules that must always hold
 
@@ -22,10 +23,11 @@
 
 ### Offers and sales
 - Nobody gets more than three tries at one listing, and a try is never given back.
-- An item is sold only once. When two good offers arrive together, exactly one buys it.
-- A sale is final. Neither its figures nor the description of what was sold can change.
+- An item is sold only once, and is only marked sold by its sale. When two good offers arrive together, exactly one buys it.
+- A sale is final. Its figures, the lowest price and the description of what was sold can't change.
 - Nobody makes an offer in someone else's name, on their own item, or on one that's sold, withdrawn or taken down.
 - Nobody buys an item whose listing has changed since they saw it.
+- A valid offer is always answered, and the answer is what was saved.
 - An offer that's sent twice by a bad connection counts once.
 
 ### Secrets
@@ -34,20 +36,20 @@
 - Only its buyer sees a refused offer.
 - Only the two people in a sale see its figures and each other's contact details.
 - Only moderators see reports, and who made them.
+- Mail has no figures or contact details.
 
 ### Listings and people
-- Only its seller can change a listing, its photos or its lowest price.
-- Only a moderator can take a listing down or put it back.
-- Nobody can edit someone else's contact details.
+- Only its seller can change a listing, its photos or its lowest price, and not while it's taken down.
+- Only a moderator can take a listing down or put it back. They can't put their own back if another moderator took it down.
+- Nobody can edit someone else's contact details, and they're only removed with their account.
 
 ## Other rules
 - Prices are in US dollars, from $0.01 to $1,000,000.
 - A seller may change either price until the item sells. Buyers aren't told that a lowest price has changed, and get no new tries.
 - An offer that comes too late, or that's sent back for a mistake, costs no try.
 - A withdrawn listing can still be read by its seller, by moderators and by people who made an offer on it. Its seller can put it back on sale.
-- A listing that's taken down can be read only by its seller, its buyer and moderators, who all see the reason. It can't be edited, and it leaves other buyers' lists of offers. If it had sold, the sale stands.
+- A listing that's taken down can be read only by its seller, its buyer and moderators, who all see the reason. It leaves other buyers' lists of offers. If it had sold, the sale stands.
 - Disabling a member takes down all that they have for sale. A moderator can put each listing back once the member is enabled again.
-- A moderator can't put their own listing back if another moderator took it down.
 - A member has one report for each listing, and a second replaces it. Reports go when they're dismissed, or when the listing is taken down.
 - A listing has up to six photos, which are shown to whoever can read it. A member can store up to 3,000 photos, or 500 MB.
 - A seller is emailed a link when their item sells or is taken down.

@@ -8,25 +8,46 @@ A classifieds board with no haggling. A seller sets a public asking price and a 
 It needs Node 22.15 or later, and some tests need Chromium. It also starts with no settings, and then has no admin. Anyone can join, with a code that's mailed to them, or printed in the log if no mail is set up. The admin makes moderators under People, in the account menu. Admins can demote or disable each other.
 
 ## What's proved
-For every change that the server can make, taking Stet's store on trust:
+For every change that the server can make:
 - An offer that reaches the lowest price buys the item, and no other does.
 - The price is the midpoint, rounded down to a cent. It's never under the lowest price, or over the offer or the asking price.
-- An item is sold at most once. After that, neither the sale nor the listing changes, except by a takedown.
-- An account has at most three tries at a listing. Every answer costs one, and none is given back.
+- An item is sold at most once, and is only marked sold by its sale. After that, the sale, the lowest price and the listing don't change, except that it can be taken down and put back.
+- An account has at most three tries at a listing, and none is given back.
 - Nobody offers in another's name, on their own item, or on one that's sold, withdrawn or taken down.
-- Only its seller can edit a listing or its lowest price, and only a moderator can take one down or put it back.
+- Only its seller can edit a listing or its lowest price, and not while it's taken down. A lowest price is never above its asking price.
+- Only a moderator can take a listing down or put it back, and its seller can't undo another moderator's takedown.
 - Nobody can edit another's contact details, or make a report in their name.
 
-About secrets:
+About making an offer:
+- It's answered exactly when the item is someone else's and for sale, the buyer has a try left, the amount is within the asking price, and the details and photos are still those that they saw. Any other is sent back, and changes nothing.
+- Every answer costs one try. "Bought" gives the price of the sale that was saved for that buyer, and "refused" means that the offer was too low and nothing was sold.
 - An offer that's too low gets the same reply however far it missed by.
-- What's sent for a listing's screen doesn't depend on the lowest price that someone else has saved. The sale has its own copy of that figure, and the function that opens a sale and its contact details does so only for the buyer and the seller.
+
+About what people are sent:
+- A listing and its photos go to just those whom NOTES.md lets read it. The board has only what's for sale, My listings only your own, and My offers only listings that you may read.
+- Wherever their listing is shown, the buyer and the seller get the sale's saved figures and each other's contact details, provided that the other has a row of those. Nobody else gets any.
+- A listing's screen, its edit form, the board, My offers and My listings don't depend on another seller's lowest price, on any figure in a sale that you aren't in, or on the contact details of someone you have no sale with. That includes their refusals, and holds for moderators too.
+
+A new listing is saved as it was sent, an edit replies with what it saved, and withdrawing or taking down a listing closes it.
+
+### Where the proofs stop
+- They take Stet's store and sign-in on trust, and the rules about changes say nothing of rows that another release saved.
+- They're about calls that return. One that panics saves nothing and gets a 500.
+- They end at the server's reply, and for a photo, at the function that picks the file.
+- A new query isn't covered by the proofs about secrets until it's added to src/secrecy.stet. How long a reply takes isn't checked at all.
+
+## What's checked at run time
+A change that breaks one of these rules isn't saved:
+- Contact details are only removed with their account, as when an invitation is withdrawn.
+- Only staff can set someone else's name.
 
 ## What's only tested
-- That no other route gives away a lowest price, an offer, a sale's price, a phone number or a report. How long a reply takes isn't checked.
-- That an allowed call isn't turned away, and that a listing is saved as it was typed.
+- That no other route gives away a lowest price, a sale's price or contact details, and that none at all gives away a refused offer or a report.
+- That mail about a listing goes only to its seller, and has no figures or contact details.
+- That an offer doesn't panic, that every account has contact details, that the board and the lists miss nothing, and that the route for photos knows who is asking. src/model.tests compares these with a plain model, on generated steps.
+- That other allowed calls aren't turned away, and that an edit saves what was typed.
 - Offers that race, screens that are out of date, lost replies, crashes and restarts.
-- Who can read a listing that's withdrawn or taken down.
-- Search, photos, mail, accounts, and everything that the page shows, including its totals.
+- Search, uploads, accounts, and everything that the page shows, including its totals.
 
 The page redraws each photo before it's uploaded, which drops where it was taken. The server keeps what it's sent, so a photo that's uploaded by a script keeps its metadata.
 
