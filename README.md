@@ -24,8 +24,8 @@ About making an offer:
 - An offer that's too low gets the same reply however far it missed by.
 
 About what people are sent:
-- A listing and its photos go to just those whom NOTES.md lets read it. The board has only what's for sale, My listings only your own, and My offers only listings that you may read.
-- Wherever their listing is shown, the buyer and the seller get the sale's saved figures and each other's contact details, provided that the other has a row of those. Nobody else gets any.
+- A listing's screen and its photos go to just those whom NOTES.md lets read it. The board has only what's for sale, My listings only your own, and My offers only listings that you may read.
+- On that screen and in those two lists, the buyer and the seller get the sale's saved figures and each other's contact details, provided that the other has a row of those. Nobody else gets any.
 - A listing's screen, its edit form, the board, My offers and My listings don't depend on another seller's lowest price, on any figure in a sale that you aren't in, or on the contact details of someone you have no sale with. That includes their refusals, and holds for moderators too.
 
 A new listing is saved as it was sent, an edit replies with what it saved, and withdrawing or taking down a listing closes it.
