@@ -3,6 +3,7 @@ import server/scenarios { anonymous, wait }
 import ./account { joined, signed_in }
 import ./activity { table_column }
 import ./main { play }
+import ./people { invited }
 import ./selling { list_item }
 
 with scenarios
@@ -55,5 +56,26 @@ test "neither a visitor nor its seller can report a listing" {
     reporting = Server.reports.send(list_item(ann, "Lamp"), "Ugly")
     expect ann.send(reporting) fails e and e.kind is :forbidden
     expect anonymous().send(reporting) fails e and e.kind is :signed_out
+  })
+}
+
+test "a moderator can't read or clear the reports of their own listing" {
+  play(() => {
+    ((mo, _), admin) = (invited("mo", :moderator), signed_in("admin"))
+    lamp = list_item(mo, "Lamp")
+    joined("bo").send(Server.reports.send(lamp, "Stolen"))
+    queue = admin.send(Server.reports.waiting())
+    match each("read", "dismiss", "take down") {
+      "read" => {
+        expect mo.send(Server.reports.waiting()).is_empty()
+        expect mo.send(Server.reports.waiting_count()) == 0
+      }
+      "dismiss" => {
+        expect mo.send(Server.reports.dismiss(Seen.of(queue[0]))) fails e and e.kind is :forbidden
+      }
+      else => mo.send(Server.moderation.take_down(lamp, "Back soon"))
+    }
+
+    expect queue.size == 1 and admin.send(Server.reports.waiting()) == queue
   })
 }
