@@ -167,3 +167,9 @@ fn reports_are_genuine(before: State, after: State, user_id: Str, is_moderator: 
     if report is none { is_moderator } else { reporter_id == user_id }
   })
 }
+
+fn sellers_never_clear_reports(before: State, after: State, user_id: Str) -> Bool {
+  after.reports.all_changes(before.reports, ((id, _), _, report) => {
+    report is not none or before.listings.get(id)?.seller_id != user_id
+  })
+}

@@ -98,10 +98,12 @@ test "neither a refused buyer nor an admin can tell a seller's phone number" {
   })
 }
 
-test "a seller can't tell who reported them, or why" {
+test "a seller can't tell who reported them, or why, even if they're a moderator" {
   set_time_limit(5m)
+  is_moderator = each(false, true)
   two_worlds.run(play, worlds => {
-    (ann, bo, cy) = (joined("ann"), invited("bo").0, joined("cy"))
+    ann = if is_moderator { invited("ann", :moderator).0 } else { joined("ann") }
+    (bo, cy) = (invited("bo").0, joined("cy"))
     lamp = list_item(ann, "Lamp")
     _ = worlds.secretly_either(
       owner: signed_in("admin"),

@@ -170,5 +170,11 @@ pub State is saved_state.Stored {
       reports_are_genuine(before, after, tx.user_id, is_moderator),
     )
     proved require kept_reports
+
+    kept_own_reports = tx.keeps_rule(
+      "a seller can't remove the reports of their own listing",
+      sellers_never_clear_reports(before, after, tx.user_id),
+    )
+    proved require kept_own_reports
   }
 }

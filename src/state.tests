@@ -221,3 +221,8 @@ test "a report is its sender's own, and only a moderator can remove it" {
   expect is_allowed("mo", :moderator, db => db.reports.remove(("lamp", "bo")))
   expect not is_allowed("ann", db => db.reports.remove(("lamp", "bo")))
 }
+
+test "a seller can't remove the reports of their own listing" {
+  expect broken_rule("ann", each(:moderator, :admin), db => db.reports.remove(("lamp", "bo")))
+    == "a seller can't remove the reports of their own listing"
+}
