@@ -5,7 +5,6 @@
 - **Is the lowest price still hidden from the person who buys?** It can't be, since their offer and the price give it away to within a cent. So the buyer and the seller are both shown all three figures, and sellers are told so before they list.
 - **Is a buyer a person or an account?** Tries are counted by account, and an account takes a confirmed email address. Someone with two addresses gets six tries.
 - **May a seller see refused offers?** Here they see how many there were, but not whose or how much.
-- **May a moderator handle reports of their own listing?** Here they can, so they see who reported it, and can dismiss the reports.
 
 ## Rules that must always hold
 
@@ -35,7 +34,7 @@
 - A refused buyer is never told how close they came. So they aren't told what the item later sold for, either.
 - Only its buyer sees a refused offer.
 - Only the two people in a sale see its figures and each other's contact details.
-- Only moderators see reports, and who made them.
+- Only moderators see reports, and who made them. A seller never sees or clears those of their own listing, whatever their role, so those wait for another moderator.
 - Mail has no figures or contact details.
 
 ### Listings and people
@@ -50,6 +49,6 @@
 - A withdrawn listing can still be read by its seller, by moderators and by people who made an offer on it. Its seller can put it back on sale.
 - A listing that's taken down can be read only by its seller, its buyer and moderators, who all see the reason. It leaves other buyers' lists of offers. If it had sold, the sale stands.
 - Disabling a member takes down all that they have for sale. A moderator can put each listing back once the member is enabled again.
-- A member has one report for each listing, and a second replaces it. Reports go when they're dismissed, or when the listing is taken down.
+- A member has one report for each listing, and a second replaces it. Reports go when they're dismissed, or when someone other than its seller takes the listing down.
 - A listing has up to six photos, which are shown to whoever can read it. A member can store up to 3,000 photos, or 500 MB.
 - A seller is emailed a link when their item sells or is taken down.

@@ -16,7 +16,7 @@ For every change that the server can make:
 - Nobody offers in another's name, on their own item, or on one that's sold, withdrawn or taken down.
 - Only its seller can edit a listing or its lowest price, and not while it's taken down. A lowest price is never above its asking price.
 - Only a moderator can take a listing down or put it back, and its seller can't undo another moderator's takedown.
-- Nobody can edit another's contact details, or make a report in their name.
+- Nobody can edit another's contact details, or make a report in their name. No seller can remove the reports of their own listing.
 
 About making an offer:
 - It's answered exactly when the item is someone else's and for sale, the buyer has a try left, the amount is within the asking price, and the details and photos are still those that they saw. Any other is sent back, and changes nothing.

@@ -85,6 +85,11 @@ pub fn may_report(user: User, listing: Listing) -> Bool {
   listing.seller_id != user.id and listing.takedown is none
 }
 
+// The reports of a moderator's own listing are left for another moderator to read and clear.
+pub fn may_handle_reports(db: State, moderator_id: Str, id: Str) -> Bool {
+  db.listings.get(id)?.seller_id != moderator_id
+}
+
 pub fn listing_to_moderate(db: State, _moderator: Staff, id: Str) -> Listing {
   find_listing(db, id)
 }

@@ -24,7 +24,7 @@ export mutation take_down(staff: Staff, edit db: State, edit tx: Tx, id: Text, r
   if listing.takedown is not none { return }
   listing.takedown = Takedown { moderator_id: tx.user_id, reason, at: tx.now }
   db.listings.put(id, listing)
-  _ = db.reports.remove_range(:under(id))
+  if access.may_handle_reports(db, tx.user_id, id) { _ = db.reports.remove_range(:under(id)) }
   news.tell_seller(edit tx, listing.seller_id, id, :taken_down)
 }
 

@@ -1,6 +1,6 @@
 // Members report listings, and moderators go through them.
 import calls { Seen }
-import server/backend { Now, Staff, User }
+import server/backend { Now, Staff, Tx, User }
 import ../share/catalog { Item }
 import ./access
 import ./account
@@ -20,19 +20,19 @@ export mutation send(user: User, edit db: State, now: Now, id: Text, reason: Rea
 pub data Complaint { reporter_name: Text, reason: Text, at: Moment }
 pub data Reported { item: Item, seller_name: Text, complaints: List<Complaint> }
 
-export query waiting_count(_: Staff, db: State) -> Int { reported_ids(db).size }
+export query waiting_count(staff: Staff, db: State) -> Int { reported_ids(db, staff).size }
 
 export query waiting(staff: Staff, db: State) -> List<Reported> {
-  reported_ids(db).map(id => reported(db, staff, id))
+  reported_ids(db, staff).map(id => reported(db, staff, id))
 }
 
-fn reported_ids(db: State) -> List<Text> {
+fn reported_ids(db: State, staff: Staff) -> List<Text> {
   var ids = List<Text>()
   for (id, _) in db.reports.all().keys() {
     if ids.last() != id { ids.push(id) }
   }
 
-  ids
+  ids.filter(id => access.may_handle_reports(db, staff.id, id))
 }
 
 fn reported(db: State, staff: Staff, id: Str) -> Reported {
@@ -51,8 +51,12 @@ fn reported(db: State, staff: Staff, id: Str) -> Reported {
 }
 
 // This takes what the moderator saw, so that a report which has just come isn't dismissed unread.
-export mutation dismiss(staff: Staff, edit db: State, seen: Seen<Reported>) {
+export mutation dismiss(staff: Staff, edit db: State, edit tx: Tx, seen: Seen<Reported>) {
   id = seen.value.item.id
+  if not access.may_handle_reports(db, tx.user_id, id) {
+    fail calls.forbidden("It's your own listing, so any reports of it are for another moderator.")
+  }
+
   if db.reports.count_under(id) == 0 { return }
   seen.check_unchanged(reported(db, staff, id))
   _ = db.reports.remove_range(:under(id))
