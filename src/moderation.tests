@@ -125,3 +125,14 @@ test "a moderator can't overrule the takedown of their own listing" {
     expect mo.send(put_back_call(mo, lamp)) fails e and e.message.contains("another moderator")
   })
 }
+
+test "a moderator can't head off a takedown by taking their own listing down first" {
+  play(() => {
+    (mo, _) = invited("mo", :moderator)
+    lamp = list_item(mo, "Lamp")
+    mo.send(Server.moderation.take_down(lamp, "Back soon"))
+    signed_in("admin").send(Server.moderation.take_down(lamp, "Stolen"))
+    expect mo.send(put_back_call(mo, lamp)) fails e and e.message.contains("another moderator")
+    expect mo.send(Server.listings.get(lamp)).takedown?.reason == "Stolen"
+  })
+}
