@@ -20,6 +20,11 @@ export mutation take_down(staff: Staff, edit db: State, edit tx: Tx, id: Text, r
   claim succeeds == (old db).listings.has(id)
   claim if succeeds { db.listings.row(id)?.takedown is not none }
 
+  // A seller can undo a takedown that's in their own name, so nobody else's call leaves it so.
+  claim if succeeds and db.listings.row(id) is some(saved) and saved.seller_id != tx.user_id {
+    saved.takedown?.moderator_id != saved.seller_id
+  }
+
   var listing = access.listing_to_moderate(db, staff, id)
   if listing.takedown is not none { return }
   listing.takedown = Takedown { moderator_id: tx.user_id, reason, at: tx.now }
