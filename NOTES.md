@@ -39,7 +39,7 @@
 
 ### Listings and people
 - Only its seller can change a listing, its photos or its lowest price, and not while it's taken down.
-- Only a moderator can take a listing down or put it back. They can't put their own back if another moderator took it down.
+- Only a moderator can take a listing down or put it back. They can't put their own back if another moderator took it down, even if they had taken it down first.
 - Nobody can edit someone else's contact details, and they're only removed with their account.
 
 ## Other rules

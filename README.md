@@ -28,7 +28,7 @@ About what people are sent:
 - On that screen and in those two lists, the buyer and the seller get the sale's saved figures and each other's contact details, provided that the other has a row of those. Nobody else gets any.
 - A listing's screen, its edit form, the board, My offers and My listings don't depend on another seller's lowest price, on any figure in a sale that you aren't in, or on the contact details of someone you have no sale with. That includes their refusals, and holds for moderators too.
 
-A new listing is saved as it was sent, an edit replies with what it saved, and withdrawing or taking down a listing closes it.
+A new listing is saved as it was sent, an edit replies with what it saved, and withdrawing or taking down a listing closes it. Another moderator's takedown replaces one that the seller made.
 
 ### Where the proofs stop
 - They take Stet's store and sign-in on trust, and the rules about changes say nothing of rows that another release saved.

@@ -85,6 +85,12 @@ pub fn may_report(user: User, listing: Listing) -> Bool {
   listing.seller_id != user.id and listing.takedown is none
 }
 
+// A seller can undo their own takedown, so another moderator may replace it.
+pub fn may_take_down(moderator_id: Str, listing: Listing) -> Bool {
+  takedown = listing.takedown else return true
+  takedown.moderator_id == listing.seller_id and moderator_id != listing.seller_id
+}
+
 // The reports of a moderator's own listing are left for another moderator to read and clear.
 pub fn may_handle_reports(db: State, moderator_id: Str, id: Str) -> Bool {
   db.listings.get(id)?.seller_id != moderator_id

@@ -24,6 +24,7 @@ pub data ListingPage {
   viewer: Viewer = :visitor,
   may_report: Bool = false,
   may_moderate: Bool = false,
+  may_take_down: Bool = false,
   my_offers: List<Price> = [],
 }
 
@@ -58,6 +59,7 @@ export query get(user: User?, db: State, id: Text) -> ListingPage by anyone {
   page.my_offers = access.own_offers(db, member, id).map(offer => offer.amount)
   page.may_report = access.may_report(member, listing)
   page.may_moderate = access.is_moderator(member)
+  page.may_take_down = page.may_moderate and access.may_take_down(member.id, listing)
   page.viewer = viewer_of(db, member, id, listing)
   page
 }

@@ -15,7 +15,7 @@ pub fn notice_for(id: Str, listing: rows.Listing) -> TakedownNotice? {
 }
 
 // This goes by the id, and not by what the moderator saw, or a seller could stay on the board by
-// editing. If two moderators act at once, the first one's reason stands.
+// editing. If two moderators act at once, the first one's reason stands, unless it's the seller's.
 export mutation take_down(staff: Staff, edit db: State, edit tx: Tx, id: Text, reason: Reason) {
   claim succeeds == (old db).listings.has(id)
   claim if succeeds { db.listings.row(id)?.takedown is not none }
@@ -26,7 +26,7 @@ export mutation take_down(staff: Staff, edit db: State, edit tx: Tx, id: Text, r
   }
 
   var listing = access.listing_to_moderate(db, staff, id)
-  if listing.takedown is not none { return }
+  if not access.may_take_down(tx.user_id, listing) { return }
   listing.takedown = Takedown { moderator_id: tx.user_id, reason, at: tx.now }
   db.listings.put(id, listing)
   if access.may_handle_reports(db, tx.user_id, id) { _ = db.reports.remove_range(:under(id)) }

@@ -126,12 +126,18 @@ test "a moderator can't overrule the takedown of their own listing" {
   })
 }
 
-test "a moderator can't head off a takedown by taking their own listing down first" {
+test "a moderator can't head off a takedown by taking their own listing down first" with test_tabs {
   play(() => {
     (mo, _) = invited("mo", :moderator)
     lamp = list_item(mo, "Lamp")
     mo.send(Server.moderation.take_down(lamp, "Back soon"))
-    signed_in("admin").send(Server.moderation.take_down(lamp, "Stolen"))
+    tab = signed_in("admin").open_tab("/listings/{lamp}")
+    tab.click("Take down Lamp")
+    tab.type("Reason", "Stolen")
+    tab.click("Take it down")
+    expect not tab.is_visible("Take down Lamp")
+
+    mo.send(Server.moderation.take_down(lamp, "Back soon"))
     expect mo.send(put_back_call(mo, lamp)) fails e and e.message.contains("another moderator")
     expect mo.send(Server.listings.get(lamp)).takedown?.reason == "Stolen"
   })

@@ -59,10 +59,8 @@ view About(page: ListingPage) {
     </p>
     <div class="row">
       if page.may_moderate {
-        match page.takedown {
-          some(notice) => <PutBackButton title={@details.title} notice={notice}/>
-          none => <TakeDownButton item={page.item}/>
-        }
+        if page.takedown is some(notice) { <PutBackButton title={@details.title} notice={notice}/> }
+        if page.may_take_down { <TakeDownButton item={page.item}/> }
       } else if page.may_report {
         <ReportButton item={page.item}/>
       }
