@@ -4,6 +4,12 @@ import ./pricing { Price }
 
 pub const max_photos = 6
 
+// Disabling a member takes down all that they have for sale, which has to fit in one change.
+pub const max_for_sale = 1_000
+
+// Listings are kept for good, so this limits how fast one member can fill the server.
+pub const max_listed_a_day = 200
+
 pub table Category | label: Str {
   furniture        | "Furniture"
   home             | "Home & garden"

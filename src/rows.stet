@@ -1,4 +1,5 @@
 // The rows that the server saves. state.stet has their tables.
+import time
 import server/backend_uploads { SavedFile }
 import server/private_rows { Private }
 import server/store
@@ -61,6 +62,8 @@ pub fn Listing.item(self, id: Str) -> Item {
 
 pub data ListingIndexes {
   seller: store.Index<Text>,
+  seller_if_open: store.Index<Text>,
+  seller_and_day: store.Index<(Text, time.Date)>,
   open: store.Index<Moment>,
   taken_down: store.Index<Moment>,
 }
@@ -68,6 +71,8 @@ pub data ListingIndexes {
 pub ListingIndexes is store.Indexes<Text, Listing> {
   fn add_keys(edit self, _id: Text, listing: Listing) {
     @seller.add(listing.seller_id)
+    @seller_and_day.add((listing.seller_id, time.date(listing.listed_at)))
+    if listing.is_open() { @seller_if_open.add(listing.seller_id) }
     if listing.is_open() { @open.add(listing.listed_at) }
     if listing.takedown is some(takedown) { @taken_down.add(takedown.at) }
   }

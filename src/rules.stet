@@ -46,6 +46,24 @@ fn only_sellers_edit(before: State, after: State, user_id: Str) -> Bool {
   })
 }
 
+fn items_for_sale_are_limited(before: State, after: State) -> Bool {
+  after.listings.all_changes(before.listings, (_, previous, new_row) => {
+    listing = new_row else return true
+    previous?.is_open() == true
+      or not listing.is_open()
+      or after.count_for_sale(listing.seller_id) <= max_for_sale
+  })
+}
+
+fn new_listings_are_limited(before: State, after: State, now: Moment) -> Bool {
+  after.listings.all_changes(before.listings, (_, old_row, new_row) => {
+    listing = new_row else return true
+    if old_row is some(previous) { return listing.listed_at == previous.listed_at }
+    listing.listed_at == now
+      and after.count_listed_that_day(listing.seller_id, now) <= max_listed_a_day
+  })
+}
+
 fn takedowns_are_unchanged(before: State, after: State) -> Bool {
   after.listings.all_changes(
     before.listings,

@@ -2,11 +2,13 @@
 // synced to a log on disk before the reply is sent.
 part rules
 
+import time
 import server/attachments
 import server/members
 import server/private_rows { Private }
 import server/saved_state
 import server/store
+import ../share/catalog { max_for_sale, max_listed_a_day }
 import ../share/pricing { Price }
 import ./roles { Role }
 import ./rows { Contact, Listing, ListingIndexes, Offer, OfferIndexes, OfferKey, Report, Sale }
@@ -41,6 +43,15 @@ pub State is store.Tables
 pub fn State.add_person(edit self, id: Str, name: UserName, email: Str) {
   @names.put(id, name)
   if not @contacts.has(id) { @contacts.insert(id, Private(id, Contact { email })) }
+}
+
+pub fn State.count_for_sale(self, seller_id: Str) -> Int {
+  @listings.count_by(it => it.seller_if_open, seller_id)
+}
+
+// Days are in UTC.
+pub fn State.count_listed_that_day(self, seller_id: Str, at: Moment) -> Int {
+  @listings.count_by(it => it.seller_and_day, (seller_id, time.date(at)))
 }
 
 pub fn State.tries_used(self, buyer_id: Str, listing_id: Str) -> Int {
@@ -99,6 +110,16 @@ pub State is saved_state.Stored {
       only_sellers_edit(before, after, tx.user_id),
     )
     proved require kept_listings
+
+    kept_stock =
+      tx.keeps_rule("nobody has too many items for sale", items_for_sale_are_limited(before, after))
+    proved require kept_stock
+
+    kept_pace = tx.keeps_rule(
+      "nobody lists too many items in a day",
+      new_listings_are_limited(before, after, tx.now),
+    )
+    proved require kept_pace
 
     kept_takedowns = tx.keeps_rule(
       "only a moderator can take a listing down or put it back",

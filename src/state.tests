@@ -1,8 +1,6 @@
 // These tests break each rule in `State.rules` on purpose. The mutations never do, so nothing else
 // would notice if a rule were weakened or removed. The same works for a rule that you add.
 
-import ../share/catalog
-
 // Returns the name of the first rule that this edit breaks. It starts from a State in which Ann
 // has a lamp for sale, Bo has had one try at it and reported it, and Cy has bought another. She has
 // withdrawn a third, and Mo has taken down a fourth.
@@ -90,6 +88,34 @@ test "only its seller can change a listing" {
     == (user_id == "ann")
   expect is_allowed(user_id, db => edit_lamp(edit db, it => { it.stage = :withdrawn }))
     == (user_id == "ann")
+}
+
+// Ann has already listed four today.
+test "nobody lists too many items in a day" {
+  rule = "nobody lists too many items in a day"
+  count = each(196, 197)
+  broken = broken_rule("ann", db => {
+    for number in 0..count { list_lamp(edit db, "new {number}", "ann") }
+  })
+
+  expect if count == 196 { broken is none } else { broken == rule }
+  id = each("lamp", "new")
+  misdated = broken_rule("ann", db => {
+    list_lamp(edit db, id, "ann")
+    edit_listing(edit db, id, it => { it.listed_at = Moment.epoch() + 24h })
+  })
+
+  expect misdated == rule
+}
+
+test "nobody has too many items for sale" {
+  var before = State {}, tx = saved_state.fake_tx("ann", Moment.epoch())
+  count = each(1_000, 1_001)
+  for number in 0..count { list_lamp(edit before, "{number}", "ann") }
+  after = copy before
+  edit_listing(edit before, "0", it => { it.stage = :withdrawn })
+  saved_state.run_rules(before, after, edit tx)
+  expect (tx.broken_rule is none) == (count == 1_000)
 }
 
 test "only a moderator can take a listing down, and that's all that they can do to it" {
