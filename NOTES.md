@@ -40,6 +40,7 @@
 ### Listings and people
 - Only its seller can change a listing, its photos or its lowest price, and not while it's taken down.
 - Only a moderator can take a listing down or put it back. They can't put their own back if another moderator took it down, even if they had taken it down first.
+- A member lists at most 200 items in a day (in UTC), and has at most 1,000 for sale. So however much they list, they can be disabled.
 - Nobody can edit someone else's contact details, and they're only removed with their account.
 
 ## Other rules

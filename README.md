@@ -16,6 +16,7 @@ For every change that the server can make:
 - Nobody offers in another's name, on their own item, or on one that's sold, withdrawn or taken down.
 - Only its seller can edit a listing or its lowest price, and not while it's taken down. A lowest price is never above its asking price.
 - Only a moderator can take a listing down or put it back, and its seller can't undo another moderator's takedown.
+- No account lists more than 200 items in a day, or goes over 1,000 for sale.
 - Nobody can edit another's contact details, or make a report in their name. No seller can remove the reports of their own listing.
 
 About making an offer:

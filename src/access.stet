@@ -4,6 +4,7 @@ import calls
 import server/backend { Staff, Tx, User }
 import server/backend_uploads { SavedFile }
 import server/private_rows { Private }
+import ../share/catalog { max_for_sale, max_listed_a_day }
 import ../share/pricing { max_tries, Price }
 import ./roles { Role }
 import ./rows { Contact, Listing, Offer, Sale }
@@ -123,6 +124,20 @@ pub fn listing_to_change(db: State, user: User, id: Str) -> Listing {
   }
 
   saved
+}
+
+pub fn check_room_on_board(db: State, seller_id: Str) {
+  if db.count_for_sale(seller_id) >= max_for_sale {
+    fail calls.invalid(
+      "A member can have up to {max_for_sale.with_commas()} items for sale at once."
+    )
+  }
+}
+
+pub fn check_may_list_today(db: State, user: User, now: Moment) {
+  if db.count_listed_that_day(user.id, now) >= max_listed_a_day {
+    fail calls.invalid("You can list up to {max_listed_a_day} items a day.")
+  }
 }
 
 fn find_listing(db: State, id: Str) -> Listing {

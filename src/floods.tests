@@ -1,11 +1,13 @@
 // Anyone can join, so nothing that a member can pile up may stop the board or its moderators.
 import server/scenarios { anonymous, move_clock }
 import ../share/catalog { Details }
-import ./account { signed_in }
+import ./account { joined, signed_in }
 import ./board { Search }
 import ./main { play }
+import ./moderation { put_back_call }
+import ./offers { offer_on }
 import ./people { invited }
-import ./selling { Terms }
+import ./selling { list_item, Terms }
 
 // Each of these characters takes four bytes.
 fn largest_details() -> Details {
@@ -28,5 +30,31 @@ test "a member who has listed all that they can for ten days can still be disabl
     expect anonymous().send(Server.board.browse(Search {})).total >= 1_000
     signed_in("admin").send(Server.people.set_disabled(ann_id, true))
     expect anonymous().send(Server.board.browse(Search {})).total == 0
+  })
+}
+
+test "a dealer can list 200 items a day, and keep 1,000 for sale" with scenarios {
+  set_time_limit(5m)
+  play(() => {
+    (ann, admin) = (joined("ann"), signed_in("admin"))
+    var ids = List<Text>()
+    for day in 1..=5 {
+      for _ in 0..200 { ids.push(list_item(ann, "Record")) }
+      expect list_item(ann, "Record") fails e
+        and e.message.contains(if day < 5 { "200 items a day" } else { "1,000 items for sale" })
+      move_clock(24h)
+    }
+
+    // Each way off the board makes room for one more.
+    ann.send(Server.selling.set_withdrawn(ids[0], true))
+    admin.send(Server.moderation.take_down(ids[1], "Spam"))
+    _ = admin.send(offer_on(ids[2], 100))
+    for _ in 0..3 { _ = list_item(ann, "Record") }
+
+    full = "A member can have up to 1,000 items for sale at once."
+    expect list_item(ann, "Record") fails e and e.message == full
+    expect ann.send(Server.selling.set_withdrawn(ids[0], false)) fails e and e.message == full
+    expect admin.send(put_back_call(admin, ids[1])) fails e and e.message == full
+    _ = list_item(admin, "Vase")
   })
 }

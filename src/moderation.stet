@@ -42,6 +42,7 @@ export mutation put_back(staff: Staff, edit db: State, edit tx: Tx, seen: Seen<T
   }
 
   listing.takedown = none
+  if listing.is_open() { access.check_room_on_board(db, listing.seller_id) }
   db.listings.put(id, listing)
 }
 
@@ -49,11 +50,18 @@ export mutation put_back(staff: Staff, edit db: State, edit tx: Tx, seen: Seen<T
 pub fn take_down_all_of(staff: Staff, edit db: State, edit tx: Tx, seller_id: Str) {
   for id in db.listings.all_with_key(it => it.seller, seller_id).keys() {
     invariant every key: Text {
-      db.listings.row(key)?.details.asking == (old db.listings).row(key)?.details.asking
+      is_at_most_taken_down((old db.listings).row(key), db.listings.row(key))
     }
 
     if access.listing_to_moderate(db, staff, id).is_open() {
       take_down(staff, edit db, edit tx, id, "The seller's account was disabled.")
     }
   }
+}
+
+spec fn is_at_most_taken_down(before: rows.Listing?, after: rows.Listing?) -> Bool {
+  previous = before else return after is none
+  after == previous
+    or (after?.takedown is not none
+      and after == rows.Listing { ..previous, takedown: after?.takedown })
 }

@@ -2,7 +2,7 @@
 import calls { Edit }
 import server/backend { Tx, User }
 import server/private_rows { Private }
-import ../share/catalog { Details }
+import ../share/catalog { Details, max_for_sale, max_listed_a_day }
 import ../share/pricing { Price }
 import ./access
 import ./rows { Listing }
@@ -12,12 +12,17 @@ import ./state { State }
 pub data Terms { details: Details, lowest: Price }
 
 export mutation create(user: User, edit db: State, edit tx: Tx, terms: Terms) -> Text {
-  claim succeeds == (terms.lowest <= terms.details.asking)
+  claim succeeds
+    == (terms.lowest <= terms.details.asking
+      and (old db).count_for_sale(user.id) < max_for_sale
+      and (old db).count_listed_that_day(user.id, tx.now) < max_listed_a_day)
   claim if succeeds {
     has_terms(db, result, terms) and db.listings.row(result)?.is_open() == true
   }
 
   check_prices(terms)
+  access.check_room_on_board(db, user.id)
+  access.check_may_list_today(db, user, tx.now)
   id = tx.new_id()
   db.listings.insert(id, Listing { seller_id: user.id, details: terms.details, listed_at: tx.now })
   db.lowest_prices.insert(id, Private(user.id, terms.lowest))
@@ -48,6 +53,7 @@ export mutation set_withdrawn(user: User, edit db: State, id: Text, is_withdrawn
   claim if succeeds { db.listings.row(id)?.is_open() == (not is_withdrawn) }
 
   var listing = access.listing_to_change(db, user, id)
+  if listing.stage is :withdrawn and not is_withdrawn { access.check_room_on_board(db, user.id) }
   listing.stage = if is_withdrawn { :withdrawn } else { :on_sale }
   db.listings.put(id, listing)
 }
