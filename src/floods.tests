@@ -1,4 +1,5 @@
 // Anyone can join, so nothing that a member can pile up may stop the board or its moderators.
+import tasks
 import server/scenarios { anonymous, move_clock }
 import ../share/catalog { Details }
 import ./account { joined, signed_in }
@@ -7,7 +8,9 @@ import ./main { play }
 import ./moderation { put_back_call }
 import ./offers { offer_on }
 import ./people { invited }
+import ./rows { Listing }
 import ./selling { list_item, Terms }
+import ./state { State }
 
 // Each of these characters takes four bytes.
 fn largest_details() -> Details {
@@ -57,4 +60,17 @@ test "a dealer can list 200 items a day, and keep 1,000 for sale" with scenarios
     expect admin.send(put_back_call(admin, ids[1])) fails e and e.message == full
     _ = list_item(admin, "Vase")
   })
+}
+
+test "a page of the board takes far less memory than all that's for sale" {
+  var stocked = State {}
+  listing = Listing { seller_id: "ann", details: largest_details(), listed_at: Moment.epoch() }
+  for number in 0..1_000 { stocked.listings.put("{number}", listing) }  // 8 MB
+  search = Search { words: each("", "spam"), order: each(:newest, :cheapest) }
+  total = tasks.isolated(
+    limits: tasks.Limits { memory: 2 << 20 },
+    () => board.browse(stocked, search).total,
+  )
+
+  expect total == 1_000
 }
