@@ -1,6 +1,7 @@
 // Anyone can join, so nothing that a member can pile up may stop the board or its moderators.
 import tasks
-import server/scenarios { anonymous, move_clock }
+import test_tabs
+import server/scenarios { TestClient, anonymous, move_clock }
 import ../share/catalog { Details }
 import ./account { joined, signed_in }
 import ./board { Search }
@@ -8,6 +9,7 @@ import ./main { play }
 import ./moderation { put_back_call }
 import ./offers { offer_on }
 import ./people { invited }
+import ./reports
 import ./rows { Listing }
 import ./selling { list_item, Terms }
 import ./state { State }
@@ -73,4 +75,40 @@ test "a page of the board takes far less memory than all that's for sale" {
   )
 
   expect total == 1_000
+}
+
+// Ann lists 60 more items. Half of them are reported, and the rest are taken down.
+fn pile_up(ann: TestClient, admin: TestClient) {
+  terms = Terms {
+    details: Details { ..largest_details(), description: "spam ".repeat(400) },
+    lowest: 1,
+  }
+
+  for _ in 0..30 {
+    admin.send(Server.reports.send(ann.send(Server.selling.create(terms)), "Spam"))
+    admin.send(Server.moderation.take_down(ann.send(Server.selling.create(terms)), "Spam"))
+  }
+}
+
+test "no screen is sent more as other people's listings pile up" with scenarios, test_tabs {
+  set_time_limit(5m)
+  screens: List<Text> = ["/", "/selling", "/offers", "/people", "/moderation"]
+  play(() => {
+    (ann, admin) = (joined("ann"), signed_in("admin"))
+    pile_up(ann, admin)
+    sizes = screens.map(screen => bytes_received(admin, screen, "first"))
+    pile_up(ann, admin)
+    for i, screen in screens {
+      // A count may gain a digit, but there's no room for another listing.
+      expect bytes_received(admin, screen, "second") < sizes[i] + 2_000
+    }
+  })
+}
+
+// A browser adds up all that its tabs receive, so each visit has its own.
+fn bytes_received(client: TestClient, screen: Str, visit: Str) -> Int {
+  tab = client.open_tab(screen, browser: "{visit} {screen}")
+  size = tab.received_text().size
+  tab.close()
+  size
 }
