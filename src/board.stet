@@ -1,6 +1,8 @@
 // The public board of what's for sale. Nothing here reads a lowest price, an offer or a sale.
 import text_search
 import ../share/catalog { Category, Details, Item }
+import ../share/pricing { Price }
+import ./paging { Page }
 import ./state { State }
 
 pub table Order | label: Str {
@@ -18,28 +20,30 @@ pub data Search {
 
 pub data Card { item: Item, listed_at: Moment }
 
-// `total` counts the matches on all the pages.
-pub data Results { cards: List<Card>, total: Size, page: Size, page_count: Size }
+// Enough of a listing to put it in order.
+data Match { id: Text, asking: Price }
 
 const page_size = 24
 
 // Anyone can search, so a very long search mustn't be able to keep the server busy.
 const max_search_bytes = 200
 
-export query browse(db: State, search: Search) -> Results by anyone {
+export query browse(db: State, search: Search) -> Page<Card> by anyone {
   claim succeeds and every card in result.cards { is_for_sale(db, card.item) }
 
-  var found = matching_cards(db, search)
+  var found = matches(db, search)
   match search.order {
     :newest => {}
-    :cheapest => found.sort_by(card => card.item.details.asking.units)
-    :dearest => found.sort_by(card => -card.item.details.asking.units)
+    :cheapest => found.sort_by(it => it.asking.units)
+    :dearest => found.sort_by(it => -it.asking.units)
   }
 
-  page_count = max(1, found.size.ceil_div(page_size))
-  page = search.page.clamp(1, page_count)
-  cards = found[(page - 1) * page_size..min(page * page_size, found.size)]
-  Results { cards, total: found.size, page, page_count }
+  paging.page_of(found, search.page, page_size, it => card_for(db, it.id))
+}
+
+fn card_for(db: State, id: Str) -> Card {
+  listing = db.listings.get(id) else panic("it has just been found")
+  Card { item: listing.item(id), listed_at: listing.listed_at }
 }
 
 spec fn is_for_sale(db: State, item: Item) -> Bool {
@@ -47,20 +51,20 @@ spec fn is_for_sale(db: State, item: Item) -> Bool {
 }
 
 // The newest come first.
-fn matching_cards(db: State, search: Search) -> List<Card> {
-  claim every card in result { is_for_sale(db, card.item) }
+fn matches(db: State, search: Search) -> List<Match> {
+  claim every it in result { db.listings.row(it.id)?.is_open() == true }
 
   words = text_search.fold(search.words.first_bytes(max_search_bytes))
-  var cards = List<Card>()
+  var found = List<Match>()
   for row in db.listings.all_by(it => it.open).reversed() {
     listing = row.value()
     is_in_category = search.category is none or search.category == listing.details.category
     if is_in_category and mentions_all(listing.details, words) {
-      cards.push(Card { item: listing.item(row.key()), listed_at: listing.listed_at })
+      found.push(Match { id: row.key(), asking: listing.details.asking })
     }
   }
 
-  cards
+  found
 }
 
 fn mentions_all(details: Details, folded_words: Str) -> Bool {
