@@ -51,5 +51,6 @@
 - A listing that's taken down can be read only by its seller, its buyer and moderators, who all see the reason. It leaves other buyers' lists of offers. If it had sold, the sale stands.
 - Disabling a member takes down all that they have for sale. A moderator can put each listing back once the member is enabled again.
 - A member has one report for each listing, and a second replaces it. Reports go when they're dismissed, or when someone other than its seller takes the listing down.
+- A moderator is shown up to 20 of a listing's reports at once. Dismissing those brings the next.
 - A listing has up to six photos, which are shown to whoever can read it. A member can store up to 3,000 photos, or 500 MB.
 - A seller is emailed a link when their item sells or is taken down.

@@ -59,7 +59,7 @@ fn set_up_users(name: Str) -> Customer {
   lamp = list_item(joined("seller-{name}"), "Lamp for {name}")
   _ = user.send(offer_on(lamp, 80))
   user.send(Server.reports.send(lamp, "Reported by {name}"))
-  admin.send(Server.reports.dismiss(Seen.of(admin.send(Server.reports.waiting())[0])))
+  admin.send(Server.reports.dismiss(Seen.of(admin.send(Server.reports.waiting(1)).cards[0])))
   Customer {
     people: [user],
     staff: [copy admin, copy clerk],  // They may see every user's data.

@@ -5,7 +5,12 @@
 pub data Page<T: Owned> { cards: List<T>, total: Size, page: Size, page_count: Size }
 
 // If there's no page with that number, this gives the nearest one.
-pub fn page_of<K, T: Owned>(keys: [K], number: Int, size: Size, to_card: fn(K) -> T) -> Page<T> {
+pub fn page_of<K, T: Owned, E>(
+  keys: [K],
+  number: Int,
+  size: Size,
+  to_card: fn(K) -> T fails E,
+) -> Page<T> {
   require size > 0
 
   page_count = max(1, keys.size.ceil_div(size))

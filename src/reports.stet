@@ -1,10 +1,13 @@
 // Members report listings, and moderators go through them.
 import calls { Seen }
+import text_search
+import extra/data_table { Query, ServerPage }
 import server/backend { Now, Staff, Tx, User }
 import ../share/catalog { Item }
 import ./access
 import ./account
 import ./moderation { TakedownNotice }
+import ./paging { Page }
 import ./rows { Reason, Report }
 import ./state { State }
 
@@ -22,13 +25,19 @@ pub data Reported { item: Item, seller_name: Text, complaints: List<Complaint> }
 
 export query waiting_count(staff: Staff, db: State) -> Int { reported_ids(db, staff).size }
 
-export query waiting(staff: Staff, db: State) -> List<Reported> {
-  reported_ids(db, staff).map(id => reported(db, staff, id))
+const listings_per_page = 20
+
+// Any more are shown once these have been dismissed.
+const reports_per_card = 20
+
+export query waiting(staff: Staff, db: State, page: Int) -> Page<Reported> {
+  paging.page_of(reported_ids(db, staff), page, listings_per_page, id => reported(db, staff, id))
 }
 
 fn reported_ids(db: State, staff: Staff) -> List<Text> {
   var ids = List<Text>()
-  for (id, _) in db.reports.all().keys() {
+  for row in db.reports.all() {
+    (id, _) = row.key()
     if ids.last() != id { ids.push(id) }
   }
 
@@ -37,7 +46,8 @@ fn reported_ids(db: State, staff: Staff) -> List<Text> {
 
 fn reported(db: State, staff: Staff, id: Str) -> Reported {
   listing = access.listing_to_moderate(db, staff, id)
-  complaints = db.reports.all().under(id).to_list().map((((_, reporter_id), report)) => Complaint {
+  shown = db.reports.all().under(id).limit(reports_per_card).to_list()
+  complaints = shown.map((((_, reporter_id), report)) => Complaint {
     reporter_name: account.name_of(db, reporter_id),
     reason: report.reason,
     at: report.at,
@@ -59,16 +69,56 @@ export mutation dismiss(staff: Staff, edit db: State, edit tx: Tx, seen: Seen<Re
 
   if db.reports.count_under(id) == 0 { return }
   seen.check_unchanged(reported(db, staff, id))
-  _ = db.reports.remove_range(:under(id))
+  _ = db.reports.remove_range(:under(id), limit: reports_per_card)
 }
 
 pub data TakenDown { item: Item, seller_name: Text, moderator_name: Text, notice: TakedownNotice }
 
-export query taken_down(_: Staff, db: State) -> List<TakenDown> {
-  db.listings.all_by(it => it.taken_down).to_list().filter_map(((id, listing)) => TakenDown {
+// Listings stay down for good, so this keeps only a short key for each until it has found the page.
+export query taken_down(staff: Staff, db: State, query: Query) -> ServerPage<TakenDown> {
+  (words, order) = (query.search_words(), query.order("-notice.at"))
+  var found = List<(Text, Text)>()
+  for id in db.listings.all_by(it => it.taken_down).keys() {
+    row = taken_down_row(db, staff, id)
+    if row.mentions_all(words) { found.push((row.sort_key(order.field), id)) }
+  }
+
+  found.sort_by(((key, _)) => key[..])
+  if order.is_descending { found.reverse() }
+  page = query.page_of(found)
+  ServerPage {
+    rows: page.rows.map(((_, id)) => taken_down_row(db, staff, id)),
+    total: page.total,
+    query: page.query,
+  }
+}
+
+fn taken_down_row(db: State, staff: Staff, id: Str) -> TakenDown {
+  listing = access.listing_to_moderate(db, staff, id)
+  takedown = listing.takedown else panic("it's in the index of takedowns")
+  TakenDown {
     item: listing.item(id),
     seller_name: account.name_of(db, listing.seller_id),
-    moderator_name: account.name_of(db, try listing.takedown?.moderator_id),
-    notice: try moderation.notice_for(id, listing),
-  })
+    moderator_name: account.name_of(db, takedown.moderator_id),
+    notice: moderation.notice_for(id, listing) else never,
+  }
+}
+
+fn TakenDown.mentions_all(self, folded_words: [Text]) -> Bool {
+  if folded_words.is_empty() { return true }
+  text = text_search.fold("{@item.details.title} {@seller_name} {@notice.reason} {@moderator_name}")
+  folded_words.all(word => text.contains(word))
+}
+
+// Rows with equal keys stay in the order that they were taken down.
+fn TakenDown.sort_key(self, column: Str) -> Text {
+  text: Str = match column {
+    "title" => @item.details.title
+    "seller" => @seller_name
+    "notice.reason" => @notice.reason
+    "moderator" => @moderator_name
+    else => ""
+  }
+
+  text_search.fold(text.first_bytes(80))
 }

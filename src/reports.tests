@@ -43,7 +43,7 @@ test "a report isn't dismissed unread, or by a member" {
     (ann, admin) = (joined("ann"), signed_in("admin"))
     lamp = list_item(ann, "Lamp")
     joined("bo").send(Server.reports.send(lamp, "Ugly"))
-    dismissing = Server.reports.dismiss(Seen.of(admin.send(Server.reports.waiting())[0]))
+    dismissing = Server.reports.dismiss(Seen.of(admin.send(Server.reports.waiting(1)).cards[0]))
     expect ann.send(dismissing) fails e and e.kind is :forbidden
     joined("cy").send(Server.reports.send(lamp, "Stolen"))
     expect admin.send(dismissing) fails e and e.code == "changed_elsewhere"
@@ -64,10 +64,10 @@ test "a moderator can't read or clear the reports of their own listing" {
     ((mo, _), admin) = (invited("mo", :moderator), signed_in("admin"))
     lamp = list_item(mo, "Lamp")
     joined("bo").send(Server.reports.send(lamp, "Stolen"))
-    queue = admin.send(Server.reports.waiting())
+    queue = admin.send(Server.reports.waiting(1)).cards
     match each("read", "dismiss", "take down") {
       "read" => {
-        expect mo.send(Server.reports.waiting()).is_empty()
+        expect mo.send(Server.reports.waiting(1)).cards.is_empty()
         expect mo.send(Server.reports.waiting_count()) == 0
       }
       "dismiss" => {
@@ -76,6 +76,53 @@ test "a moderator can't read or clear the reports of their own listing" {
       else => mo.send(Server.moderation.take_down(lamp, "Back soon"))
     }
 
-    expect queue.size == 1 and admin.send(Server.reports.waiting()) == queue
+    expect queue.size == 1 and admin.send(Server.reports.waiting(1)).cards == queue
+  })
+}
+
+test "a moderator pages through reports, and pages, sorts and searches takedowns" with test_tabs {
+  set_time_limit(2m)
+  play(() => {
+    (ann, admin) = (joined("ann"), signed_in("admin"))
+    for number in 1..=22 {
+      admin.send(Server.reports.send(list_item(ann, "Cup {number}"), "Ugly"))
+    }
+
+    for number in 1..=27 {
+      reason: Reason = if number == 9 { "Recalled" } else { "Spam" }
+      admin.send(Server.moderation.take_down(list_item(ann, "Mug {number}"), reason))
+    }
+
+    tab = admin.open_tab("/moderation")
+    expect tab.is_visible("Reported (22)") and tab.count(css("q")) == 20
+    tab.click(css("nav button", text: "2"))
+    expect tab.texts(css(".item-link")) == ["Cup 21", "Cup 22"]
+
+    tab.click("Taken down (27)")
+    expect table_column(tab, 1).size == 25
+    tab.click(css("nav button", text: "2"))
+    expect table_column(tab, 1) == ["Mug 2", "Mug 1"]
+    tab.click("Reason")
+    expect table_column(tab, 1)[..2] == ["Mug 9", "Mug 1"]
+    tab.type(css("input[type=search]"), "ANN spam 7")
+    wait(1s)
+    expect table_column(tab, 1) == ["Mug 7", "Mug 17", "Mug 27"]
+  })
+}
+
+test "a listing's reports come 20 at a time, and only those shown are dismissed" {
+  play(() => {
+    (lamp, admin) = (list_item(joined("ann"), "Lamp"), signed_in("admin"))
+    names = List.filled_by(22, i => Text("bo{i.zero_pad(2)}"))
+    for name in names { joined(name).send(Server.reports.send(lamp, "Ugly")) }
+    var shown = List<Text>()
+    for count in [20, 2] {
+      card = copy admin.send(Server.reports.waiting(1)).cards[0]
+      expect card.complaints.size == count
+      shown.append(card.complaints.map(it => copy it.reporter_name))
+      admin.send(Server.reports.dismiss(Seen.of(card)))
+    }
+
+    expect shown.sorted() == names and admin.send(Server.reports.waiting_count()) == 0
   })
 }

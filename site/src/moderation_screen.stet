@@ -1,7 +1,8 @@
 // The reports that are waiting for a moderator, and the listings that have been taken down.
 import calls
 import fields
-import extra/data_table { column, DataTable }
+import extra/data_table { column, DataTable, Query, ServerPage }
+import extra/data_table/pagination { Pagination }
 import widgets/relative_time { RelativeTime }
 import widgets/tabs
 import ../../share/catalog { Item }
@@ -13,12 +14,25 @@ import ./parts { ItemLink }
 
 type Section = reported | taken_down
 
-view ModerationScreen(edit show: Section = :reported) at "/moderation" in Layout {
-  live waiting = await Server.reports.waiting()
-  live taken_down = await Server.reports.taken_down()
+view ModerationScreen(
+  edit show: Section = :reported,
+  edit reports_page: Int = 1,
+  edit search: Text = "",
+  edit sort: Text = "",
+  edit page: Int = 1,
+  edit page_size: Int = 25,
+) at "/moderation" in Layout {
+  live query = Query { search: @search, sort: @sort, page: @page, page_size: @page_size }
+  live waiting = await Server.reports.waiting(@reports_page)
+  live taken_down = await Server.reports.taken_down(Query {
+    search: @search,
+    sort: @sort,
+    page: @page,
+    page_size: @page_size,
+  })
 
   <title>"Moderation"</title>
-  <h1>"Moderation"</h1>
+  <h1 id="moderation-top" tabindex="-1">"Moderation"</h1>
   <tabs.Tabs
     id="moderation"
     aria-label="Listings"
@@ -28,20 +42,37 @@ view ModerationScreen(edit show: Section = :reported) at "/moderation" in Layout
   >
     view label(section) {
       match section {
-        :reported => "Reported ({@waiting.size})"
-        :taken_down => "Taken down ({@taken_down.size})"
+        :reported => "Reported ({@waiting.total})"
+        :taken_down => "Taken down ({@taken_down.total})"
       }
     }
   </tabs.Tabs>
   <tabs.Panel id="moderation" class="stack">
     if @show is :taken_down {
-      <TakenDownTable rows={@taken_down.map(listing => Row(listing))}/>
-    } else if @waiting.is_empty() {
+      <TakenDownTable
+        found={@taken_down}
+        query={@query}
+        on.query={
+          (@search, @sort, @page, @page_size) =
+            (value.search, value.sort, value.page, value.page_size)
+        }
+      />
+    } else if @waiting.total == 0 {
       <p class="empty">
         "No reports are waiting. You can take down any listing from its own page."
       </p>
     } else {
-      for reported in @waiting key reported.item.id { <ReportedCard reported={reported}/> }
+      for reported in @waiting.cards key reported.item.id { <ReportedCard reported={reported}/> }
+      if @waiting.page_count > 1 {
+        <Pagination
+          page={@waiting.page}
+          page_count={@waiting.page_count}
+          on.change={
+            @reports_page = value
+            Window.focus("moderation-top")
+          }
+        />
+      }
     }
   </tabs.Panel>
 }
@@ -93,7 +124,8 @@ fn Row.new(listing: TakenDown) -> Row {
   }
 }
 
-view TakenDownTable(rows: List<Row>) {
+view TakenDownTable(found: ServerPage<TakenDown>, query: Query, on.query: Query) {
+  live rows = found.rows.map(listing => Row(listing))
   live columns = [
     column("title", "Item", cell_class: "wrap"),
     column("seller", "Seller"),
@@ -102,7 +134,16 @@ view TakenDownTable(rows: List<Row>) {
     column("notice.at", "When"),
     data_table.actions_column("Actions", width: 130),
   ]
-  live table = data_table.table(rows, row => row.item.id, @columns, default_sort: "-notice.at")
+  live table = data_table.table(
+    @rows,
+    row => row.item.id,
+    @columns,
+    query,
+    default_sort: "-notice.at",
+    server_total: found.total,
+    is_loading: found.query != query,
+    on.query: on.query(value),
+  )
 
   <DataTable table={@table} label="Listings that are down" empty="Nothing has been taken down.">
     view cell(row, field) {
