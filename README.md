@@ -22,7 +22,7 @@ For every change that the server can make:
 About making an offer:
 - It's answered exactly when the item is someone else's and for sale, the buyer has a try left, the amount is within the asking price, and the details and photos are still those that they saw. Any other is sent back, and changes nothing.
 - Every answer costs one try. "Bought" gives the price of the sale that was saved for that buyer, and "refused" means that the offer was too low and nothing was sold.
-- An offer that's too low gets the same reply however far it missed by.
+- An offer that's too low gets the same reply however far it missed by, and adds just its amount and its time to the app's tables. No other call can test a saved offer against a lowest price.
 
 About what people are sent:
 - A listing's screen and its photos go to just those whom NOTES.md lets read it. The board has only what's for sale, My listings only your own, and My offers only listings that you may read.

@@ -13,6 +13,7 @@ import server/http
 import server/private_rows
 import server/saved_state
 import ./access
+import ./offers
 import ./people
 import ./routes
 import ./secrecy  // so that a release proves it
@@ -25,6 +26,9 @@ claim never uses private_rows.read_as except [
   access.sale_for_offer,
   state.State.rules,
 ]
+
+// Anywhere else, a buyer could test an old offer against a new lowest price without using a try.
+claim never uses access.sale_for_offer except [offers.make]
 
 fn main() {
   system.private_file_modes()  // so that this machine's other users can't read what it saves

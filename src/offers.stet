@@ -50,8 +50,12 @@ export mutation make(
       and sale.offer == amount
   }
 
+  // A refusal saves nothing from which a later screen could tell how close it came.
   claim if succeeds and result is :refused {
-    identical(db.sales, (old db).sales) and identical(db.listings, (old db).listings)
+    key: rows.OfferKey = (user.id, seen.value.id, used + 1)
+    identical(db, State { ..old db, offers: db.offers })
+      and db.offers.differs_only_at((old db).offers, key)
+      and state.held_in(db.offers.row(key)) == Offer { amount, made_at: tx.now }
   }
 
   claim if tx.saves_nothing() { (old tx).saves_nothing() }
