@@ -29,7 +29,7 @@ About what people are sent:
 - On that screen and in those two lists, the buyer and the seller get the sale's saved figures and each other's contact details, provided that the other has a row of those. Nobody else gets any.
 - A listing's screen, its edit form, the board, My offers and My listings don't depend on another seller's lowest price, on any figure in a sale that you aren't in, or on the contact details of someone you have no sale with. That includes their refusals, and holds for moderators too.
 
-A new listing is saved as it was sent, an edit replies with what it saved, and withdrawing or taking down a listing closes it. Another moderator's takedown replaces one that the seller made.
+A new listing is saved as it was sent, an edit saves what was typed and replies with it, and withdrawing or taking down a listing closes it. Another moderator's takedown replaces one that the seller made. An edit doesn't put a withdrawn item back on sale, and neither withdrawing an item nor changing its photos alters a price. A lowest price that's shown to its seller is the saved one.
 
 ### Where the proofs stop
 - They take Stet's store and sign-in on trust, and the rules about changes say nothing of rows that another release saved.
@@ -46,7 +46,7 @@ A change that breaks one of these rules isn't saved:
 - That no other route gives away a lowest price, a sale's price or contact details, and that none at all gives away a refused offer or a report.
 - That mail about a listing goes only to its seller, and has no figures or contact details.
 - That an offer doesn't panic, that every account has contact details, that the board and the lists miss nothing, and that the route for photos knows who is asking. src/model.tests compares these with a plain model, on generated steps.
-- That other allowed calls aren't turned away, and that an edit saves what was typed.
+- That other allowed calls aren't turned away.
 - Offers that race, screens that are out of date, lost replies, crashes and restarts.
 - Search, uploads, accounts, and everything that the page shows, including its totals.
 

@@ -19,6 +19,9 @@ pub data OwnListing {
 export query my_listings(user: User, db: State) -> List<OwnListing> {
   claim succeeds and every own in result { deals.is_right_deal(db, user, own.item.id, own.deal) }
   claim succeeds and every own in result { db.listings.row(own.item.id)?.seller_id == user.id }
+  claim succeeds and every own in result {
+    state.held_in(db.lowest_prices.row(own.item.id)) == own.facts.lowest
+  }
 
   db.listings.all_with_key(it => it.seller, user.id).to_list().map(((id, listing)) => {
     OwnListing {

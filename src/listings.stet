@@ -46,6 +46,11 @@ export query get(user: User?, db: State, id: Text) -> ListingPage by anyone {
 
   claim if succeeds and user is none { result.viewer is :visitor }
 
+  // The lowest price that a seller is shown is the one that offers are held to.
+  claim if succeeds and result.viewer is :seller(facts) {
+    state.held_in(db.lowest_prices.row(id)) == facts.lowest
+  }
+
   listing = access.listing_to_read(db, user, id)
   var page = ListingPage {
     item: listing.item(id),

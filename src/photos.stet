@@ -7,12 +7,15 @@ import server/http
 import ../share/catalog { max_photos }
 import ./access
 import ./rows { Photo }
+import ./selling
 import ./state { database, State }
 
 data NewPhoto { listing_id: Text, photo: calls.Upload<3_000_000> }
 
 NewPhoto is backend_uploads.Change {
   fn save(self, user: User, edit db: State, edit tx: Tx, file: SavedFile) {
+    claim selling.keeps_all_terms(old db, db)
+
     var listing = access.listing_to_change(db, user, @listing_id)
     if not file.is_picture() { fail calls.invalid("That file isn't a picture.") }
     if listing.photos.size >= max_photos {
@@ -29,6 +32,8 @@ export mutation add(_user: User, id: Text, photo: calls.Upload<3_000_000>) -> Af
 }
 
 export mutation remove(user: User, edit db: State, id: Text, photo_id: Text) {
+  claim selling.keeps_all_terms(old db, db)
+
   var listing = access.listing_to_change(db, user, id)
   listing.photos.retain(photo => photo.id != photo_id)
   db.listings.put(id, listing)
@@ -36,6 +41,8 @@ export mutation remove(user: User, edit db: State, id: Text, photo_id: Text) {
 
 // Puts a photo in front of the one whose id is `before`, or else last.
 export mutation move(user: User, edit db: State, id: Text, photo_id: Text, before: Text?) {
+  claim selling.keeps_all_terms(old db, db)
+
   var listing = access.listing_to_change(db, user, id)
   from = listing.photos.find_where(photo => photo.id == photo_id)
     else fail calls.not_found("That photo has been removed.")

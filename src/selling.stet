@@ -41,6 +41,10 @@ export query terms_of(user: User, db: State, id: Text) -> Terms {
 export mutation update(user: User, edit db: State, id: Text, change: Edit<Terms>) -> Terms {
   claim if succeeds { has_terms(db, id, result) }
 
+  // It saves what was typed, and doesn't put a withdrawn item back on sale.
+  claim if succeeds { as_typed(old db, user, id, change) == result }
+  claim db.listings.row(id)?.stage == (old db).listings.row(id)?.stage
+
   listing = access.listing_to_change(db, user, id)
   terms = change.over(terms_of(user, db, id))
   check_prices(terms)
@@ -51,6 +55,7 @@ export mutation update(user: User, edit db: State, id: Text, change: Edit<Terms>
 
 export mutation set_withdrawn(user: User, edit db: State, id: Text, is_withdrawn: Bool) {
   claim if succeeds { db.listings.row(id)?.is_open() == (not is_withdrawn) }
+  claim keeps_all_terms(old db, db)
 
   var listing = access.listing_to_change(db, user, id)
   if listing.stage is :withdrawn and not is_withdrawn { access.check_room_on_board(db, user.id) }
@@ -68,4 +73,15 @@ fn check_prices(terms: Terms) {
 spec fn has_terms(db: State, id: Str, terms: Terms) -> Bool {
   db.listings.row(id)?.details == terms.details
     and state.held_in(db.lowest_prices.row(id)) == terms.lowest
+}
+
+spec fn as_typed(db: State, user: User, id: Text, change: Edit<Terms>) -> Terms? {
+  change.over(terms_of(user, db, id)) catch _ { return none }
+}
+
+// The rules let a seller's call change their prices, so the calls that mustn't each claim this.
+pub spec fn keeps_all_terms(before: State, after: State) -> Bool {
+  identical(after.lowest_prices, before.lowest_prices) and every id: Text {
+    after.listings.row(id)?.details == before.listings.row(id)?.details
+  }
 }
