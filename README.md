@@ -27,9 +27,12 @@ About making an offer:
 About what people are sent:
 - A listing's screen and its photos go to just those whom NOTES.md lets read it. The board has only what's for sale, My listings only your own, and My offers only listings that you may read.
 - On that screen and in those two lists, the buyer and the seller get the sale's saved figures and each other's contact details, provided that the other has a row of those. Nobody else gets any.
-- A listing's screen, its edit form, the board, My offers and My listings don't depend on another seller's lowest price, on any figure in a sale that you aren't in, or on the contact details of someone you have no sale with. That includes their refusals, and holds for moderators too.
+- A listing's screen, its edit form, the board, My offers and My listings don't depend on another seller's lowest price, on any figure in a sale that you aren't in, or on the contact details of someone you have no sale with. That includes their refusals, and holds for moderators too. A sale keeps its own copy of the lowest price, which its buyer sees.
 
-A new listing is saved as it was sent, an edit saves what was typed and replies with it, and withdrawing or taking down a listing closes it. Another moderator's takedown replaces one that the seller made. An edit doesn't put a withdrawn item back on sale, and neither withdrawing an item nor changing its photos alters a price. A lowest price that's shown to its seller is the saved one.
+About listing an item and changing it:
+- A new listing is saved as it was sent. An edit saves what was typed, replies with that, and doesn't put a withdrawn item back on sale.
+- Neither withdrawing an item nor changing its photos alters a price. A lowest price that's shown to its seller is the saved one.
+- Withdrawing or taking down a listing closes it. Another moderator's takedown replaces one that the seller made.
 
 ### Where the proofs stop
 - They take Stet's store and sign-in on trust, and the rules about changes say nothing of rows that another release saved.
@@ -47,6 +50,7 @@ A change that breaks one of these rules isn't saved:
 - That mail about a listing goes only to its seller, and has no figures or contact details.
 - That an offer doesn't panic, that every account has contact details, that the board and the lists miss nothing, and that the route for photos knows who is asking. src/model.tests compares these with a plain model, on generated steps.
 - That other allowed calls aren't turned away.
+- That a member who floods the board can be disabled, and that the board and the moderators' lists send only a page. A search still reads all that's for sale, and My listings and My offers are sent whole.
 - Offers that race, screens that are out of date, lost replies, crashes and restarts.
 - Search, uploads, accounts, and everything that the page shows, including its totals.
 
@@ -57,7 +61,7 @@ The page redraws each photo before it's uploaded, which drops where it was taken
 - src/state.stet and src/rules.stet have the tables and their rules, src/access.stet says who may see and do what, and src/secrecy.stet has the proofs about secrets.
 - site/src/app.stet imports each screen.
 
-The page uses Stet's look, data tables, sortable list, zoomable picture, uploads, icons, dialogs, toasts, tabs and menus. The board is a grid of pictures, so it takes only its pagination from data_table. It leaves out combobox, since ten categories fit a plain select; tooltips, since buyers on phones need the same hints, which are printed beside the fields; and shortcuts, since nothing here is done often enough to need one.
+The page uses Stet's look, data tables, sortable list, zoomable picture, uploads, icons, dialogs, toasts, tabs and menus. The board and the queue of reports are cards, so they take only their pagination from data_table. It leaves out combobox, since ten categories fit a plain select; tooltips, since buyers on phones need the same hints, which are printed beside the fields; and shortcuts, since nothing here is done often enough to need one.
 
 ## Putting it online
 Stet's pages are experimental. After a change to the saved types, run `stet accept` and commit saved/.
