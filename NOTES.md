@@ -4,11 +4,7 @@
 Settle the first two before the board is opened to strangers.
 - **Is a buyer a person or an account?** Tries are counted by account, and an account takes only a confirmed email address. Most mailboxes have endless addresses, such as bo+1@ and bo+2@, so one person can creep up on a lowest price and pay just that, or come back after being disabled. Inviting everyone (share/joining.stet) would stop it. Refusing a +tag would only slow it, since mailboxes are free.
 - **What if a buyer never pays?** A sale is final and takes no payment. So one account can offer the asking price for everything, which empties the board and gives it every seller's contact details. Sellers can only list again. The alternatives are a limit on purchases in a day, or letting a moderator cancel a sale.
-- **May a buyer offer more than the asking price?** Read to the letter, the brief would sell a $100 lamp for $540 to someone who typed 1000 for 100. Here such an offer is sent back to be corrected, and costs no try. The asking price itself always buys the item.
-- **Is the lowest price still hidden from the person who buys?** It can't be, since their offer and the price give it away to within a cent. So the buyer and the seller are both shown all three figures, and sellers are told so before they list.
-- **May a seller see refused offers?** Here they see how many there were, but not whose or how much.
-- **Are 200 new listings a day, and 1,000 for sale, enough for your largest seller?** The brief has no limit, but without one a single account can fill the server. They're set in share/catalog.stet.
-- **Should the server clean photos too?** The page shrinks each one and drops where it was taken. One that's uploaded by a script keeps its metadata, and may have any number of pixels.
+- **Should the server limit a photo's pixels?** One that's uploaded by a script may have any number.
 
 ## Rules that must always hold
 
@@ -49,6 +45,9 @@ Settle the first two before the board is opened to strangers.
 
 ## Other rules
 - Prices are in US dollars, from $0.01 to $1,000,000.
+- An offer above the asking price is sent back to be corrected. The asking price itself always buys the item.
+- The buyer and the seller are both shown the offer, the lowest price and the price. Sellers are told so before they list.
+- A seller sees how many offers were refused, but not whose or how much.
 - A seller may change either price until the item sells. Buyers aren't told that a lowest price has changed, and get no new tries.
 - An offer that comes too late, or that's sent back for a mistake, costs no try.
 - A withdrawn listing can still be read by its seller, by moderators and by people who made an offer on it. Its seller can put it back on sale.
