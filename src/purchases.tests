@@ -1,0 +1,89 @@
+// A sale is final and takes no payment, so no one account may buy up the board.
+import tasks
+import test_tabs { css }
+import server/scenarios { TestClient, checkpoint, kill, move_clock, start, wait }
+import ../share/pricing { Price }
+import ./account { joined, signed_in }
+import ./listings
+import ./main { play }
+import ./moderation
+import ./offers { offer_by_form, offer_on }
+import ./people { invited }
+import ./selling { list_item }
+
+with scenarios
+
+const at_limit = "You can buy up to 10 items a day."
+
+// Returns the ids of the listings.
+pub fn buy_items(buyer: TestClient, seller: TestClient, count: Size) -> List<Text> {
+  ids = List.filled_by(count, _ => list_item(seller, "Record"))
+  for id in ids { expect buyer.send(offer_on(id, 80)) == :bought(70) }
+  ids
+}
+
+// Sets the server's clock to this long after the start of its day.
+fn set_time_of_day(time: Duration) {
+  move_clock(time - Duration.from_ms(checkpoint().at % 24h.ms()))
+}
+
+test "after ten purchases, an offer of any amount is sent back and costs no try" with test_tabs {
+  play(() => {
+    (ann, bo) = (joined("ann"), joined("bo"))
+    for _ in 0..2 {
+      expect bo.send(offer_on(list_item(ann, "Rug"), 50)) is :refused
+    }
+
+    _ = buy_items(bo, ann, 10)
+
+    lamp = list_item(ann, "Lamp")
+    amounts: List<Price> = [10, 60, 100, 100.01]
+    replies = amounts.map(amount => bo.post_call(offer_on(lamp, amount)))
+    expect replies.all(reply => reply.status() == 403 and reply.body == replies[0].body)
+    expect bo.send(offer_on(lamp, 60)) fails e and e.message == at_limit
+    expect bo.send(Server.listings.get(lamp)).my_offers.is_empty()
+    expect ann.send(Server.listings.get(lamp)).viewer is :seller(facts) and facts.refused_count == 0
+
+    tab = bo.open_tab("/listings/{lamp}")
+    expect tab.texts(css(".terms h2")) == [at_limit] and tab.count(css(".terms form")) == 0
+    expect joined("cy").send(offer_on(lamp, 61)) == :bought(60.50)
+    wait(1s)
+    expect tab.texts(css(".terms h2")) == ["Someone else has bought this item."]
+  })
+}
+
+test "a day's purchases count until midnight in UTC, despite a takedown or a restart" {
+  play(() => {
+    (ann, bo) = (joined("ann"), joined("bo"))
+    set_time_of_day(23h)
+    ids = buy_items(bo, ann, 10)
+    signed_in("admin").send(Server.moderation.take_down(ids[0], "Spam"))
+    offer = offer_on(list_item(ann, "Lamp"), 80)
+    kill()
+    start([])
+
+    set_time_of_day(23h + 59m)
+    expect bo.send(offer) fails e and e.message == at_limit
+    set_time_of_day(24h)
+    expect bo.send(offer) == :bought(70)
+  })
+}
+
+test "of five good offers that a buyer with nine purchases sends together, exactly one buys" {
+  set_time_limit(5m)
+  play(() => {
+    (ann, bo) = (joined("ann"), joined("bo"))
+    _ = buy_items(bo, ann, 9)
+    ids = List.filled_by(5, _ => list_item(ann, "Lamp"))
+    calls = ids.map(id => offer_on(id, 80))
+    simulate(only: [], () => {
+      replies = tasks.map_index(5, i => bo.post_call(calls[i]))
+      expect replies.count(reply => reply.status() == 200) == 1
+      expect replies.count(reply => reply.contains(at_limit)) == 4
+      for i, id in ids {
+        (page, is_bought) = (bo.send(Server.listings.get(id)), replies[i].status() == 200)
+        expect (page.status is :on_sale) != is_bought and page.my_offers.is_empty() != is_bought
+      }
+    })
+  })
+}
