@@ -16,6 +16,7 @@ import ./access
 import ./offers
 import ./people
 import ./routes
+import ./rows
 import ./secrecy  // so that a release proves it
 import ./state { database }
 
@@ -26,6 +27,9 @@ claim never uses private_rows.read_as except [
   access.sale_for_offer,
   state.State.rules,
 ]
+
+// Any code can search an index, so only these may put part of a private row in one.
+claim never uses private_rows.Private.read_for_index except [rows.SaleIndexes.add_keys]
 
 // Anywhere else, a buyer could test an old offer against a new lowest price without using a try.
 claim never uses access.sale_for_offer except [offers.make]

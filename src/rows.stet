@@ -90,3 +90,12 @@ pub OfferIndexes is store.Indexes<OfferKey, Private<Offer>> {
 }
 
 pub data Sale { try_number: Int, lowest: Price, offer: Price, price: Price, sold_at: Moment }
+
+pub data SaleIndexes { buyer_and_day: store.Index<(Text, time.Date)> }
+
+pub SaleIndexes is store.Indexes<Text, Private<Sale>> {
+  fn add_keys(edit self, _id: Text, stored: Private<Sale>) {
+    day = time.date(stored.read_for_index(@buyer_and_day).sold_at)
+    @buyer_and_day.add((stored.owner, day))
+  }
+}

@@ -178,6 +178,15 @@ fn sales_are_final(before: State, after: State) -> Bool {
   })
 }
 
+// A sale with another date would be counted against the wrong day.
+fn purchases_are_limited(before: State, after: State, now: Moment) -> Bool {
+  after.sales.all_changes(before.sales, (_, _, stored) => {
+    buyer_id = stored?.owner else return true
+    inside(stored)?.sold_at == now
+      and after.count_bought_that_day(buyer_id, now) <= max_bought_a_day
+  })
+}
+
 // ## Reports
 
 fn reports_are_genuine(before: State, after: State, user_id: Str, is_moderator: Bool) -> Bool {

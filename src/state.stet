@@ -8,10 +8,12 @@ import server/members
 import server/private_rows { Private }
 import server/saved_state
 import server/store
-import ../share/catalog { max_for_sale, max_listed_a_day }
+import ../share/catalog { max_bought_a_day, max_for_sale, max_listed_a_day }
 import ../share/pricing { Price }
 import ./roles { Role }
-import ./rows { Contact, Listing, ListingIndexes, Offer, OfferIndexes, OfferKey, Report, Sale }
+import ./rows {
+  Contact, Listing, ListingIndexes, Offer, OfferIndexes, OfferKey, Report, Sale, SaleIndexes,
+}
 
 // A form shows the message that follows each `where`.
 pub type UserName = Text
@@ -31,7 +33,7 @@ pub type State {
 
   // Each of these belongs to the buyer. Sales are by listing id.
   pub offers: store.Table<OfferKey, Private<Offer>, store.InMemory, OfferIndexes> = store.Table(),
-  pub sales: store.Table<Text, Private<Sale>> = store.Table(),
+  pub sales: store.Table<Text, Private<Sale>, store.InMemory, SaleIndexes> = store.Table(),
 
   // By the listing's id and then the reporter's. A report goes once a moderator has dealt with it.
   pub reports: store.Table<(Text, Text), Report> = store.Table(),
@@ -52,6 +54,10 @@ pub fn State.count_for_sale(self, seller_id: Str) -> Int {
 // Days are in UTC.
 pub fn State.count_listed_that_day(self, seller_id: Str, at: Moment) -> Int {
   @listings.count_by(it => it.seller_and_day, (seller_id, time.date(at)))
+}
+
+pub fn State.count_bought_that_day(self, buyer_id: Str, at: Moment) -> Int {
+  @sales.count_by(it => it.buyer_and_day, (buyer_id, time.date(at)))
 }
 
 pub fn State.tries_used(self, buyer_id: Str, listing_id: Str) -> Int {
@@ -185,6 +191,12 @@ pub State is saved_state.Stored {
 
     kept_sales = tx.keeps_rule("a sale is final", sales_are_final(before, after))
     proved require kept_sales
+
+    kept_purchases = tx.keeps_rule(
+      "nobody buys too many items in a day",
+      purchases_are_limited(before, after, tx.now),
+    )
+    proved require kept_purchases
 
     kept_reports = tx.keeps_rule(
       "a report is its sender's own, and only a moderator can remove it",

@@ -212,6 +212,22 @@ test "a sale is final" {
   expect left_on_sale == "a sale is final"
 }
 
+test "nobody buys too many items in a day" {
+  rule = "nobody buys too many items in a day"
+  var before = State {}, tx = saved_state.fake_tx("cy", Moment.epoch())
+  count = each(9, 10)
+  list_lamp(edit before, "lamp", "ann")
+  for number in 0..count { put_sale(edit before, "{number}", "cy", fair_sale) }
+  put_sale(edit before, "another buyer's", "bo", fair_sale)
+  put_sale(edit before, "yesterday's", "cy", Sale { ..fair_sale, sold_at: Moment.epoch() - 1ms })
+  var after = copy before
+  put_offer(edit after, ("cy", "lamp", 1), 80)
+  put_sale(edit after, "lamp", "cy", fair_sale)
+  saved_state.run_rules(before, after, edit tx)
+  expect if count == 9 { tx.broken_rule is none } else { tx.broken_rule?.text() == rule }
+  expect rule_broken_by_sale(80, Sale { ..fair_sale, sold_at: Moment.epoch() + 24h }) == rule
+}
+
 test "a listing is only marked sold by a sale" {
   rule = "a listing is only marked sold by a sale"
   expect broken_rule("ann", db => edit_lamp(edit db, it => { it.stage = :sold })) == rule
