@@ -1,9 +1,8 @@
 # Notes
 
 ## Open questions
-Settle the first two before the board is opened to strangers.
+Settle the first before the board is opened to strangers.
 - **Is a buyer a person or an account?** Tries are counted by account, and an account takes only a confirmed email address. Most mailboxes have endless addresses, such as bo+1@ and bo+2@, so one person can creep up on a lowest price and pay just that, or come back after being disabled. Inviting everyone (share/joining.stet) would stop it. Refusing a +tag would only slow it, since mailboxes are free.
-- **What if a buyer never pays?** A sale is final and takes no payment. So one account can offer the asking price for everything, which empties the board and gives it every seller's contact details. Sellers can only list again. The alternatives are a limit on purchases in a day, or letting a moderator cancel a sale.
 - **Should the server limit a photo's pixels?** One that's uploaded by a script may have any number.
 
 ## Rules that must always hold
@@ -26,6 +25,7 @@ Settle the first two before the board is opened to strangers.
 - A sale is final. Its figures, the lowest price and the description of what was sold can't change.
 - Nobody makes an offer in someone else's name, on their own item, or on one that's sold, withdrawn or taken down.
 - Nobody buys an item whose listing has changed since they saw it.
+- No account buys more than 10 items in a day (in UTC), whatever its role, even by offers that are sent together. A sale counts even if its listing has since been taken down, and a refused offer doesn't.
 - A valid offer is always answered, and the answer is what was saved.
 - An offer that's sent twice by a bad connection counts once.
 
@@ -49,6 +49,7 @@ Settle the first two before the board is opened to strangers.
 - The buyer and the seller are both shown the offer, the lowest price and the price. Sellers are told so before they list.
 - A seller sees how many offers were refused, but not whose or how much.
 - A seller may change either price until the item sells. Buyers aren't told that a lowest price has changed, and get no new tries.
+- After a member's tenth purchase of the day, each of their offers is sent back with "You can buy up to 10 items a day.", and a listing's screen says that in place of the form. It costs no try. Any other reason that they can't offer on that listing comes first.
 - An offer that comes too late, or that's sent back for a mistake, costs no try.
 - A withdrawn listing can still be read by its seller, by moderators and by people who made an offer on it. Its seller can put it back on sale.
 - A listing that's taken down can be read only by its seller, its buyer and moderators, who all see the reason. It leaves other buyers' lists of offers. If it had sold, the sale stands.

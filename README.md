@@ -13,6 +13,7 @@ For every change that the server can make:
 - The price is the midpoint, rounded down to a cent. It's never under the lowest price, or over the offer or the asking price.
 - An item is sold at most once, and is only marked sold by its sale. After that, the sale, the lowest price and the listing don't change, except that it can be taken down and put back.
 - An account has at most three tries at a listing, and none is given back.
+- No account buys more than 10 items in a day.
 - Nobody offers in another's name, on their own item, or on one that's sold, withdrawn or taken down.
 - Only its seller can edit a listing or its lowest price, and not while it's taken down. A lowest price is never above its asking price.
 - Only a moderator can take a listing down or put it back, and its seller can't undo another moderator's takedown.
@@ -20,7 +21,7 @@ For every change that the server can make:
 - Nobody can edit another's contact details, or make a report in their name. No seller can remove the reports of their own listing.
 
 About making an offer:
-- It's answered exactly when the item is someone else's and for sale, the buyer has a try left, the amount is within the asking price, and the details and photos are still those that they saw. Any other is sent back, and changes nothing.
+- It's answered exactly when the item is someone else's and for sale, the buyer has a try left and has bought fewer than 10 items that day, the amount is within the asking price, and the details and photos are still those that they saw. Any other is sent back, and changes nothing.
 - Every answer costs one try. "Bought" gives the price of the sale that was saved for that buyer, and "refused" means that the offer was too low and nothing was sold.
 - An offer that's too low gets the same reply however far it missed by, and adds just its amount and its time to the app's tables. No other call can test a saved offer against a lowest price.
 

@@ -4,7 +4,7 @@ import calls
 import server/backend { Staff, Tx, User }
 import server/backend_uploads { SavedFile }
 import server/private_rows { Private }
-import ../share/catalog { max_for_sale, max_listed_a_day }
+import ../share/catalog { max_bought_a_day, max_for_sale, max_listed_a_day }
 import ../share/pricing { max_tries, Price }
 import ./roles { Role }
 import ./rows { Contact, Listing, Offer, Sale }
@@ -153,10 +153,13 @@ pub fn lowest_price(db: State, user: User, id: Str) -> Price? {
 
 // Returns why `user` can't make an offer, or none if they can. The page is sent this too, so it
 // shows the form only if the server would take it.
-pub fn offer_obstacle(db: State, user: User, id: Str, listing: Listing) -> Text? {
+pub fn offer_obstacle(db: State, user: User, id: Str, listing: Listing, now: Moment) -> Text? {
   // The rules would all hold if every offer were turned away, so this says exactly when one isn't.
   claim (result is none)
-    == (listing.is_open() and listing.seller_id != user.id and db.tries_used(user.id, id) < 3)
+    == (listing.is_open()
+      and listing.seller_id != user.id
+      and db.tries_used(user.id, id) < 3
+      and db.count_bought_that_day(user.id, now) < 10)
 
   if listing.seller_id == user.id { return "You can't make an offer on your own item." }
   match listing.status() {
@@ -165,13 +168,15 @@ pub fn offer_obstacle(db: State, user: User, id: Str, listing: Listing) -> Text?
     :sold => "Someone else has bought this item."
     :withdrawn => withdrawn
     :on_sale if db.tries_used(user.id, id) >= max_tries => "You've used all three of your tries."
+    :on_sale if db.count_bought_that_day(user.id, now) >= max_bought_a_day =>
+      "You can buy up to {max_bought_a_day} items a day."
     :on_sale => none
   }
 }
 
-pub fn listing_to_offer_on(db: State, user: User, id: Str) -> Listing {
+pub fn listing_to_offer_on(db: State, user: User, id: Str, now: Moment) -> Listing {
   listing = find_listing(db, id)
-  if offer_obstacle(db, user, id, listing) is some(reason) { fail calls.forbidden(reason) }
+  if offer_obstacle(db, user, id, listing, now) is some(reason) { fail calls.forbidden(reason) }
   listing
 }
 

@@ -1,5 +1,5 @@
 // One listing, as the person who's looking may see it.
-import server/backend { User }
+import server/backend { Now, User }
 import ../share/catalog { Item }
 import ../share/pricing { Price }
 import ./access
@@ -28,7 +28,7 @@ pub data ListingPage {
   my_offers: List<Price> = [],
 }
 
-export query get(user: User?, db: State, id: Text) -> ListingPage by anyone {
+export query get(user: User?, db: State, now: Now, id: Text) -> ListingPage by anyone {
   claim succeeds
     == (db.listings.row(id) is some(saved)
       and access.is_readable(db, user.map(member => access.Asker(member)), id, saved))
@@ -65,14 +65,14 @@ export query get(user: User?, db: State, id: Text) -> ListingPage by anyone {
   page.may_report = access.may_report(member, listing)
   page.may_moderate = access.is_moderator(member)
   page.may_take_down = page.may_moderate and access.may_take_down(member.id, listing)
-  page.viewer = viewer_of(db, member, id, listing)
+  page.viewer = viewer_of(db, member, id, listing, now)
   page
 }
 
-fn viewer_of(db: State, user: User, id: Str, listing: Listing) -> Viewer {
+fn viewer_of(db: State, user: User, id: Str, listing: Listing, now: Moment) -> Viewer {
   if deals.find(db, user, id) is some(deal) { return :in_deal(deal) }
   if seller_facts(db, user, id) is some(facts) { return :seller(facts) }
-  :buyer(access.offer_obstacle(db, user, id, listing))
+  :buyer(access.offer_obstacle(db, user, id, listing, now))
 }
 
 // Returns none for anyone but the seller.

@@ -2,7 +2,7 @@
 // everyone is shown after each. It covers what the proofs leave out: that no call panics, that no
 // list misses a row, and that the route for photos knows who is asking.
 import calls { Seen }
-import server/scenarios { TestClient, anonymous, kill, start }
+import server/scenarios { TestClient, anonymous, kill, move_clock, start }
 import ../share/pricing { Price }
 import ./account { joined, signed_in }
 import ./activity
@@ -10,7 +10,7 @@ import ./board { Search }
 import ./listings
 import ./main { play }
 import ./moderation { put_back_call }
-import ./offers
+import ./offers { offer_on }
 import ./people { invited }
 import ./photos { add_photo }
 import ./selling { change_terms, list_item, terms_for }
@@ -27,8 +27,16 @@ table Amount | price: Price {
   too_much   | 100.01
 }
 
+// How many of Di's items someone tries to buy.
+table Basket | count: Int {
+  one        | 1
+  nine       | 9
+}
+
 type Step =
   | offer(Person, Amount)
+  | shop_elsewhere(Person, Basket)
+  | next_day
   | set_lowest(Amount)
   | set_withdrawn(Bool)
   | set_down(Bool)
@@ -43,6 +51,12 @@ data Lamp {
   tries: List<(Person, Price)> = [],
   buyer: Person? = none,
   cents_paid: Int = 0,
+  bought_today: List<Person> = [],  // The buyer in each of today's sales, including Di's.
+  bought_elsewhere: List<Person> = [],
+}
+
+fn Lamp.may_buy_today(self, person: Person) -> Bool {
+  person is not :visitor and @bought_today.count(it => it == person) < 10
 }
 
 fn Lamp.offers_by(self, person: Person) -> List<Price> {
@@ -59,7 +73,7 @@ fn Lamp.is_shown_to(self, person: Person) -> Bool {
 }
 
 fn compare_with_model(steps: [Step]) {
-  (ann, admin) = (joined("ann"), signed_in("admin"))
+  (ann, admin, di) = (joined("ann"), signed_in("admin"), joined("di"))
   clients = [copy ann, joined("bo"), invited("cy").0, copy admin, anonymous()]
   id = list_item(ann, "Lamp", asking: 100, lowest: 60)
   add_photo(ann, id)
@@ -76,6 +90,13 @@ fn compare_with_model(steps: [Step]) {
         }
 
         compare_answer(edit lamp, person, amount.price, answer)
+      }
+      :shop_elsewhere(person, basket) => for _ in 0..basket.count {
+        compare_shopping(edit lamp, person, clients[Int(person)], di)
+      }
+      :next_day => {
+        move_clock(24h)
+        lamp.bought_today.clear()
       }
       :set_lowest(amount) => {
         terms = terms_for("Lamp", lowest: amount.price)
@@ -109,10 +130,23 @@ fn compare_with_model(steps: [Step]) {
   }
 }
 
+// Di lists an item, and withdraws it if it doesn't sell.
+fn compare_shopping(edit lamp: Lamp, person: Person, client: TestClient, di: TestClient) {
+  id = list_item(di, "Record")
+  if lamp.may_buy_today(person) {
+    expect client.send(offer_on(id, 80)) == :bought(70)
+    lamp.bought_today.push(person)
+    lamp.bought_elsewhere.push(person)
+  } else {
+    expect client.send(offer_on(id, 80)) fails e and e.kind is :forbidden | :signed_out
+    di.send(Server.selling.set_withdrawn(id, true))
+  }
+}
+
 // `answer` is none if the offer was sent back.
 fn compare_answer(edit lamp: Lamp, person: Person, amount: Price, answer: offers.Answer?) {
   has_try = person is not :ann | :visitor and lamp.offers_by(person).size < 3
-  if not (has_try and lamp.is_for_sale() and amount <= 100) {
+  if not (has_try and lamp.may_buy_today(person) and lamp.is_for_sale() and amount <= 100) {
     expect answer is none
     return
   }
@@ -124,6 +158,7 @@ fn compare_answer(edit lamp: Lamp, person: Person, amount: Price, answer: offers
   }
 
   lamp.buyer = person
+  lamp.bought_today.push(person)
   lamp.cents_paid = (lamp.lowest.units + amount.units) / 2
   expect answer is some(:bought(price)) and price.units == lamp.cents_paid
 }
@@ -132,7 +167,9 @@ fn compare_screens(lamp: Lamp, person: Person, client: TestClient, id: Str, phot
   (is_shown, offered) = (lamp.is_shown_to(person), lamp.offers_by(person))
   expect client.get("/photos/{id}/{photo_id}").status() == if is_shown { 200 } else { 404 }
   if person is not :visitor {
-    listed = client.send(Server.activity.my_offers())
+    attempts = client.send(Server.activity.my_offers())
+    listed = attempts.filter(it => it.item.id == id)
+    expect attempts.size - listed.size == lamp.bought_elsewhere.count(it => it == person)
     expect listed.size == if is_shown and not offered.is_empty() { 1 } else { 0 }
     expect listed.all(it => it.tries_used == offered.size and it.last_offer == offered.last())
     own = client.send(Server.activity.my_listings())
@@ -182,5 +219,19 @@ test "it agrees with the model through a listing's whole life" with scenarios {
     :set_lowest(:cent),
     :set_down(true),
     :set_down(false),
+  ]))
+}
+
+test "it agrees with the model when a buyer reaches the day's limit" with scenarios {
+  play(() => compare_with_model([
+    :shop_elsewhere(:bo, :nine),
+    :offer(:bo, :cent),
+    :shop_elsewhere(:bo, :nine),
+    :offer(:bo, :sixty),
+    :next_day,
+    :shop_elsewhere(:bo, :nine),
+    :offer(:bo, :sixty),
+    :shop_elsewhere(:bo, :one),
+    :shop_elsewhere(:cy, :one),
   ]))
 }

@@ -31,7 +31,7 @@ export mutation make(
   claim if succeeds and result is :bought(price) { price <= amount }
 
   // Every valid offer is answered, and no other is. One that's sent back changes nothing.
-  claim succeeds == is_valid_offer(old db, user, seen.value, amount)
+  claim succeeds == is_valid_offer(old db, user, seen.value, amount, tx.now)
   claim if fails { identical(db, old db) }
 
   // The answer goes by the lowest price that was saved, and the price is the midpoint.
@@ -61,7 +61,7 @@ export mutation make(
   claim if tx.saves_nothing() { (old tx).saves_nothing() }
 
   id = seen.value.id
-  listing = access.listing_to_offer_on(db, user, id)
+  listing = access.listing_to_offer_on(db, user, id, tx.now)
   item = listing.item(id)
   seen.check_unchanged(
     item,
@@ -81,11 +81,12 @@ export mutation make(
 }
 
 // This doesn't call `Listing.item`, or a field that it left out could change unnoticed.
-spec fn is_valid_offer(db: State, user: User, seen: Item, amount: Price) -> Bool {
+spec fn is_valid_offer(db: State, user: User, seen: Item, amount: Price, now: Moment) -> Bool {
   db.listings.row(seen.id) is some(listing)
     and listing.is_open()
     and listing.seller_id != user.id
     and db.offers.count_in(:under((user.id, seen.id))) < 3
+    and db.count_bought_that_day(user.id, now) < 10
     and seen.details == listing.details
     and seen.photo_ids == listing.photos.map(photo => copy photo.id)
     and amount <= listing.details.asking

@@ -1,14 +1,14 @@
 // A sale is final and takes no payment, so no one account may buy up the board.
+import calls { ExportCall }
 import tasks
 import test_tabs { css }
-import server/scenarios { TestClient, checkpoint, kill, move_clock, start, wait }
+import server/scenarios { TestClient, becomes_true, checkpoint, kill, move_clock, start, wait }
 import ../share/pricing { Price }
 import ./account { joined, signed_in }
 import ./listings
 import ./main { play }
 import ./moderation
-import ./offers { offer_by_form, offer_on }
-import ./people { invited }
+import ./offers { Answer, offer_by_form, offer_on }
 import ./selling { list_item }
 
 with scenarios
@@ -16,7 +16,7 @@ with scenarios
 const at_limit = "You can buy up to 10 items a day."
 
 // Returns the ids of the listings.
-pub fn buy_items(buyer: TestClient, seller: TestClient, count: Size) -> List<Text> {
+fn buy_items(buyer: TestClient, seller: TestClient, count: Size) -> List<Text> {
   ids = List.filled_by(count, _ => list_item(seller, "Record"))
   for id in ids { expect buyer.send(offer_on(id, 80)) == :bought(70) }
   ids
@@ -75,9 +75,9 @@ test "of five good offers that a buyer with nine purchases sends together, exact
     (ann, bo) = (joined("ann"), joined("bo"))
     _ = buy_items(bo, ann, 9)
     ids = List.filled_by(5, _ => list_item(ann, "Lamp"))
-    calls = ids.map(id => offer_on(id, 80))
+    offers = ids.map(id => offer_on(id, 80))
     simulate(only: [], () => {
-      replies = tasks.map_index(5, i => bo.post_call(calls[i]))
+      replies = tasks.map_index(5, i => bo.post_call(offers[i]))
       expect replies.count(reply => reply.status() == 200) == 1
       expect replies.count(reply => reply.contains(at_limit)) == 4
       for i, id in ids {
@@ -85,5 +85,44 @@ test "of five good offers that a buyer with nine purchases sends together, exact
         expect (page.status is :on_sale) != is_bought and page.my_offers.is_empty() != is_bought
       }
     })
+  })
+}
+
+test "the tenth purchase stands if its reply is lost, and the form is back at midnight"
+    with test_tabs {
+  play(() => {
+    (ann, bo) = (joined("ann"), joined("bo"))
+    _ = buy_items(bo, ann, 9)
+    tab = bo.open_tab("/listings/{list_item(ann, "Lamp")}")
+    tab.set_network(:lost_reply(1))
+    offer_by_form(tab, "80")
+    wait(45s)
+    expect tab.is_visible("It's a deal! You bought it for $70.")
+    expect not tab.has_text(css("body"), at_limit)
+
+    tab.visit("/listings/{list_item(ann, "Rug")}")
+    expect tab.is_visible(at_limit)
+    set_time_of_day(24h)
+    expect becomes_true(5s, () => tab.is_visible("Make an offer"))
+  })
+}
+
+test "the limit holds for an admin, and any other reason not to offer comes first" {
+  play(() => {
+    (ann, admin) = (joined("ann"), signed_in("admin"))
+    (tried, withdrawn, down) = (list_item(ann, "Rug"), list_item(ann, "Mug"), list_item(ann, "Cup"))
+    for _ in 0..3 { expect admin.send(offer_on(tried, 10)) is :refused }
+    cases: List<(ExportCall<Answer>, Text)> = [
+      (offer_on(list_item(ann, "Lamp"), 80), at_limit),
+      (offer_on(tried, 80), "You've used all three of your tries."),
+      (offer_on(withdrawn, 80), "The seller has withdrawn this item."),
+      (offer_on(down, 80), "A moderator has taken this listing down."),
+      (offer_on(list_item(admin, "Vase"), 80), "You can't make an offer on your own item."),
+      (offer_on(buy_items(admin, ann, 10)[0], 80), "You've already bought this item."),
+    ]
+
+    ann.send(Server.selling.set_withdrawn(withdrawn, true))
+    admin.send(Server.moderation.take_down(down, "Spam"))
+    for (offer, reason) in cases { expect admin.send(offer) fails e and e.message == reason }
   })
 }

@@ -2,7 +2,7 @@
 // value of a secret and again with another, and `stet prove` shows that the caller can't tell
 // which.
 import calls { Seen }
-import server/backend { Tx, User }
+import server/backend { Now, Tx, User }
 import server/private_rows { Private }
 import ../share/catalog { Item }
 import ../share/pricing { Price }
@@ -34,7 +34,8 @@ spec fn is_hidden(db: State, user: User?, secret: Secret) -> Bool {
   member = user else return true
   match secret {
     :lowest_price(id, _) => db.lowest_prices.row(id)?.owner != member.id
-    :sale(id, _) => access.partner_of(db, member, id) is none
+    :sale(id, _) =>
+      db.sales.row(id)?.owner != member.id and access.partner_of(db, member, id) is none
     :contact(owner_id, _) => owner_id != member.id
       and every id: Text { access.partner_of(db, member, id) != owner_id }
   }
@@ -57,15 +58,20 @@ fn change_secret(edit db: State, secret: Secret) {
 pub fn listing_hides_secrets(
   edit db: State,
   user: User?,
+  now: Now,
   id: Text,
   secret: Secret,
 ) -> ProofOnly<Bool> fails nothing {
   proved require is_hidden(db, user, secret)
   claim result
 
-  first = outcome(() => listings.get(user, db, id))
+  first = outcome(() => listings.get(user, db, now, id))
   change_secret(edit db, secret)
-  second = outcome(() => listings.get(user, db, id))
+  prove if user is some(member) {
+    db.count_bought_that_day(member.id, now) == (old db).count_bought_that_day(member.id, now)
+  }
+
+  second = outcome(() => listings.get(user, db, now, id))
   proof_only(identical(first, second))
 }
 
