@@ -32,6 +32,7 @@ Settle the first before the board is opened to strangers.
 ### Secrets
 - Only the seller sees a lowest price, until someone buys the item.
 - A refused buyer is never told how close they came. So they aren't told what the item later sold for, either.
+- An offer that's sent back tells its buyer nothing about the lowest price.
 - Only its buyer sees a refused offer.
 - Only the two people in a sale see its figures and each other's contact details.
 - Only moderators see reports, and who made them. A seller never sees or clears those of their own listing, whatever their role, so those wait for another moderator.

@@ -21,7 +21,7 @@ For every change that the server can make:
 - Nobody can edit another's contact details, or make a report in their name. No seller can remove the reports of their own listing.
 
 About making an offer:
-- It's answered exactly when the item is someone else's and for sale, the buyer has a try left and has bought fewer than 10 items that day, the amount is within the asking price, and the details and photos are still those that they saw. Any other is sent back, and changes nothing.
+- It's answered exactly when the item is someone else's and for sale, the buyer has a try left and has bought fewer than 10 items that day, the amount is within the asking price, and the details and photos are still those that they saw. Any other is sent back, and changes nothing. Neither that nor the reason that is given depends on the lowest price.
 - Every answer costs one try. "Bought" gives the price of the sale that was saved for that buyer, and "refused" means that the offer was too low and nothing was sold.
 - An offer that's too low gets the same reply however far it missed by, and adds just its amount and its time to the app's tables. No other call can test a saved offer against a lowest price.
 

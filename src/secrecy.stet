@@ -152,6 +152,27 @@ pub fn refusal_hides_the_gap(
   proof_only(identical(first, second))
 }
 
+// An offer that's sent back costs no try, so it's sent back in the same words whatever the lowest
+// price is, and whether or not it reaches it.
+pub fn sending_back_hides_the_lowest_price(
+  db: State,
+  edit tx: Tx,
+  user: User,
+  seen: Seen<Item>,
+  amount: Price,
+  seller_id: Text,
+  lowest: Price,
+  other: Price,
+) -> ProofOnly<Bool> fails nothing {
+  claim result
+
+  first =
+    outcome(() => offer_against(Private(seller_id, lowest), copy db, edit tx, user, seen, amount))
+  second =
+    outcome(() => offer_against(Private(seller_id, other), copy db, edit tx, user, seen, amount))
+  proof_only((first is :replied(_) and second is :replied(_)) or identical(first, second))
+}
+
 fn offer_against(
   lowest: Private<Price>,
   take db: State,
