@@ -24,7 +24,12 @@ pub fn add_first_admin() {
     "ADMIN_PASSWORD",
     database,
     Role.admin.rank(),
-    (draft, admin) => { draft.state.add_person(admin.id, "Admin", admin.name) },
+    (draft, admin) => {
+      // This is how the rules know to let them share a mailbox, which a proof has to be told.
+      is_own_change = draft.tx.user_id == admin.id and draft.tx.role >= Role.admin.rank()
+      if not is_own_change { panic("an admin is added in their own name") }
+      draft.state.add_person(admin.id, "Admin", admin.name)
+    },
   )
 }
 

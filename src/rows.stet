@@ -1,5 +1,6 @@
 // The rows that the server saves. state.stet has their tables.
 import time
+import unicode
 import server/backend_uploads { SavedFile }
 import server/private_rows { Private }
 import server/store
@@ -10,6 +11,26 @@ pub type Phone = Text where it.char_count() <= 30, "Enter a phone number of up t
 pub type ContactNote = Text where it.char_count() <= 200, "Keep the note to 200 characters."
 
 pub data Contact { email: Text, phone: Phone = "", note: ContactNote = "" }
+
+// Addresses that give the same text here are one mailbox. It ignores case as sign-in does.
+pub fn mailbox_of(address: Str) -> Text {
+  (local_part, domain) = address.cut('@')
+  unicode.fold_simple("{local_part.cut('+').0}@{domain else ""}")
+}
+
+expect mailbox_of("Bo+a+b@Example.com") == "bo@example.com"
+expect mailbox_of("ÉVA+@example.com") == "éva@example.com"
+expect mailbox_of("b.o@a+b.example") == "b.o@a+b.example"
+
+// This isn't unique, since earlier releases let accounts share a mailbox, and ADMIN_EMAIL still does.
+pub data ContactIndexes { mailbox: store.Index<Text> }
+
+pub ContactIndexes is store.Indexes<Text, Private<Contact>> {
+  fn add_keys(edit self, _id: Text, stored: Private<Contact>) {
+    mailbox = mailbox_of(stored.read_for_index(@mailbox).email)
+    @mailbox.add(mailbox)
+  }
+}
 
 pub type Reason = Text
   where not it.is_blank() and it.char_count() <= 300, "Give a reason, in up to 300 characters."

@@ -33,6 +33,17 @@ fn accounts_keep_contacts(before: State, after: State, accounts: members.Members
   })
 }
 
+// Only ADMIN_EMAIL adds an account in a change that's that account's own, with an admin's role.
+fn mailboxes_get_one_account(before: State, after: State, user_id: Str, is_admin: Bool) -> Bool {
+  after.contacts.all_changes(before.contacts, (id, previous, stored) => {
+    contact = inside(stored) else return true
+    is_from_settings = previous is none and id == user_id and is_admin
+    inside(previous)?.email == contact.email
+      or after.count_accounts_in_mailbox(contact.email) <= 1
+      or is_from_settings
+  })
+}
+
 // ## Listings
 
 fn only_sellers_edit(before: State, after: State, user_id: Str) -> Bool {

@@ -12,7 +12,8 @@ import ../share/catalog { max_bought_a_day, max_for_sale, max_listed_a_day }
 import ../share/pricing { Price }
 import ./roles { Role }
 import ./rows {
-  Contact, Listing, ListingIndexes, Offer, OfferIndexes, OfferKey, Report, Sale, SaleIndexes,
+  Contact, ContactIndexes, Listing, ListingIndexes, Offer, OfferIndexes, OfferKey, Report, Sale,
+  SaleIndexes,
 }
 
 // A form shows the message that follows each `where`.
@@ -24,7 +25,7 @@ pub type State {
   pub names: store.Table<Text, UserName> = store.Table(),
 
   // By user id. Each belongs to that user.
-  pub contacts: store.Table<Text, Private<Contact>> = store.Table(),
+  pub contacts: store.Table<Text, Private<Contact>, store.InMemory, ContactIndexes> = store.Table(),
 
   pub listings: store.Table<Text, Listing, store.InMemory, ListingIndexes> = store.Table(),
 
@@ -45,6 +46,11 @@ pub State is store.Tables
 pub fn State.add_person(edit self, id: Str, name: UserName, email: Str) {
   @names.put(id, name)
   if not @contacts.has(id) { @contacts.insert(id, Private(id, Contact { email })) }
+}
+
+// This counts disabled accounts and invitations too.
+pub fn State.count_accounts_in_mailbox(self, address: Str) -> Int {
+  @contacts.count_by(it => it.mailbox, rows.mailbox_of(address))
 }
 
 pub fn State.count_for_sale(self, seller_id: Str) -> Int {
@@ -110,6 +116,12 @@ pub State is saved_state.Stored {
       "contact details are only removed with their account",
       accounts_keep_contacts(before, after, tx.members),
     )
+
+    kept_mailboxes = tx.keeps_rule(
+      "a mailbox doesn't get a second account",
+      mailboxes_get_one_account(before, after, tx.user_id, tx.role >= Role.admin.rank()),
+    )
+    proved require kept_mailboxes
 
     kept_listings = tx.keeps_rule(
       "only its seller can change a listing",

@@ -52,6 +52,14 @@ test "contact details are only removed with their account" {
   expect (tx.broken_rule is none) == (id == "gone")
 }
 
+test "a mailbox doesn't get a second account" {
+  rule = "a mailbox doesn't get a second account"
+  expect is_allowed("bo", db => db.add_person("bo", "Bo", "anne@example.com"))
+  expect broken_rule("bo", db => db.add_person("bo", "Bo", "Ann+1@example.com")) == rule
+  expect broken_rule("mo", :admin, db => db.add_person("bo", "Bo", "ann+1@example.com")) == rule
+  expect is_allowed("mo", :admin, db => db.add_person("mo", "Admin", "ann+1@example.com"))
+}
+
 fn lamp_of(seller_id: Str) -> Listing {
   Listing {
     seller_id,
