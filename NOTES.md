@@ -1,8 +1,8 @@
 # Notes
 
 ## Open questions
-Settle the first before the board is opened to strangers.
-- **Is a buyer a person or an account?** Tries are counted by account, and an account takes only a confirmed email address. Most mailboxes have endless addresses, such as bo+1@ and bo+2@, so one person can creep up on a lowest price and pay just that, or come back after being disabled. Inviting everyone (share/joining.stet) would stop it. Refusing a +tag would only slow it, since mailboxes are free.
+- **Is an invitation still open once its link has expired?** Here it is, since it can be sent again. So it holds its mailbox until a moderator withdraws it.
+- **What of an invitation to a second address that was sent before that was refused?** Here it counts as an account that already shares its mailbox, so its link still works. It can't be sent again.
 - **Should the server limit a photo's pixels?** One that's uploaded by a script may have any number.
 
 ## Rules that must always hold
@@ -42,6 +42,7 @@ Settle the first before the board is opened to strangers.
 - Only its seller can change a listing, its photos or its lowest price, and not while it's taken down.
 - Only a moderator can take a listing down or put it back. They can't put their own back if another moderator took it down, even if they had taken it down first.
 - A member lists at most 200 items in a day (in UTC), and has at most 1,000 for sale. So however much they list, they can be disabled.
+- Nobody joins, or is invited, with a second address of a mailbox that has an account, even a disabled one, or an open invitation. Two addresses are one mailbox if they're equal, ignoring case, once everything from the first + up to the @ is dropped.
 - Nobody can edit someone else's contact details, and they're only removed with their account.
 
 ## Other rules
@@ -54,6 +55,8 @@ Settle the first before the board is opened to strangers.
 - An offer that comes too late, or that's sent back for a mistake, costs no try.
 - A withdrawn listing can still be read by its seller, by moderators and by people who made an offer on it. Its seller can put it back on sale.
 - A listing that's taken down can be read only by its seller, its buyer and moderators, who all see the reason. It leaves other buyers' lists of offers. If it had sold, the sale stands.
+- A second address of a mailbox is refused with "That mailbox already has an account." Someone who is joining hears that only after giving the right code, so a stranger can't learn who is a member.
+- A first account may have a +tag, which stays in its address. Accounts that already share a mailbox keep working, and ADMIN_EMAIL can add an admin at any new address.
 - Disabling a member takes down all that they have for sale. A moderator can put each listing back once the member is enabled again.
 - A member has one report for each listing, and a second replaces it. Reports go when they're dismissed, or when someone other than its seller takes the listing down.
 - A moderator is shown up to 20 of a listing's reports at once. Dismissing those brings the next.

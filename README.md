@@ -7,6 +7,8 @@ A classifieds board with no haggling. A seller sets a public asking price and a 
 
 It needs Node 22.15 or later, and some tests need Chromium. It also starts with no settings, and then has no admin. Anyone can join, with a code that's mailed to them, or printed in the log if no mail is set up. The admin makes moderators under People, in the account menu. Admins can demote or disable each other.
 
+A mailbox gets one account, so bo+1@ can't join once bo@ has. But a second real mailbox still gets fresh tries, and ten more purchases a day. Only joining by invitation stops that, which you can set in share/joining.stet.
+
 ## What's proved
 For every change that the server can make:
 - An offer that reaches the lowest price buys the item, and no other does.
@@ -18,6 +20,7 @@ For every change that the server can make:
 - Only its seller can edit a listing or its lowest price, and not while it's taken down. A lowest price is never above its asking price.
 - Only a moderator can take a listing down or put it back, and its seller can't undo another moderator's takedown.
 - No account lists more than 200 items in a day, or goes over 1,000 for sale.
+- Apart from an admin that ADMIN_EMAIL adds, no new account's contact details have an address whose mailbox is already in another's. Working out an address's mailbox is only tested, and so is giving each account the address that it signs in with.
 - Nobody can edit another's contact details, or make a report in their name. No seller can remove the reports of their own listing.
 
 About making an offer:
@@ -50,6 +53,7 @@ A change that breaks one of these rules isn't saved:
 - That no other route gives away a lowest price, a sale's price or contact details, and that none at all gives away a refused offer or a report.
 - That mail about a listing goes only to its seller, and has no figures or contact details.
 - That an offer doesn't panic, that every account has contact details, that the board and the lists miss nothing, and that the route for photos knows who is asking. src/model.tests compares these with a plain model, on generated steps.
+- That someone who is joining learns that a mailbox has an account only by giving the right code.
 - That other allowed calls aren't turned away.
 - That a member who floods the board can be disabled, and that the board and the moderators' lists send only a page. A search still reads all that's for sale, and My listings and My offers are sent whole.
 - Offers that race, screens that are out of date, lost replies, crashes and restarts.

@@ -1,6 +1,7 @@
 // Who may see and do what. Queries and mutations get their rows from these functions, and don't
 // test the user themselves.
 import calls
+import error
 import server/backend { Staff, Tx, User }
 import server/backend_uploads { SavedFile }
 import server/private_rows { Private }
@@ -16,6 +17,18 @@ pub fn own<T: Copy + Owned>(user: User, stored: Private<T>?) -> T? {
 
   row = try stored
   copy try row.read(private_rows.read_as(user.id))
+}
+
+// ## Accounts
+
+// Call this in the change that adds the account, which is undone if it fails. By then someone who
+// is joining has given their code, so a stranger can't use it to look for members.
+pub fn check_alone_in_mailbox(db: State, address: Str) {
+  claim succeeds == (db.count_accounts_in_mailbox(address) <= 1)
+
+  if db.count_accounts_in_mailbox(address) > 1 {
+    fail error.bad_request("That mailbox already has an account.")
+  }
 }
 
 // ## Listings

@@ -1,7 +1,10 @@
 // Tries and purchases are counted by account, so a mailbox gets only one.
 import calls { ExportCall }
-import server/scenarios { Reply, anonymous, checkpoint, wait }
-import ./account { code_mailed_to, joined, mailed_code, signed_in }
+import tasks
+import test_tabs { css, open_tab }
+import server/scenarios { Reply, anonymous, checkpoint, start, wait }
+import ./account { code_mailed_to, join_by_form, joined, mailed_code, signed_in }
+import ./deals { set_phone }
 import ./listings
 import ./main { play }
 import ./offers { offer_on }
@@ -72,5 +75,107 @@ test "an invitation can be sent again, and holds its mailbox until it's withdraw
     expect join("eve+1@example.com") fails e and e.message == taken
     admin.send(Server.people.withdraw(id_of(admin, "eve")))
     join("eve+1@example.com")
+  })
+}
+
+test "without the right code, a member's mailbox gets the same replies as a new one" {
+  play(() => {
+    _ = joined("bo")
+    code: Text? = each(none, some("k7qm-2x9d-ht4b"))
+    replies = ["Bo+1@example.com", "new@example.com"].map(address => {
+      anonymous().post_call(Server.account.join("Someone", address, "a-password", code))
+    })
+
+    expect replies[0].status() == replies[1].status() and replies[0].body == replies[1].body
+  })
+}
+
+test "the forms for joining and inviting both say that a mailbox has an account" with test_tabs {
+  play(() => {
+    (_, tab) = (joined("bo"), open_tab("/account"))
+    join_by_form(tab, "bo+1")
+    expect tab.is_visible(taken) and not tab.is_visible("Account menu")
+
+    office = signed_in("admin").open_tab("/people")
+    office.type("Their name", "Bo")
+    office.type("Their email", "bo+2@example.com")
+    office.click("Invite")
+    expect office.is_visible(taken) and office.count(css("tbody tr")) == 2
+  })
+}
+
+test "of three addresses of a mailbox that join or are invited together, exactly one gets in" {
+  set_time_limit(5m)
+  play(() => {
+    admin = signed_in("admin")
+    attempts = [
+      (anonymous(), joining("bo@example.com")),
+      (anonymous(), joining("bo+1@example.com")),
+      (copy admin, inviting("bo+2@example.com")),
+    ]
+
+    simulate(only: [], () => {
+      replies = tasks.map_index(3, i => attempts[i].0.post_call(attempts[i].1))
+      expect replies.count(reply => reply.contains(taken)) == 2
+      expect admin.send(Server.people.list()).size == 2
+    })
+  })
+}
+
+test "accounts that already share a mailbox keep working, and it gets no more" {
+  play(() => {
+    (lamp, _) = (list_item(joined("ann"), "Lamp"), joined("bo"))
+
+    // Only this setting can still make such an account.
+    start(["ADMIN_EMAIL=bo+1@example.com"])
+    admin = signed_in("admin")
+    admin.send(Server.people.set_role(id_of(admin, "bo+1"), :member))
+
+    for member in [signed_in("bo"), signed_in("bo+1")] {
+      expect member.send(offer_on(lamp, 10)) is :refused
+      _ = member.send(set_phone("555 0101"))
+    }
+
+    expect join("bo+2@example.com") fails e and e.message == taken
+  })
+}
+
+test "ADMIN_EMAIL adds an admin at a second address of an admin's mailbox" {
+  play(() => {
+    start(["ADMIN_EMAIL=admin+2@example.com"])
+    expect signed_in("admin+2").send(Server.people.list()).map(it => it.role) == [:admin, :admin]
+  })
+}
+
+// ## Generated addresses
+
+// Each row says which mailbox it's a spelling of, so the test doesn't have to work that out.
+table Spelling | user: Str | domain: Str   | mailbox: Int {
+  bo           | "bo"      | "example.com" | 1
+  capitals     | "BO"      | "Example.COM" | 1
+  dotted       | "b.o"     | "example.com" | 2
+  elsewhere    | "bo"      | "example.org" | 3
+}
+
+type Way = join | invite
+type Attempts = List<(Way, Spelling)> where it.size <= 6
+
+test "only the first address of each mailbox gets in" (attempts: Attempts, plain_at: u8) {
+  set_time_limit(5m)
+  play(() => {
+    admin = signed_in("admin")
+    var used = Set<Int>()
+    for i, (way, spelling) in attempts {
+      tag: Text = if i == plain_at % 6 { "" } else { "+a".repeat(i) + "+" }
+      address: Text = "{spelling.user}{tag}@{spelling.domain}"
+      reply = match way {
+        :join => anonymous().post_call(joining(address))
+        :invite => admin.post_call(inviting(address))
+      }
+
+      expect reply.contains(taken) == used.has(spelling.mailbox)
+      used.add(spelling.mailbox)
+      expect admin.send(Server.people.list()).size == 1 + used.size
+    }
   })
 }
