@@ -6,6 +6,7 @@ import ./listings
 import ./main { play }
 import ./moderation
 import ./offers { offer_on }
+import ./pictures { jpeg, png }
 import ./selling { list_item }
 
 with scenarios
@@ -57,6 +58,41 @@ test "a listing takes up to six pictures, and only from its seller" {
     first = copy photo_ids(lamp)[0]
     expect bo.send(Server.photos.remove(lamp, first)) fails e and e.kind is :forbidden
     expect bo.send(Server.photos.move(lamp, first, none)) fails e and e.kind is :forbidden
+  })
+}
+
+const unfit = "A photo has to be a JPEG or PNG of up to 1,400 pixels a side."
+
+test "only a JPEG or a PNG of 1 to 1,400 pixels a side is taken" {
+  gif = codec.from_base64("R0lGODlhAQABAIAAAAAAAP///yH5BAEAAAAALAAAAAABAAEAAAIBRAA7")
+    else panic("that's base64")
+  taken = [
+    png(1_400, 1_400),
+    red_dot(),
+    jpeg(1_400, 1_050),
+    jpeg(1_400, 1_050, is_progressive: true),
+  ]
+  refused = [
+    png(20_000, 20_000),
+    png(1_401, 1),
+    png(1, 1_401),
+    png(0, 1),
+    jpeg(1_401, 900),
+    concat([red_dot()[..8], "and then a good deal of junk"]),
+    concat([jpeg(1, 1)[..40]]),
+    gif,
+  ]
+
+  play(() => {
+    ann = joined("ann")
+    lamp = list_item(ann, "Lamp")
+    for bytes in taken { upload(ann, lamp, bytes) }
+    ids = photo_ids(lamp)
+    for bytes in refused {
+      expect upload(ann, lamp, bytes) fails e and e.message == unfit
+    }
+
+    expect ids.size == 4 and photo_ids(lamp) == ids
   })
 }
 
