@@ -6,7 +6,7 @@ import ./listings
 import ./main { play }
 import ./moderation
 import ./offers { offer_on }
-import ./pictures { jpeg, png }
+import ./pictures { jpeg, png, Sample }
 import ./selling { list_item }
 
 with scenarios
@@ -93,6 +93,23 @@ test "only a JPEG or a PNG of 1 to 1,400 pixels a side is taken" {
     }
 
     expect ids.size == 4 and photo_ids(lamp) == ids
+  })
+}
+
+test "a listing gets a photo just if the picture's own size fits" (samples: List<Sample>) {
+  set_time_limit(5m)
+  play(() => {
+    ann = joined("ann")
+    for sample in samples {
+      lamp = list_item(ann, "Lamp")
+      if sample.fits() {
+        upload(ann, lamp, sample.bytes())
+      } else {
+        expect upload(ann, lamp, sample.bytes()) fails e and e.message == unfit
+      }
+
+      expect photo_ids(lamp).is_empty() != sample.fits()
+    }
   })
 }
 
