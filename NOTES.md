@@ -3,7 +3,6 @@
 ## Open questions
 - **Is an invitation still open once its link has expired?** Here it is, since it can be sent again. So it holds its mailbox until a moderator withdraws it.
 - **What of an invitation to a second address that was sent before that was refused?** Here it counts as an account that already shares its mailbox, so its link still works. It can't be sent again.
-- **Should the server limit a photo's pixels?** One that's uploaded by a script may have any number.
 
 ## Rules that must always hold
 
@@ -61,4 +60,5 @@
 - A member has one report for each listing, and a second replaces it. Reports go when they're dismissed, or when someone other than its seller takes the listing down.
 - A moderator is shown up to 20 of a listing's reports at once. Dismissing those brings the next.
 - A listing has up to six photos, which are shown to whoever can read it. A member can store up to 3,000 photos, or 500 MB.
+- A new photo has to be a JPEG or PNG whose header gives a width and a height from 1 to 1,400, which the page shrinks each one to. Anything else is refused with "A photo has to be a JPEG or PNG of up to 1,400 pixels a side.", and isn't saved.
 - A seller is emailed a link when their item sells or is taken down.

@@ -36,6 +36,7 @@ About what people are sent:
 About listing an item and changing it:
 - A new listing is saved as it was sent. An edit saves what was typed, replies with that, and doesn't put a withdrawn item back on sale.
 - Neither withdrawing an item nor changing its photos alters a price. A lowest price that's shown to its seller is the saved one.
+- A photo is only added if the size that was read from its header is from 1 to 1,400 pixels a side. Reading that size never panics, but that it's read correctly is only tested.
 - Withdrawing or taking down a listing closes it. Another moderator's takedown replaces one that the seller made.
 
 ### Where the proofs stop
@@ -59,7 +60,7 @@ A change that breaks one of these rules isn't saved:
 - Offers that race, screens that are out of date, lost replies, crashes and restarts.
 - Search, uploads, accounts, and everything that the page shows, including its totals.
 
-The page redraws each photo before it's uploaded, which drops where it was taken. The server keeps what it's sent, so a photo that's uploaded by a script keeps its metadata.
+The page redraws each photo before it's uploaded, which drops where it was taken. The server takes only a JPEG or PNG of up to 1,400 pixels a side, but it checks only the header. So a photo that's uploaded by a script keeps its metadata, and the rest of it may be junk. Photos that were saved before that limit stay.
 
 ## Finding your way
 - share/pricing.stet works out the price, and src/offers.stet takes an offer.

@@ -4,6 +4,9 @@ import ./pricing { Price }
 
 pub const max_photos = 6
 
+// In pixels. The page shrinks a photo to this, and the server refuses a larger one.
+pub const max_photo_side = 1_400
+
 // Disabling a member takes down all that they have for sale, which has to fit in one change.
 pub const max_for_sale = 1_000
 

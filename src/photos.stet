@@ -4,20 +4,21 @@ import error
 import server/backend { After, Request, Tx, User }
 import server/backend_uploads { SavedFile }
 import server/http
-import ../share/catalog { max_photos }
+import ../share/catalog { max_photo_side, max_photos }
 import ./access
+import ./pictures
 import ./rows { Photo }
 import ./selling
 import ./state { database, State }
 
-data NewPhoto { listing_id: Text, photo: calls.Upload<3_000_000> }
+type NewPhoto { listing_id: Text, photo: calls.Upload<3_000_000> }
+  claim pictures.is_fit_to_show(@photo.bytes)
 
 NewPhoto is backend_uploads.Change {
   fn save(self, user: User, edit db: State, edit tx: Tx, file: SavedFile) {
     claim selling.keeps_all_terms(old db, db)
 
     var listing = access.listing_to_change(db, user, @listing_id)
-    if not file.is_picture() { fail calls.invalid("That file isn't a picture.") }
     if listing.photos.size >= max_photos {
       fail calls.invalid("A listing can have up to {max_photos} photos.")
     }
@@ -27,7 +28,14 @@ NewPhoto is backend_uploads.Change {
   }
 }
 
+// The picture is checked before the change, so one that's refused is never written to disk.
 export mutation add(_user: User, id: Text, photo: calls.Upload<3_000_000>) -> After<NewPhoto, ()> {
+  if not pictures.is_fit_to_show(photo.bytes) {
+    fail calls.invalid(
+      "A photo has to be a JPEG or PNG of up to {max_photo_side.with_commas()} pixels a side."
+    )
+  }
+
   After(NewPhoto { listing_id: id, photo })
 }
 

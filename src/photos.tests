@@ -1,6 +1,8 @@
 import codec
 import test_tabs { css }
-import server/scenarios { TestClient, anonymous, becomes_true, kill, start }
+import server/scenarios {
+  TestClient, anonymous, becomes_true, count_writes_containing, kill, start,
+}
 import ./account { joined, signed_in }
 import ./listings
 import ./main { play }
@@ -10,6 +12,8 @@ import ./pictures { jpeg, png, Sample }
 import ./selling { list_item }
 
 with scenarios
+
+const unfit = "A photo has to be a JPEG or PNG of up to 1,400 pixels a side."
 
 fn red_dot() -> List<u8> {
   png =
@@ -52,7 +56,7 @@ test "a listing takes up to six pictures, and only from its seller" {
     (ann, bo) = (joined("ann"), joined("bo"))
     lamp = list_item(ann, "Lamp")
     expect add_photo(bo, lamp) fails e and e.kind is :forbidden
-    expect upload(ann, lamp, "<script>") fails e and e.message == "That file isn't a picture."
+    expect upload(ann, lamp, "<script>") fails e and e.message == unfit
     for _ in 0..6 { add_photo(ann, lamp) }
     expect add_photo(ann, lamp) fails e and e.message == "A listing can have up to 6 photos."
     first = copy photo_ids(lamp)[0]
@@ -60,8 +64,6 @@ test "a listing takes up to six pictures, and only from its seller" {
     expect bo.send(Server.photos.move(lamp, first, none)) fails e and e.kind is :forbidden
   })
 }
-
-const unfit = "A photo has to be a JPEG or PNG of up to 1,400 pixels a side."
 
 test "only a JPEG or a PNG of 1 to 1,400 pixels a side is taken" {
   gif = codec.from_base64("R0lGODlhAQABAIAAAAAAAP///yH5BAEAAAAALAAAAAABAAEAAAIBRAA7")
@@ -81,6 +83,7 @@ test "only a JPEG or a PNG of 1 to 1,400 pixels a side is taken" {
     concat([red_dot()[..8], "and then a good deal of junk"]),
     concat([jpeg(1, 1)[..40]]),
     gif,
+    List<u8>(),
   ]
 
   play(() => {
@@ -93,6 +96,7 @@ test "only a JPEG or a PNG of 1 to 1,400 pixels a side is taken" {
     }
 
     expect ids.size == 4 and photo_ids(lamp) == ids
+    expect count_writes_containing("IHDR") > 0 and count_writes_containing("deal of junk") == 0
   })
 }
 
@@ -100,15 +104,17 @@ test "a listing gets a photo just if the picture's own size fits" (samples: List
   set_time_limit(5m)
   play(() => {
     ann = joined("ann")
+    lamp = list_item(ann, "Lamp")
     for sample in samples {
-      lamp = list_item(ann, "Lamp")
       if sample.fits() {
         upload(ann, lamp, sample.bytes())
+        expect photo_ids(lamp) is [_]
+        ann.send(Server.photos.remove(lamp, photo_ids(lamp)[0]))
       } else {
         expect upload(ann, lamp, sample.bytes()) fails e and e.message == unfit
       }
 
-      expect photo_ids(lamp).is_empty() != sample.fits()
+      expect photo_ids(lamp).is_empty()
     }
   })
 }
@@ -150,5 +156,21 @@ test "a seller adds, reorders and removes photos, and the first is on the board"
     expect ann.open_tab("/").attribute(css(".cards img"), "src") == "/photos/{lamp}/{second}"
     tab.click("Remove photo 1")
     expect photo_ids(lamp) == [first]
+  })
+}
+
+test "the page shrinks a large picture to a size that the server takes" with test_tabs {
+  set_time_limit(2m)
+  play(() => {
+    ann = joined("ann")
+    lamp = list_item(ann, "Lamp")
+    tab = ann.open_tab("/listings/{lamp}")
+    tab.add_file("large.jpg", "image/jpeg", jpeg(3_000, 2_000))
+    tab.drop_files(css(".drop-zone"), ["large.jpg"])
+    expect becomes_true(20s, () => tab.count(css(".thumbnails img")) == 1)
+
+    saved = anonymous().get("/photos/{lamp}/{photo_ids(lamp)[0]}").bytes()
+    frame = saved.find_bytes([0xff, 0xc0]) else panic("a canvas makes a baseline JPEG")
+    expect saved.be16(frame + 7) == 1_400 and saved.be16(frame + 5) == 933
   })
 }

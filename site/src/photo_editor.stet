@@ -4,7 +4,7 @@ import calls
 import icons { Icon }
 import uploads
 import extra/sortable { Sortable }
-import ../../share/catalog { Item, max_photos }
+import ../../share/catalog { Item, max_photo_side, max_photos }
 import ../../src/photos
 
 pub view PhotoEditor(item: Item) {
@@ -63,14 +63,12 @@ action add_photo(listing_id: Text, file: File) {
   )
 }
 
-const longest_side = 1_400
-
 // Drawing a photo afresh also drops its metadata, which may say where the seller lives.
 fn shrink(file: File) -> File {
   picture = await window.create_image_bitmap(file) catch _ { fail unreadable() }
-  side = max(longest_side, max(picture.width, picture.height))
-  width = max(1, picture.width * longest_side / side)
-  height = max(1, picture.height * longest_side / side)
+  side = max(max_photo_side, max(picture.width, picture.height))
+  width = max(1, picture.width * max_photo_side / side)
+  height = max(1, picture.height * max_photo_side / side)
 
   canvas = OffscreenCanvas(width, height)
   pen = canvas.get_context("2d") else panic("a new canvas has a 2D context")
