@@ -69,6 +69,8 @@ The page redraws each photo before it's uploaded, which drops where it was taken
 
 The page uses Stet's look, data tables, sortable list, zoomable picture, uploads, icons, dialogs, toasts, tabs and menus. The board and the queue of reports are cards, so they take only their pagination from data_table. It leaves out combobox, since ten categories fit a plain select; tooltips, since buyers on phones need the same hints, which are printed beside the fields; and shortcuts, since nothing here is done often enough to need one.
 
+The data tables need the opt-out `markup.attribute_text`, and package.stet keeps all other code from using it. The only text that they put in an attribute of their own is each cell's `data-label`, which is its column's heading. Those headings are fixed in site/src, so nothing that a member writes gets there, and src/tables.tests checks that in all four tables. `stet review` lists the opt-out for the server too, but only because src/reports.stet imports that package to page the takedowns. The server draws no table.
+
 ## Putting it online
 Stet's pages are experimental. After a change to the saved types, run `stet accept` and commit saved/.
 
