@@ -2,7 +2,7 @@
 
 ## Open questions
 - **Is an invitation still open once its link has expired?** Here it is, since it can be sent again. So it holds its mailbox until a moderator withdraws it.
-- **What of an invitation to a second address that was sent before that was refused?** Here it counts as an account that already shares its mailbox, so its link still works. It can't be sent again.
+- **May someone accept an older invitation to a second address of a mailbox?** Here they may, since it counts as an account that already shares its mailbox. It can't be sent again, and a moderator can withdraw it.
 
 ## Rules that must always hold
 

@@ -7,24 +7,22 @@ A classifieds board with no haggling. A seller sets a public asking price and a 
 
 It needs Node 22.15 or later, and some tests need Chromium. It also starts with no settings, and then has no admin. Anyone can join, with a code that's mailed to them, or printed in the log if no mail is set up. The admin makes moderators under People, in the account menu. Admins can demote or disable each other.
 
-A mailbox gets one account, so bo+1@ can't join once bo@ has. But a second real mailbox still gets fresh tries, and ten more purchases a day. Only joining by invitation stops that, which you can set in share/joining.stet.
-
 ## What's proved
 For every change that the server can make:
 - An offer that reaches the lowest price buys the item, and no other does.
 - The price is the midpoint, rounded down to a cent. It's never under the lowest price, or over the offer or the asking price.
 - An item is sold at most once, and is only marked sold by its sale. After that, the sale, the lowest price and the listing don't change, except that it can be taken down and put back.
 - An account has at most three tries at a listing, and none is given back.
-- No account buys more than 10 items in a day.
+- No sale takes an account's count of purchases for the day past 10, and each is dated when it's made. That the count finds all of that day's sales is only tested.
 - Nobody offers in another's name, on their own item, or on one that's sold, withdrawn or taken down.
 - Only its seller can edit a listing or its lowest price, and not while it's taken down. A lowest price is never above its asking price.
 - Only a moderator can take a listing down or put it back, and its seller can't undo another moderator's takedown.
 - No account lists more than 200 items in a day, or goes over 1,000 for sale.
-- Apart from an admin that ADMIN_EMAIL adds, no new account's contact details have an address whose mailbox is already in another's. Working out an address's mailbox is only tested, and so is giving each account the address that it signs in with.
+- Nobody is added with a contact address whose mailbox has another account, except an admin by ADMIN_EMAIL. Finding a mailbox's accounts is only tested, and so is that each account's contact address is the one that it signs in with.
 - Nobody can edit another's contact details, or make a report in their name. No seller can remove the reports of their own listing.
 
 About making an offer:
-- It's answered exactly when the item is someone else's and for sale, the buyer has a try left and has bought fewer than 10 items that day, the amount is within the asking price, and the details and photos are still those that they saw. Any other is sent back, and changes nothing. Neither that nor the reason that is given depends on the lowest price.
+- It's answered exactly when the item is someone else's and for sale, the buyer has a try left and has bought fewer than 10 items that day, the amount is within the asking price, and the details and photos are still those that they saw. Any other is sent back, and changes nothing. Whether it's sent back, and in what words, doesn't depend on the lowest price.
 - Every answer costs one try. "Bought" gives the price of the sale that was saved for that buyer, and "refused" means that the offer was too low and nothing was sold.
 - An offer that's too low gets the same reply however far it missed by, and adds just its amount and its time to the app's tables. No other call can test a saved offer against a lowest price.
 
@@ -56,15 +54,21 @@ A change that breaks one of these rules isn't saved:
 - That an offer doesn't panic, that every account has contact details, that the board and the lists miss nothing, and that the route for photos knows who is asking. src/model.tests compares these with a plain model, on generated steps.
 - That someone who is joining learns that a mailbox has an account only by giving the right code.
 - That other allowed calls aren't turned away.
-- That a member who floods the board can be disabled, and that the board and the moderators' lists send only a page. A search still reads all that's for sale, and My listings and My offers are sent whole.
+- That a member who floods the board can be disabled, and that the board and the moderators' lists send only a page.
 - Offers that race, screens that are out of date, lost replies, crashes and restarts.
 - Search, uploads, accounts, and everything that the page shows, including its totals.
+
+## Known limits
+A mailbox gets one account, so bo+1@ can't join once bo@ has. But a second real mailbox still gets fresh tries, and ten more purchases a day. Only joining by invitation stops that, which you can set in share/joining.stet.
+
+A search reads all that's for sale, and anyone can search as often as they like. With 35,000 long listings, one took 1.6 s. My listings and My offers aren't paged, and are sent whole.
 
 The page redraws each photo before it's uploaded, which drops where it was taken. The server takes only a JPEG or PNG of up to 1,400 pixels a side, but it checks only the header. So a photo that's uploaded by a script keeps its metadata, and the rest of it may be junk. Photos that were saved before that limit stay.
 
 ## Finding your way
 - share/pricing.stet works out the price, and src/offers.stet takes an offer.
 - src/state.stet and src/rules.stet have the tables and their rules, src/access.stet says who may see and do what, and src/secrecy.stet has the proofs about secrets.
+- src/rows.stet says which addresses are one mailbox, and src/pictures.stet reads a photo's size.
 - site/src/app.stet imports each screen.
 
 The page uses Stet's look, data tables, sortable list, zoomable picture, uploads, icons, dialogs, toasts, tabs and menus. The board and the queue of reports are cards, so they take only their pagination from data_table. It leaves out combobox, since ten categories fit a plain select; tooltips, since buyers on phones need the same hints, which are printed beside the fields; and shortcuts, since nothing here is done often enough to need one.

@@ -29,7 +29,10 @@ claim never uses private_rows.read_as except [
 ]
 
 // Any code can search an index, so only these may put part of a private row in one.
-claim never uses private_rows.Private.read_for_index except [rows.ContactIndexes.add_keys, rows.SaleIndexes.add_keys]
+claim never uses private_rows.Private.read_for_index except [
+  rows.ContactIndexes.add_keys,
+  rows.SaleIndexes.add_keys,
+]
 
 // Anywhere else, a buyer could test an old offer against a new lowest price without using a try.
 claim never uses access.sale_for_offer except [offers.make]

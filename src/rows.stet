@@ -22,7 +22,7 @@ expect mailbox_of("Bo+a+b@Example.com") == "bo@example.com"
 expect mailbox_of("ÉVA+@example.com") == "éva@example.com"
 expect mailbox_of("b.o@a+b.example") == "b.o@a+b.example"
 
-// This isn't unique, since earlier releases let accounts share a mailbox, and ADMIN_EMAIL still does.
+// This isn't unique, since older accounts may share a mailbox, and so may one from ADMIN_EMAIL.
 pub data ContactIndexes { mailbox: store.Index<Text> }
 
 pub ContactIndexes is store.Indexes<Text, Private<Contact>> {
