@@ -1,15 +1,14 @@
 # Notes
 
 ## Open questions
-- **Is an invitation still open once its link has expired?** Here it is, since it can be sent again. So it holds its mailbox until a moderator withdraws it.
-- **May someone accept an older invitation to a second address of a mailbox?** Here they may, since it counts as an account that already shares its mailbox. It can't be sent again, and a moderator can withdraw it.
+- **May a moderator who is a former buyer see the counts in People?** Here they may, like any moderator. The counts name no listing. But someone who watches a sold listing become withdrawn just as two members' counts go up can guess who its buyer was.
 
 ## Rules that must always hold
 
 ### Who may see and do what
 - **A visitor** may browse the board and read listings.
-- **A member** may also list items, change or withdraw their own, make offers on other people's, and report a listing.
-- **A moderator** may also read reports, take listings down, put them back, and invite or disable members. They see members' email addresses, but no lowest price, offer, sale or phone number that a member wouldn't.
+- **A member** may also list items, change or withdraw their own, make offers on other people's, end their own deals, and report a listing.
+- **A moderator** may also read reports, take listings down, put them back, and invite or disable members. They see members' email addresses, but no lowest price, offer, sale or phone number that a member wouldn't. Of deals, they see only two counts for each member: those that the member called off, and those that the other person did.
 - **An admin** is a moderator who also gives out roles.
 
 ### Prices
@@ -19,26 +18,32 @@
 - A lowest price is never above its asking price.
 
 ### Offers and sales
-- Nobody gets more than three tries at one listing, and a try is never given back.
-- An item is sold only once, and is only marked sold by its sale. When two good offers arrive together, exactly one buys it.
-- A sale is final. Its figures, the lowest price and the description of what was sold can't change.
+- Nobody gets more than three tries at one listing, and a try is never given back, even by calling off a deal.
+- A listing has at most one deal that isn't called off, and is only marked sold by its sale. When two good offers arrive together, exactly one buys it.
+- A deal's figures never change. Nor do the lowest price and the description of what was sold, unless the deal is called off.
+- Every sale starts as an open deal, and ends at most once. Only its seller can mark it as handed over, which is final. Only its buyer or its seller can call it off, whatever anyone's role.
+- Ending a deal applies only to the deal that was shown. It never lifts a takedown, and disabling someone ends no deal.
+- Calling off a deal withdraws its listing, and changes nothing else about it. Its record is never changed or removed.
+- Nobody buys from the same listing twice, since a former buyer can never offer on it again.
+- An offer that bought is never shown or counted as refused.
 - Nobody makes an offer in someone else's name, on their own item, or on one that's sold, withdrawn or taken down.
 - Nobody buys an item whose listing has changed since they saw it.
-- No account buys more than 10 items in a day (in UTC), whatever its role, even by offers that are sent together. A sale counts even if its listing has since been taken down, and a refused offer doesn't.
+- No account buys more than 10 items in a day (in UTC), whatever its role, even by offers that are sent together. A sale counts even if it has since been called off or its listing taken down, and a refused offer doesn't.
 - A valid offer is always answered, and the answer is what was saved.
 - An offer that's sent twice by a bad connection counts once.
 
 ### Secrets
-- Only the seller sees a lowest price, until someone buys the item.
+- Only the seller sees a lowest price, except that a buyer sees the one that they bought at.
 - A refused buyer is never told how close they came. So they aren't told what the item later sold for, either.
 - An offer that's sent back tells its buyer nothing about the lowest price.
 - Only its buyer sees a refused offer.
-- Only the two people in a sale see its figures and each other's contact details.
+- Only the two people in a sale see its figures and each other's contact details. Once it's called off, only they see its record, which has no contact details.
+- A former buyer learns nothing of a later lowest price, or of a later deal's buyer, figures or reason. A later buyer sees nothing of an earlier deal.
 - Only moderators see reports, and who made them. A seller never sees or clears those of their own listing, whatever their role, so those wait for another moderator.
-- Mail has no figures or contact details.
+- Mail has no figures or contact details, and doesn't say why a deal was called off.
 
 ### Listings and people
-- Only its seller can change a listing, its photos or its lowest price, and not while it's taken down.
+- Only its seller can change a listing, its photos or its lowest price, and not while it's taken down. Calling off a deal is the exception, since either of its people can withdraw the listing that way, even then.
 - Only a moderator can take a listing down or put it back. They can't put their own back if another moderator took it down, even if they had taken it down first.
 - A member lists at most 200 items in a day (in UTC), and has at most 1,000 for sale. So however much they list, they can be disabled.
 - Nobody joins, or is invited, with a second address of a mailbox that has an account, even a disabled one, or an open invitation. Two addresses are one mailbox if they're equal, ignoring case, once everything from the first + up to the @ is dropped.
@@ -49,16 +54,22 @@
 - An offer above the asking price is sent back to be corrected. The asking price itself always buys the item.
 - The buyer and the seller are both shown the offer, the lowest price and the price. Sellers are told so before they list.
 - A seller sees how many offers were refused, but not whose or how much.
-- A seller may change either price until the item sells. Buyers aren't told that a lowest price has changed, and get no new tries.
+- A seller may change either price until the item sells, and again if the deal is called off. Buyers aren't told that a lowest price has changed, and get no new tries.
 - After a member's tenth purchase of the day, each of their offers is sent back with "You can buy up to 10 items a day.", and a listing's screen says that in place of the form. It costs no try. Any other reason that they can't offer on that listing comes first.
 - An offer that comes too late, or that's sent back for a mistake, costs no try.
+- Both ways of ending a deal are on the listing's screen, and ask first. They work while the listing is taken down, or the other person is disabled. If the deal has ended, nothing changes, and the reply is "This deal has already ended."
+- After a handover, both people still see the figures and each other's contact details. Anyone else sees only that the item has sold.
+- Calling off takes a reason of up to 300 characters that isn't blank. The listing's screen then shows both people a record: their names, the three figures, who called it off, when and why. The seller sees all of the listing's records, newest first, and is warned that a former buyer knows the lowest price of that time.
+- Each of a former buyer's offers is sent back with "Your deal on this item was called off.", before any other reason. The listing's screen says that in place of the form and their tries.
+- My listings and My offers say whether a sale is open or handed over. A former buyer's row always says "Called off". A deal that's called off counts in no total there, and isn't "Still in play".
 - A withdrawn listing can still be read by its seller, by moderators and by people who made an offer on it. Its seller can put it back on sale.
-- A listing that's taken down can be read only by its seller, its buyer and moderators, who all see the reason. It leaves other buyers' lists of offers. If it had sold, the sale stands.
+- A listing that's taken down can be read only by its seller, its buyer, its former buyers and moderators, who all see the reason. It leaves other buyers' lists of offers. If it had sold, the sale stands.
 - A second address of a mailbox is refused with "That mailbox already has an account." Someone who is joining hears that only after giving the right code, so a stranger can't learn who is a member.
+- An invitation holds its mailbox until it's withdrawn, even once its link has expired. An older invitation to a second address of a mailbox can still be accepted, but can't be sent again.
 - A first account may have a +tag, which stays in its address. Accounts that already share a mailbox keep working, and ADMIN_EMAIL can add an admin at any new address.
 - Disabling a member takes down all that they have for sale. A moderator can put each listing back once the member is enabled again.
 - A member has one report for each listing, and a second replaces it. Reports go when they're dismissed, or when someone other than its seller takes the listing down.
 - A moderator is shown up to 20 of a listing's reports at once. Dismissing those brings the next.
 - A listing has up to six photos, which are shown to whoever can read it. A member can store up to 3,000 photos, or 500 MB.
 - A new photo has to be a JPEG or PNG whose header gives a width and a height from 1 to 1,400, which the page shrinks each one to. Anything else is refused with "A photo has to be a JPEG or PNG of up to 1,400 pixels a side.", and isn't saved.
-- A seller is emailed a link when their item sells or is taken down.
+- A seller is emailed a link when their item sells or is taken down. When a deal is called off, the other person is emailed the title and a link. Nobody who is disabled gets either.
