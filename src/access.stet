@@ -214,6 +214,9 @@ pub fn sale_for_offer(db: State, user: User, id: Str, try_number: Int) -> Sale? 
 
 // ## Sales
 
+const no_deal = "There's no such deal."
+const deal_ended = "This deal has already ended."
+
 // Returns a listing's sale, with the other person's id and their contact details.
 pub fn sale_and_partner(db: State, user: User, id: Str) -> (Sale, Text, Contact)? {
   claim if result is some((_, other_id, _)) {
@@ -244,6 +247,30 @@ pub fn sale_and_partner(db: State, user: User, id: Str) -> (Sale, Text, Contact)
   sale = try stored_sale.read(private_rows.read_as(buyer_id))
   contact = try stored_contact.read(private_rows.read_as(partner_id))
   (sale, partner_id, contact)
+}
+
+// Returns the sale of an open deal. The user is tested first, so that nobody else can find out who
+// the buyer is by guessing.
+pub fn sale_to_end(db: State, user: User, id: Str, buyer_id: Str) -> Sale {
+  claim if succeeds { partner_of(db, user, id) is not none }
+  claim if succeeds { state.held_in(db.sales.row(id)) == result }
+
+  if user.id != find_listing(db, id).seller_id and user.id != buyer_id {
+    fail calls.forbidden("Only its buyer or its seller can end a deal.")
+  }
+
+  stored = db.sales.get(id) else fail calls.not_found(no_deal)
+  sale = stored.read(private_rows.read_as(buyer_id)) else fail calls.not_found(no_deal)
+  if sale.is_handed_over { fail calls.invalid(deal_ended) }
+  sale
+}
+
+pub fn sale_to_hand_over(db: State, user: User, id: Str, buyer_id: Str) -> Sale {
+  if user.id != find_listing(db, id).seller_id {
+    fail calls.forbidden("Only its seller can mark an item as handed over.")
+  }
+
+  sale_to_end(db, user, id, buyer_id)
 }
 
 // The other person in a listing's sale, or none if the user isn't in it.

@@ -9,7 +9,9 @@ import ./state { State }
 pub data Partner { name: Text, email: Text, phone: Text, note: Text }
 
 pub data Deal {
+  buyer_id: Text,  // Nobody buys from a listing twice, so this tells its deals apart.
   is_buyer: Bool,
+  is_handed_over: Bool,
   lowest: Price,
   offer: Price,
   price: Price,
@@ -23,8 +25,11 @@ pub fn find(db: State, user: User, id: Str) -> Deal? {
 
   (sale, partner_id, contact) = try access.sale_and_partner(db, user, id)
   name = account.name_of(db, partner_id)
+  buyer_id = try db.buyer_of(id)
   Deal {
-    is_buyer: db.buyer_of(id) == user.id,
+    buyer_id,
+    is_buyer: buyer_id == user.id,
+    is_handed_over: sale.is_handed_over,
     lowest: sale.lowest,
     offer: sale.offer,
     price: sale.price,
@@ -40,6 +45,8 @@ pub spec fn is_right_deal(db: State, user: User, id: Str, shown: Deal?) -> Bool 
   deal = shown else return not access.has_contact(db, partner_id)
   state.held_in(db.sales.row(id)) is some(sale)
     and (deal.lowest, deal.offer, deal.price) == (sale.lowest, sale.offer, sale.price)
+    and deal.is_handed_over == sale.is_handed_over
+    and db.sales.row(id)?.owner == deal.buyer_id
     and deal.is_buyer == (db.sales.row(id)?.owner == user.id)
     and state.held_in(db.contacts.row(partner_id)) is some(contact)
     and deal.partner.name == (db.names.row(partner_id) else "")

@@ -25,6 +25,7 @@ claim never uses private_rows.read_as except [
   access.own,
   access.sale_and_partner,
   access.sale_for_offer,
+  access.sale_to_end,
   state.State.rules,
 ]
 

@@ -7,6 +7,7 @@ import ./account_mail
 import ./activity
 import ./board
 import ./contacts
+import ./endings
 import ./listings
 import ./moderation
 import ./news
@@ -31,6 +32,7 @@ pub fn add(edit router: backend.Router) {
   activity.add_routes(edit router)
   board.add_routes(edit router)
   contacts.add_routes(edit router)
+  endings.add_routes(edit router)
   listings.add_routes(edit router)
   moderation.add_routes(edit router)
   offers.add_routes(edit router)

@@ -110,7 +110,15 @@ pub OfferIndexes is store.Indexes<OfferKey, Private<Offer>> {
   fn add_keys(edit self, key: OfferKey, _offer: Private<Offer>) { @listing.add(key.1) }
 }
 
-pub data Sale { try_number: Int, lowest: Price, offer: Price, price: Price, sold_at: Moment }
+// A deal that stands. It's open until it's handed over.
+pub data Sale {
+  try_number: Int,
+  lowest: Price,
+  offer: Price,
+  price: Price,
+  sold_at: Moment,
+  is_handed_over: Bool = false,
+}
 
 pub data SaleIndexes { buyer_and_day: store.Index<(Text, time.Date)> }
 

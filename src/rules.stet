@@ -165,7 +165,8 @@ fn only_sales_mark_sold(before: State, after: State) -> Bool {
 
 // This doesn't call `pricing.settle`, or a mistake there would change the rule too.
 fn sales_meet_in_the_middle(before: State, after: State) -> Bool {
-  after.sales.all_changes(before.sales, (id, _, stored) => {
+  after.sales.all_changes(before.sales, (id, previous, stored) => {
+    if previous is not none { return true }
     buyer_id = stored?.owner else return false
     sale = inside(stored) else return false
     key: OfferKey = (buyer_id, id, sale.try_number)
@@ -178,20 +179,31 @@ fn sales_meet_in_the_middle(before: State, after: State) -> Bool {
   })
 }
 
-fn sales_are_final(before: State, after: State) -> Bool {
+fn sales_only_end(before: State, after: State) -> Bool {
   only_takedowns = after.listings.all_changes(before.listings, (_, old_row, listing) => {
     previous = old_row else return true
     previous.stage != :sold or listing == Listing { ..previous, takedown: listing?.takedown }
   })
 
-  only_takedowns and after.sales.all_changes(before.sales, (id, previous, _) => {
-    previous is none and after.listings.get(id)?.stage == :sold
+  only_takedowns and after.sales.all_changes(before.sales, (id, previous, stored) => {
+    sale = inside(previous) else return after.listings.get(id)?.stage == :sold
+    not sale.is_handed_over
+      and stored?.owner == previous?.owner
+      and inside(stored) == Sale { ..sale, is_handed_over: true }
+  })
+}
+
+fn only_sellers_hand_over(before: State, after: State, user_id: Str) -> Bool {
+  after.sales.all_changes(before.sales, (id, previous, stored) => {
+    inside(stored)?.is_handed_over != true
+      or (previous is not none and before.listings.get(id)?.seller_id == user_id)
   })
 }
 
 // A sale with another date would be counted against the wrong day.
 fn purchases_are_limited(before: State, after: State, now: Moment) -> Bool {
-  after.sales.all_changes(before.sales, (_, _, stored) => {
+  after.sales.all_changes(before.sales, (_, previous, stored) => {
+    if previous is not none { return true }
     buyer_id = stored?.owner else return true
     inside(stored)?.sold_at == now
       and after.count_bought_that_day(buyer_id, now) <= max_bought_a_day

@@ -201,8 +201,14 @@ pub State is saved_state.Stored {
       tx.keeps_rule("a listing is only marked sold by a sale", only_sales_mark_sold(before, after))
     proved require kept_sold
 
-    kept_sales = tx.keeps_rule("a sale is final", sales_are_final(before, after))
+    kept_sales = tx.keeps_rule("a sale only changes by ending, once", sales_only_end(before, after))
     proved require kept_sales
+
+    kept_handovers = tx.keeps_rule(
+      "a deal starts open, and only its seller can hand it over",
+      only_sellers_hand_over(before, after, tx.user_id),
+    )
+    proved require kept_handovers
 
     kept_purchases = tx.keeps_rule(
       "nobody buys too many items in a day",

@@ -3,16 +3,17 @@
 
 // Returns the name of the first rule that this edit breaks. It starts from a State in which Ann
 // has a lamp for sale, Bo has had one try at it and reported it, and Cy has bought another. She has
-// withdrawn a third, and Mo has taken down a fourth.
+// withdrawn a third, Mo has taken down a fourth, and a fifth has gone to Cy for good.
 fn broken_rule(user_id: Str, role: Role = :member, make_edit: fn(edit State)) -> Text? {
   var before = State {}
   before.add_person("ann", "Annie", "ann@example.com")
-  for id in ["lamp", "sold", "withdrawn", "down"] { list_lamp(edit before, id, "ann") }
+  for id in ["lamp", "sold", "withdrawn", "down", "gone"] { list_lamp(edit before, id, "ann") }
   edit_listing(edit before, "withdrawn", it => { it.stage = :withdrawn })
   edit_listing(edit before, "down", it => { it.takedown = takedown_by("mo") })
   put_offer(edit before, ("bo", "lamp", 1), 10)
   put_offer(edit before, ("cy", "sold", 1), 80)
   put_sale(edit before, "sold", "cy", fair_sale)
+  put_sale(edit before, "gone", "cy", handed_over)
   before.reports.put(("lamp", "bo"), Report { reason: "Too dear", at: Moment.epoch() })
   var after = copy before, tx = saved_state.fake_tx(user_id, Moment.epoch(), role.rank())
   make_edit(edit after)
@@ -98,15 +99,15 @@ test "only its seller can change a listing" {
     == (user_id == "ann")
 }
 
-// Ann has already listed four today.
+// Ann has already listed five today.
 test "nobody lists too many items in a day" {
   rule = "nobody lists too many items in a day"
-  count = each(196, 197)
+  count = each(195, 196)
   broken = broken_rule("ann", db => {
     for number in 0..count { list_lamp(edit db, "new {number}", "ann") }
   })
 
-  expect if count == 196 { broken is none } else { broken == rule }
+  expect if count == 195 { broken is none } else { broken == rule }
   id = each("lamp", "new")
   misdated = broken_rule("ann", db => {
     list_lamp(edit db, id, "ann")
@@ -208,16 +209,31 @@ test "a sale is halfway between a good offer and the lowest price" {
   expect rule_broken_by_sale(200, Sale { ..fair_sale, offer: 200, price: 130 }) == rule
 }
 
-test "a sale is final" {
+const handed_over = Sale { ..fair_sale, is_handed_over: true }
+
+test "a sale only changes by ending, once" {
+  rule = "a sale only changes by ending, once"
   expect not is_allowed("cy", db => db.sales.remove("sold"))
   expect not is_allowed("bo", db => put_sale(edit db, "sold", "bo", fair_sale))
-  expect broken_rule("ann", db => db.listings.put("sold", lamp_of("ann"))) == "a sale is final"
+  expect broken_rule("ann", db => db.listings.put("sold", lamp_of("ann"))) == rule
   left_on_sale = broken_rule("cy", db => {
     put_offer(edit db, ("cy", "lamp", 1), 80)
     db.sales.put("lamp", Private("cy", fair_sale))
   })
 
-  expect left_on_sale == "a sale is final"
+  expect left_on_sale == rule
+  expect broken_rule("ann", db => put_sale(edit db, "sold", "bo", handed_over)) == rule
+  repriced = Sale { ..each(fair_sale, handed_over), price: 71 }
+  expect broken_rule("ann", db => put_sale(edit db, "sold", "cy", repriced)) == rule
+  expect broken_rule("ann", db => put_sale(edit db, "gone", "cy", fair_sale)) == rule
+}
+
+test "a deal starts open, and only its seller can hand it over" {
+  rule = "a deal starts open, and only its seller can hand it over"
+  expect is_allowed("ann", db => put_sale(edit db, "sold", "cy", handed_over))
+  expect broken_rule(each("cy", "mo"), :admin, db => put_sale(edit db, "sold", "cy", handed_over))
+    == rule
+  expect rule_broken_by_sale(80, handed_over) == rule
 }
 
 test "nobody buys too many items in a day" {

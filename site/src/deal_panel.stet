@@ -4,7 +4,7 @@ import icons { Icon }
 import locale
 import ../../src/deals { Deal, Partner }
 import ./meeting { Meeting }
-import ./parts { dollars }
+import ./parts { deal_stage, dollars }
 
 pub view DealPanel(deal: Deal) {
   live verb = if deal.is_buyer { "bought" } else { "sold" }
@@ -12,12 +12,15 @@ pub view DealPanel(deal: Deal) {
   <div class="card stack sunrise">
     <hgroup role="alert">
       <h2>"It's a deal! You {@verb} it for {dollars(deal.price)}."</h2>
-      <p>{locale.date_time(deal.sold_at)}</p>
+      <p class="row">
+        <span>{locale.date_time(deal.sold_at)}</span>
+        <span class="badge" class.success={deal.is_handed_over}>{deal_stage(deal)}</span>
+      </p>
     </hgroup>
     <Meeting lowest={deal.lowest} price={deal.price} offer={deal.offer}/>
     <p>{what_was_gained(deal)}</p>
   </div>
-  <PartnerCard partner={deal.partner}/>
+  <PartnerCard partner={deal.partner} is_handed_over={deal.is_handed_over}/>
 }
 
 fn what_was_gained(deal: Deal) -> Text {
@@ -30,9 +33,9 @@ fn what_was_gained(deal: Deal) -> Text {
   }
 }
 
-view PartnerCard(partner: Partner) {
+view PartnerCard(partner: Partner, is_handed_over: Bool) {
   <div class="card stack">
-    <h2>"Arrange the payment and pickup"</h2>
+    <h2>if is_handed_over { "Contact details" } else { "Arrange the payment and pickup" }</h2>
     <ul class="partner">
       <li><Avatar name={partner.name}/><strong>{partner.name}</strong></li>
       <li><Icon name={icons.mail}/><a href="mailto:{partner.email}">{partner.email}</a></li>

@@ -3,6 +3,7 @@ import avatar { Avatar }
 import icons { Icon }
 import widgets/relative_time { RelativeTime }
 import ../../src/listings { ListingPage }
+import ./deal_buttons { DealButtons }
 import ./deal_panel { DealPanel }
 import ./gallery { Gallery }
 import ./layout { Layout }
@@ -36,6 +37,7 @@ view ListingScreen(id: Text) at "/listings/{id}" in Layout {
         :buyer(obstacle) => <OfferPanel page={@page} obstacle={obstacle}/>
         :in_deal(deal) => <DealPanel deal={deal}/>
       }
+      <DealButtons id={id} deal={if @page.viewer is :in_deal(deal) { deal } else { none }}/>
     </div>
     <About page={@page}/>
   </div>

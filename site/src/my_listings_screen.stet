@@ -7,7 +7,7 @@ import ../../share/pricing { Usd }
 import ../../src/activity { OwnListing }
 import ../../src/rows { Status }
 import ./layout { Layout }
-import ./parts { dollars, ItemLink, StatusBadge }
+import ./parts { deal_stage, dollars, ItemLink, StatusBadge }
 
 view MyListingsScreen() at "/selling" in Layout {
   live listings = await Server.activity.my_listings()
@@ -42,6 +42,7 @@ data Row {
   refused: Int,
   price: Usd?,
   buyer: Text?,
+  deal: Text?,
   listed_at: Moment,
 }
 
@@ -57,6 +58,7 @@ fn Row.new(listing: OwnListing) -> Row {
     refused: listing.facts.refused_count,
     price: listing.deal?.price,
     buyer: listing.deal?.partner.name,
+    deal: listing.deal.map(deal => deal_stage(deal)),
     listed_at: listing.listed_at,
   }
 }
@@ -70,6 +72,7 @@ view ListingsTable(rows: List<Row>) {
     column("refused", "Refused"),
     column("price", "Sold for"),
     column("buyer", "Buyer"),
+    column("deal", "Deal"),
     column("listed_at", "Listed"),
   ]
   live table = data_table.table(rows, row => row.item.id, @columns, default_sort: "-listed_at")

@@ -7,7 +7,7 @@ import ../../share/pricing { max_tries, Usd }
 import ../../src/activity { Attempt }
 import ./layout { Layout }
 import ./offer_panel { tries_left }
-import ./parts { dollars, ItemLink }
+import ./parts { deal_stage, dollars, ItemLink }
 
 view MyOffersScreen() at "/offers" in Layout {
   live attempts = await Server.activity.my_offers()
@@ -56,6 +56,7 @@ data Row {
   asking: Usd,
   offer: Usd,
   price: Usd?,
+  deal: Text?,
   offered_at: Moment,
 }
 
@@ -70,6 +71,7 @@ fn Row.new(attempt: Attempt) -> Row {
     asking: attempt.item.details.asking,
     offer: attempt.last_offer,
     price: attempt.deal?.price,
+    deal: attempt.deal.map(deal => deal_stage(deal)),
     offered_at: attempt.last_offer_at,
   }
 }
@@ -81,6 +83,7 @@ view OffersTable(rows: List<Row>) {
     column("asking", "Asking"),
     column("offer", "Last offer"),
     column("price", "Bought for"),
+    column("deal", "Deal"),
     column("offered_at", "Offered"),
   ]
   live table = data_table.table(rows, row => row.item.id, @columns, default_sort: "-offered_at")
@@ -99,6 +102,7 @@ view OffersTable(rows: List<Row>) {
         "asking" => "{dollars(row.asking)}"
         "offer" => "{dollars(row.offer)}"
         "price" => if row.price is some(price) { <strong>{dollars(price)}</strong> }
+        "deal" => "{@table.cell_text(row, field)}"
         else => <RelativeTime at={row.offered_at} is_past={true}/>
       }
     }

@@ -3,6 +3,7 @@ import icons { Icon }
 import locale
 import ../../share/catalog { Category, Item }
 import ../../share/pricing { Usd }
+import ../../src/deals { Deal }
 import ../../src/rows { Status }
 
 // Leaves out the cents if there are none.
@@ -54,6 +55,8 @@ pub view StatusBadge(status: Status) {
     :taken_down => <span class="badge danger">"Taken down"</span>
   }
 }
+
+pub fn deal_stage(deal: Deal) -> Text { if deal.is_handed_over { "Handed over" } else { "Open" } }
 
 // An item as a table's first cell shows it.
 pub view ItemLink(item: Item) {
