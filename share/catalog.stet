@@ -13,7 +13,7 @@ pub const max_for_sale = 1_000
 // Listings are kept for good, so this limits how fast one member can fill the server.
 pub const max_listed_a_day = 200
 
-// A sale is final and takes no payment, so this limits how fast one member can empty the board.
+// A sale takes no payment, so this limits how fast one member can empty the board.
 pub const max_bought_a_day = 10
 
 pub table Category | label: Str {

@@ -56,6 +56,7 @@ pub spec fn is_readable(db: State, asker: Asker?, id: Str, listing: Listing) -> 
   is_public
     or member.id == listing.seller_id
     or member.rank >= Role.moderator.rank()
+    or db.call_offs.row((id, member.id)) is not none
     or (is_down and db.sales.row(id)?.owner == member.id)
     or (not is_down and db.offers.count_in(:under((member.id, id))) > 0)
 }
@@ -66,6 +67,7 @@ pub fn may_read(db: State, asker: Asker?, id: Str, listing: Listing) -> Bool {
   if listing.status() is :on_sale | :sold { return true }
   member = asker else return false
   if member.id == listing.seller_id or member.rank >= Role.moderator.rank() { return true }
+  if db.is_former_buyer(member.id, id) { return true }
   if listing.status() is :withdrawn {
     db.tries_used(member.id, id) > 0
   } else {
@@ -171,9 +173,11 @@ pub fn offer_obstacle(db: State, user: User, id: Str, listing: Listing, now: Mom
   claim (result is none)
     == (listing.is_open()
       and listing.seller_id != user.id
+      and db.call_offs.row((id, user.id)) is none
       and db.tries_used(user.id, id) < 3
       and db.count_bought_that_day(user.id, now) < 10)
 
+  if db.is_former_buyer(user.id, id) { return "Your deal on this item was called off." }
   if listing.seller_id == user.id { return "You can't make an offer on your own item." }
   match listing.status() {
     :taken_down => taken_down
@@ -249,20 +253,22 @@ pub fn sale_and_partner(db: State, user: User, id: Str) -> (Sale, Text, Contact)
   (sale, partner_id, contact)
 }
 
-// Returns the sale of an open deal. The user is tested first, so that nobody else can find out who
-// the buyer is by guessing.
-pub fn sale_to_end(db: State, user: User, id: Str, buyer_id: Str) -> Sale {
+// Returns an open deal's listing and sale. The user is tested first, so that nobody else can find
+// out who the buyer is by guessing.
+pub fn deal_to_end(db: State, user: User, id: Str, buyer_id: Str) -> (Listing, Sale) {
   claim if succeeds { partner_of(db, user, id) is not none }
-  claim if succeeds { state.held_in(db.sales.row(id)) == result }
+  claim if succeeds { state.held_in(db.sales.row(id)) == result.1 }
 
-  if user.id != find_listing(db, id).seller_id and user.id != buyer_id {
+  listing = find_listing(db, id)
+  if user.id != listing.seller_id and user.id != buyer_id {
     fail calls.forbidden("Only its buyer or its seller can end a deal.")
   }
 
+  if db.is_former_buyer(buyer_id, id) { fail calls.invalid(deal_ended) }
   stored = db.sales.get(id) else fail calls.not_found(no_deal)
   sale = stored.read(private_rows.read_as(buyer_id)) else fail calls.not_found(no_deal)
   if sale.is_handed_over { fail calls.invalid(deal_ended) }
-  sale
+  (listing, sale)
 }
 
 pub fn sale_to_hand_over(db: State, user: User, id: Str, buyer_id: Str) -> Sale {
@@ -270,7 +276,7 @@ pub fn sale_to_hand_over(db: State, user: User, id: Str, buyer_id: Str) -> Sale 
     fail calls.forbidden("Only its seller can mark an item as handed over.")
   }
 
-  sale_to_end(db, user, id, buyer_id)
+  deal_to_end(db, user, id, buyer_id).1
 }
 
 // The other person in a listing's sale, or none if the user isn't in it.

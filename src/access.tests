@@ -3,7 +3,7 @@ import server/access_test { Customer }
 import server/scenarios { anonymous }
 import server/two_worlds
 import ./account { joined, signed_in }
-import ./endings { hand_over_call, sell }
+import ./endings { call_off_call, hand_over_call, sell }
 import ./main { play }
 import ./offers { offer_on }
 import ./people { invited }
@@ -61,6 +61,7 @@ fn set_up_users(name: Str) -> Customer {
   _ = user.send(offer_on(lamp, 80))
   buyer = joined("buyer-{name}")
   user.send(hand_over_call(user, sell(user, "Desk of {name}", buyer)))
+  user.send(call_off_call(user, sell(user, "Bike of {name}", buyer), "Called off by {name}"))
   _ = sell(user, "Vase of {name}", buyer)
   user.send(Server.reports.send(lamp, "Reported by {name}"))
   admin.send(Server.reports.dismiss(Seen.of(admin.send(Server.reports.waiting(1)).cards[0])))

@@ -5,6 +5,7 @@ import server/scenarios { TestClient, anonymous, move_clock }
 import ../share/catalog { Details }
 import ./account { joined, signed_in }
 import ./board { Search }
+import ./endings { call_off_call, relist, sell }
 import ./main { play }
 import ./moderation { put_back_call }
 import ./offers { offer_on }
@@ -61,6 +62,26 @@ test "a dealer can list 200 items a day, and keep 1,000 for sale" with scenarios
     expect ann.send(Server.selling.set_withdrawn(ids[0], false)) fails e and e.message == full
     expect admin.send(put_back_call(admin, ids[1])) fails e and e.message == full
     _ = list_item(admin, "Vase")
+  })
+}
+
+test "an item whose deal is called off needs room on the board, but isn't a new listing"
+    with scenarios {
+  set_time_limit(5m)
+  play(() => {
+    (ann, bo) = (joined("ann"), joined("bo"))
+    bike = sell(ann, "Bike", bo)
+    bo.send(call_off_call(bo, bike))
+    var last = ""
+    for _ in 0..5 {
+      move_clock(24h)
+      for _ in 0..200 { last = list_item(ann, "Record") }
+    }
+
+    expect relist(ann, bike) fails e and e.message.contains("1,000 items for sale")
+    ann.send(Server.selling.set_withdrawn(last, true))
+    expect list_item(ann, "Record") fails e and e.message.contains("200 items a day")
+    relist(ann, bike)
   })
 }
 

@@ -37,7 +37,7 @@ export query get(user: User?, db: State, now: Now, id: Text) -> ListingPage by a
   // What a moderator has taken down never reaches a visitor, or a member who has no part in it.
   claim if succeeds and db.listings.row(id) is some(saved) and saved.takedown is not none {
     user is some(member)
-      and (member.role > 0 or member.id == saved.seller_id or db.sales.row(id)?.owner == member.id)
+      and (member.role > 0 or member.id == saved.seller_id or db.sales.row(id)?.owner == member.id or db.call_offs.row((id, member.id)) is not none)
   }
 
   claim if succeeds and user is some(member) {
@@ -78,6 +78,6 @@ fn viewer_of(db: State, user: User, id: Str, listing: Listing, now: Moment) -> V
 // Returns none for anyone but the seller.
 pub fn seller_facts(db: State, user: User, id: Str) -> SellerFacts? {
   lowest = try access.lowest_price(db, user, id)
-  accepted_count = if db.sales.has(id) { 1 } else { 0 }
+  accepted_count = db.call_offs.count_under(id) + if db.sales.has(id) { 1 } else { 0 }
   SellerFacts { lowest, refused_count: db.offers.count_by(it => it.listing, id) - accepted_count }
 }

@@ -22,15 +22,16 @@ import ./state { database }
 
 // Only these functions can look inside a private row.
 claim never uses private_rows.read_as except [
+  access.deal_to_end,
   access.own,
   access.sale_and_partner,
   access.sale_for_offer,
-  access.sale_to_end,
   state.State.rules,
 ]
 
 // Any code can search an index, so only these may put part of a private row in one.
 claim never uses private_rows.Private.read_for_index except [
+  rows.CallOffIndexes.add_keys,
   rows.ContactIndexes.add_keys,
   rows.SaleIndexes.add_keys,
 ]

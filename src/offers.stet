@@ -85,6 +85,7 @@ spec fn is_valid_offer(db: State, user: User, seen: Item, amount: Price, now: Mo
   db.listings.row(seen.id) is some(listing)
     and listing.is_open()
     and listing.seller_id != user.id
+    and db.call_offs.row((seen.id, user.id)) is none
     and db.offers.count_in(:under((user.id, seen.id))) < 3
     and db.count_bought_that_day(user.id, now) < 10
     and seen.details == listing.details

@@ -1,10 +1,11 @@
-// A sale is final and takes no payment, so no one account may buy up the board.
+// A sale takes no payment, so no one account may buy up the board.
 import calls { ExportCall }
 import tasks
 import test_tabs { css }
 import server/scenarios { TestClient, becomes_true, checkpoint, kill, move_clock, start, wait }
 import ../share/pricing { Price }
 import ./account { joined, signed_in }
+import ./endings { call_off_call }
 import ./listings
 import ./main { play }
 import ./moderation
@@ -66,6 +67,25 @@ test "a day's purchases count until midnight in UTC, despite a takedown or a res
     expect bo.send(offer) fails e and e.message == at_limit
     set_time_of_day(24h)
     expect bo.send(offer) == :bought(70)
+  })
+}
+
+test "a purchase that's called off still counts on the day that it was made, and on no other" {
+  play(() => {
+    (ann, bo) = (joined("ann"), joined("bo"))
+    set_time_of_day(22h)
+    ids = buy_items(bo, ann, 10)
+    for id in ids[..3] { bo.send(call_off_call(bo, id)) }
+    offer = offer_on(list_item(ann, "Lamp"), 80)
+    set_time_of_day(23h + 59m)
+    expect bo.send(offer) fails e and e.message == at_limit
+    expect bo.send(Server.listings.get(ids[0])).viewer is :buyer(some(obstacle))
+      and obstacle == "Your deal on this item was called off."
+
+    set_time_of_day(24h)
+    expect bo.send(offer) == :bought(70)
+    for id in ids[3..5] { ann.send(call_off_call(ann, id)) }
+    _ = buy_items(bo, ann, 9)
   })
 }
 

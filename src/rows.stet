@@ -128,3 +128,25 @@ pub SaleIndexes is store.Indexes<Text, Private<Sale>> {
     @buyer_and_day.add((stored.owner, day))
   }
 }
+
+// The listing's id and the former buyer's.
+pub type CallOffKey = (Text, Text)
+
+// The record of a deal that was called off. Its sale has moved here, so the listing can sell again.
+pub data CallOff {
+  sale: Sale,
+  caller_id: Text,
+  partner_id: Text,
+  reason: Reason,
+  at: Moment,
+  earlier_count: Int,  // This puts a listing's records in order, whatever the clock has done.
+}
+
+pub data CallOffIndexes { buyer_and_day: store.Index<(Text, time.Date)> }
+
+pub CallOffIndexes is store.Indexes<CallOffKey, Private<CallOff>> {
+  fn add_keys(edit self, _key: CallOffKey, stored: Private<CallOff>) {
+    day = time.date(stored.read_for_index(@buyer_and_day).sale.sold_at)
+    @buyer_and_day.add((stored.owner, day))
+  }
+}

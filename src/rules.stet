@@ -53,7 +53,10 @@ fn only_sellers_edit(before: State, after: State, user_id: Str) -> Bool {
     is_purchase = listing == Listing { ..previous, stage: :sold } and is_new_sale(before, after, id)
     is_takedown = listing == Listing { ..previous, takedown: listing.takedown }
     listing.seller_id == previous.seller_id
-      and (listing.seller_id == user_id or is_purchase or is_takedown)
+      and (listing.seller_id == user_id
+        or is_purchase
+        or is_takedown
+        or is_call_off(before, after, id))
   })
 }
 
@@ -92,9 +95,11 @@ fn sellers_never_overrule(before: State, after: State, user_id: Str) -> Bool {
 }
 
 fn takedowns_stop_edits(before: State, after: State) -> Bool {
-  after.listings.all_changes(before.listings, (_, old_row, listing) => {
+  after.listings.all_changes(before.listings, (id, old_row, listing) => {
     previous = old_row else return true
-    previous.takedown is none or listing == Listing { ..previous, takedown: listing?.takedown }
+    previous.takedown is none
+      or listing == Listing { ..previous, takedown: listing?.takedown }
+      or is_call_off(before, after, id)
   })
 }
 
@@ -157,6 +162,17 @@ fn is_new_sale(before: State, after: State, id: Str) -> Bool {
   after.sales.has(id) and not before.sales.has(id)
 }
 
+// Whether the listing's sale has given way to a new record, and the listing has only been
+// withdrawn.
+fn is_call_off(before: State, after: State, id: Str) -> Bool {
+  buyer_id = before.buyer_of(id) else return false
+  listing = before.listings.get(id) else return false
+  not after.sales.has(id)
+    and after.call_offs.has((id, buyer_id))
+    and not before.call_offs.has((id, buyer_id))
+    and after.listings.get(id) == Listing { ..listing, stage: :withdrawn }
+}
+
 fn only_sales_mark_sold(before: State, after: State) -> Bool {
   after.listings.all_changes(before.listings, (id, previous, listing) => {
     listing?.stage != :sold or previous?.stage == :sold or is_new_sale(before, after, id)
@@ -180,16 +196,18 @@ fn sales_meet_in_the_middle(before: State, after: State) -> Bool {
 }
 
 fn sales_only_end(before: State, after: State) -> Bool {
-  only_takedowns = after.listings.all_changes(before.listings, (_, old_row, listing) => {
+  kept_listings = after.listings.all_changes(before.listings, (id, old_row, listing) => {
     previous = old_row else return true
-    previous.stage != :sold or listing == Listing { ..previous, takedown: listing?.takedown }
+    previous.stage != :sold
+      or listing == Listing { ..previous, takedown: listing?.takedown }
+      or is_call_off(before, after, id)
   })
 
-  only_takedowns and after.sales.all_changes(before.sales, (id, previous, stored) => {
+  kept_listings and after.sales.all_changes(before.sales, (id, previous, stored) => {
     sale = inside(previous) else return after.listings.get(id)?.stage == :sold
-    not sale.is_handed_over
-      and stored?.owner == previous?.owner
+    is_handover = stored?.owner == previous?.owner
       and inside(stored) == Sale { ..sale, is_handed_over: true }
+    not sale.is_handed_over and (is_handover or is_call_off(before, after, id))
   })
 }
 
@@ -197,6 +215,30 @@ fn only_sellers_hand_over(before: State, after: State, user_id: Str) -> Bool {
   after.sales.all_changes(before.sales, (id, previous, stored) => {
     inside(stored)?.is_handed_over != true
       or (previous is not none and before.listings.get(id)?.seller_id == user_id)
+  })
+}
+
+fn call_offs_are_genuine(before: State, after: State, user_id: Str, now: Moment) -> Bool {
+  after.call_offs.all_changes(before.call_offs, ((id, buyer_id), previous, stored) => {
+    record = inside(stored) else return false
+    seller_id = before.listings.get(id)?.seller_id else return false
+    is_by_buyer = user_id == buyer_id and record.partner_id == seller_id
+    is_by_seller = user_id == seller_id and record.partner_id == buyer_id
+    previous is none
+      and is_call_off(before, after, id)
+      and before.buyer_of(id) == buyer_id
+      and stored?.owner == buyer_id
+      and inside(before.sales.get(id)) == record.sale
+      and (is_by_buyer or is_by_seller)
+      and record.caller_id == user_id
+      and record.at == now
+  })
+}
+
+// Every sale needs a new offer, so nobody buys from a listing twice.
+fn former_buyers_never_offer(before: State, after: State) -> Bool {
+  after.offers.all_changes(before.offers, ((buyer_id, id, _), _, _) => {
+    not before.call_offs.has((id, buyer_id))
   })
 }
 

@@ -12,8 +12,8 @@ import ../share/catalog { max_bought_a_day, max_for_sale, max_listed_a_day }
 import ../share/pricing { Price }
 import ./roles { Role }
 import ./rows {
-  Contact, ContactIndexes, Listing, ListingIndexes, Offer, OfferIndexes, OfferKey, Report, Sale,
-  SaleIndexes,
+  CallOff, CallOffIndexes, CallOffKey, Contact, ContactIndexes, Listing, ListingIndexes, Offer,
+  OfferIndexes, OfferKey, Report, Sale, SaleIndexes,
 }
 
 // A form shows the message that follows each `where`.
@@ -35,6 +35,8 @@ pub type State {
   // Each of these belongs to the buyer. Sales are by listing id.
   pub offers: store.Table<OfferKey, Private<Offer>, store.InMemory, OfferIndexes> = store.Table(),
   pub sales: store.Table<Text, Private<Sale>, store.InMemory, SaleIndexes> = store.Table(),
+  pub call_offs: store.Table<CallOffKey, Private<CallOff>, store.InMemory, CallOffIndexes> =
+    store.Table(),
 
   // By the listing's id and then the reporter's. A report goes once a moderator has dealt with it.
   pub reports: store.Table<(Text, Text), Report> = store.Table(),
@@ -62,8 +64,10 @@ pub fn State.count_listed_that_day(self, seller_id: Str, at: Moment) -> Int {
   @listings.count_by(it => it.seller_and_day, (seller_id, time.date(at)))
 }
 
+// A purchase still counts once it's called off.
 pub fn State.count_bought_that_day(self, buyer_id: Str, at: Moment) -> Int {
   @sales.count_by(it => it.buyer_and_day, (buyer_id, time.date(at)))
+    + @call_offs.count_by(it => it.buyer_and_day, (buyer_id, time.date(at)))
 }
 
 pub fn State.tries_used(self, buyer_id: Str, listing_id: Str) -> Int {
@@ -71,6 +75,10 @@ pub fn State.tries_used(self, buyer_id: Str, listing_id: Str) -> Int {
 }
 
 pub fn State.buyer_of(self, listing_id: Str) -> Text? { @sales.get(listing_id)?.owner }
+
+pub fn State.is_former_buyer(self, user_id: Str, listing_id: Str) -> Bool {
+  @call_offs.has((listing_id, user_id))
+}
 
 pub const database = saved_state.Database<State>.new()
 
@@ -97,8 +105,17 @@ pub State is saved_state.Stored {
   // nothing is saved. To add a rule, copy one of these, and test it in state.tests.
   fn rules(before: State, after: State, edit tx: saved_state.Tx) {
     // A new table won't compile until it's listed here. rules.stet reads the others.
-    State { names, contacts: _, listings: _, lowest_prices: _, offers: _, sales: _, reports: _ } =
-      after
+    State {
+      names,
+      contacts: _,
+      listings: _,
+      lowest_prices: _,
+      offers: _,
+      sales: _,
+      call_offs: _,
+      reports: _,
+    } = after
+
     is_moderator = tx.role >= Role.moderator.rank()
 
     only_own_name = names.all_changes(before.names, (member_id, _, _) => member_id == tx.user_id)
@@ -209,6 +226,18 @@ pub State is saved_state.Stored {
       only_sellers_hand_over(before, after, tx.user_id),
     )
     proved require kept_handovers
+
+    kept_call_offs = tx.keeps_rule(
+      "only its own people can call off a deal, and its record is true and final",
+      call_offs_are_genuine(before, after, tx.user_id, tx.now),
+    )
+    proved require kept_call_offs
+
+    kept_former_buyers = tx.keeps_rule(
+      "a former buyer can't offer on that listing again",
+      former_buyers_never_offer(before, after),
+    )
+    proved require kept_former_buyers
 
     kept_purchases = tx.keeps_rule(
       "nobody buys too many items in a day",

@@ -3,7 +3,8 @@
 
 // Returns the name of the first rule that this edit breaks. It starts from a State in which Ann
 // has a lamp for sale, Bo has had one try at it and reported it, and Cy has bought another. She has
-// withdrawn a third, Mo has taken down a fourth, and a fifth has gone to Cy for good.
+// withdrawn a third, Mo has taken down a fourth, and a fifth has gone to Cy for good. Di once
+// bought the lamp, and called that off.
 fn broken_rule(user_id: Str, role: Role = :member, make_edit: fn(edit State)) -> Text? {
   var before = State {}
   before.add_person("ann", "Annie", "ann@example.com")
@@ -14,6 +15,7 @@ fn broken_rule(user_id: Str, role: Role = :member, make_edit: fn(edit State)) ->
   put_offer(edit before, ("cy", "sold", 1), 80)
   put_sale(edit before, "sold", "cy", fair_sale)
   put_sale(edit before, "gone", "cy", handed_over)
+  before.call_offs.put(("lamp", "di"), Private("di", called_off_by("di", "ann")))
   before.reports.put(("lamp", "bo"), Report { reason: "Too dear", at: Moment.epoch() })
   var after = copy before, tx = saved_state.fake_tx(user_id, Moment.epoch(), role.rank())
   make_edit(edit after)
@@ -234,6 +236,72 @@ test "a deal starts open, and only its seller can hand it over" {
   expect broken_rule(each("cy", "mo"), :admin, db => put_sale(edit db, "sold", "cy", handed_over))
     == rule
   expect rule_broken_by_sale(80, handed_over) == rule
+}
+
+fn called_off_by(caller_id: Str, partner_id: Str) -> CallOff {
+  CallOff {
+    sale: fair_sale,
+    caller_id,
+    partner_id,
+    reason: "Late",
+    at: Moment.epoch(),
+    earlier_count: 0,
+  }
+}
+
+// Calls off Cy's deal on that listing.
+fn put_call_off(edit db: State, id: Str, record: CallOff) {
+  db.call_offs.put((id, "cy"), Private("cy", record))
+  db.sales.remove(id)
+  edit_listing(edit db, id, it => { it.stage = :withdrawn })
+}
+
+test "only its own people can call off a deal, and its record is true and final" {
+  rule = "only its own people can call off a deal, and its record is true and final"
+  (by_ann, by_cy) = (called_off_by("ann", "cy"), called_off_by("cy", "ann"))
+  expect is_allowed("ann", db => put_call_off(edit db, "sold", by_ann))
+  expect is_allowed("cy", db => put_call_off(edit db, "sold", by_cy))
+  for record in [copy by_cy, called_off_by("mo", "ann"), called_off_by("mo", "cy")] {
+    expect broken_rule("mo", :admin, db => put_call_off(edit db, "sold", record)) == rule
+  }
+
+  untrue = [
+    by_cy,
+    called_off_by("ann", "bo"),
+    CallOff { ..by_ann, at: Moment.epoch() + 1s },
+    CallOff { ..by_ann, sale: Sale { ..fair_sale, price: 71 } },
+    CallOff { ..by_ann, sale: Sale { ..fair_sale, sold_at: Moment.epoch() - 24h } },
+  ]
+
+  for record in untrue {
+    expect broken_rule("ann", db => put_call_off(edit db, "sold", record)) == rule
+  }
+
+  expect broken_rule("ann", db => db.call_offs.put(("sold", "cy"), Private("cy", by_ann))) == rule
+  expect broken_rule("di", db => db.call_offs.remove(("lamp", "di"))) == rule
+  reworded = CallOff { ..called_off_by("di", "ann"), reason: "Broken" }
+  expect broken_rule("di", db => db.call_offs.put(("lamp", "di"), Private("di", reworded))) == rule
+}
+
+test "calling off only withdraws the listing, and never undoes a handover" {
+  by_ann = called_off_by("ann", "cy")
+  expect broken_rule("ann", db => put_call_off(edit db, "gone", CallOff {
+    ..by_ann,
+    sale: handed_over,
+  })) == "a sale only changes by ending, once"
+
+  is_retitled = each(false, true)
+  expect not is_allowed("ann", db => {
+    put_call_off(edit db, "sold", by_ann)
+    edit_listing(edit db, "sold", it => {
+      if is_retitled { it.details.title = "Rug" } else { it.stage = :on_sale }
+    })
+  })
+}
+
+test "a former buyer can't offer on that listing again" {
+  expect broken_rule("di", db => put_offer(edit db, ("di", "lamp", 2), 20))
+    == "a former buyer can't offer on that listing again"
 }
 
 test "nobody buys too many items in a day" {
