@@ -8,7 +8,7 @@ import server/private_rows { Private }
 import ../share/catalog { max_bought_a_day, max_for_sale, max_listed_a_day }
 import ../share/pricing { max_tries, Price }
 import ./roles { Role }
-import ./rows { Contact, Listing, Offer, Sale }
+import ./rows { CallOff, Contact, Listing, Offer, Sale }
 import ./state { State }
 
 // Returns none if the row is missing, or is someone else's.
@@ -277,6 +277,24 @@ pub fn sale_to_hand_over(db: State, user: User, id: Str, buyer_id: Str) -> Sale 
   }
 
   deal_to_end(db, user, id, buyer_id).1
+}
+
+// The buyers whose records of this listing the user may see, if they have any.
+pub fn buyers_to_look_up(db: State, user: User, id: Str) -> List<Text> {
+  if db.listings.get(id)?.seller_id != user.id { return [user.id] }
+  db.call_offs.keys_in(:under(id)).map(key => copy key.1)
+}
+
+// Returns none unless there's such a record, and the user was its buyer or its seller.
+pub fn call_off(db: State, user: User, id: Str, buyer_id: Str) -> CallOff? {
+  claim if result is some(saved) {
+    (user.id == buyer_id or db.listings.row(id)?.seller_id == user.id)
+      and state.held_in(db.call_offs.row((id, buyer_id))) == saved
+  }
+
+  if user.id != buyer_id and db.listings.get(id)?.seller_id != user.id { return none }
+  stored = try db.call_offs.get((id, buyer_id))
+  copy try stored.read(private_rows.read_as(buyer_id))
 }
 
 // The other person in a listing's sale, or none if the user isn't in it.

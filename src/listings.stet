@@ -4,6 +4,7 @@ import ../share/catalog { Item }
 import ../share/pricing { Price }
 import ./access
 import ./account
+import ./call_offs { Record }
 import ./deals { Deal }
 import ./moderation { TakedownNotice }
 import ./rows { Listing, Status }
@@ -13,7 +14,12 @@ import ./state { State }
 pub data SellerFacts { lowest: Price, refused_count: Int }
 
 // What the person who's looking is to the listing. A buyer's `obstacle` says why they can't offer.
-pub type Viewer = visitor | seller(SellerFacts) | buyer(obstacle: Text?) | in_deal(Deal)
+pub type Viewer =
+  | visitor
+  | seller(SellerFacts)
+  | buyer(obstacle: Text?)
+  | former_buyer(obstacle: Text)
+  | in_deal(Deal)
 
 pub data ListingPage {
   item: Item,
@@ -26,6 +32,7 @@ pub data ListingPage {
   may_moderate: Bool = false,
   may_take_down: Bool = false,
   my_offers: List<Price> = [],
+  call_offs: List<Record> = [],
 }
 
 export query get(user: User?, db: State, now: Now, id: Text) -> ListingPage by anyone {
@@ -62,6 +69,7 @@ export query get(user: User?, db: State, now: Now, id: Text) -> ListingPage by a
 
   member = user else return page
   page.my_offers = access.own_offers(db, member, id).map(offer => offer.amount)
+  page.call_offs = call_offs.records_for(db, member, id)
   page.may_report = access.may_report(member, listing)
   page.may_moderate = access.is_moderator(member)
   page.may_take_down = page.may_moderate and access.may_take_down(member.id, listing)
@@ -72,7 +80,10 @@ export query get(user: User?, db: State, now: Now, id: Text) -> ListingPage by a
 fn viewer_of(db: State, user: User, id: Str, listing: Listing, now: Moment) -> Viewer {
   if deals.find(db, user, id) is some(deal) { return :in_deal(deal) }
   if seller_facts(db, user, id) is some(facts) { return :seller(facts) }
-  :buyer(access.offer_obstacle(db, user, id, listing, now))
+  match access.offer_obstacle(db, user, id, listing, now) {
+    some(obstacle) if db.is_former_buyer(user.id, id) => :former_buyer(obstacle)
+    obstacle => :buyer(obstacle)
+  }
 }
 
 // Returns none for anyone but the seller.

@@ -22,6 +22,7 @@ import ./state { database }
 
 // Only these functions can look inside a private row.
 claim never uses private_rows.read_as except [
+  access.call_off,
   access.deal_to_end,
   access.own,
   access.sale_and_partner,

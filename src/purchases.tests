@@ -79,7 +79,7 @@ test "a purchase that's called off still counts on the day that it was made, and
     offer = offer_on(list_item(ann, "Lamp"), 80)
     set_time_of_day(23h + 59m)
     expect bo.send(offer) fails e and e.message == at_limit
-    expect bo.send(Server.listings.get(ids[0])).viewer is :buyer(some(obstacle))
+    expect bo.send(Server.listings.get(ids[0])).viewer is :former_buyer(obstacle)
       and obstacle == "Your deal on this item was called off."
 
     set_time_of_day(24h)

@@ -3,12 +3,13 @@ import avatar { Avatar }
 import icons { Icon }
 import widgets/relative_time { RelativeTime }
 import ../../src/listings { ListingPage }
+import ./call_off_records { CallOffRecords }
 import ./deal_buttons { DealButtons }
 import ./deal_panel { DealPanel }
 import ./gallery { Gallery }
 import ./layout { Layout }
 import ./moderation_buttons { PutBackButton, ReportButton, TakeDownButton }
-import ./offer_panel { OfferPanel, VisitorPanel }
+import ./offer_panel { FormerBuyerPanel, OfferPanel, VisitorPanel }
 import ./parts { dollars, StatusBadge }
 import ./seller_panel { SellerPanel }
 
@@ -35,9 +36,11 @@ view ListingScreen(id: Text) at "/listings/{id}" in Layout {
         :visitor => if @page.status is :on_sale { <VisitorPanel/> }
         :seller(facts) => <SellerPanel page={@page} facts={facts}/>
         :buyer(obstacle) => <OfferPanel page={@page} obstacle={obstacle}/>
+        :former_buyer(obstacle) => <FormerBuyerPanel page={@page} obstacle={obstacle}/>
         :in_deal(deal) => <DealPanel deal={deal}/>
       }
       <DealButtons id={id} deal={if @page.viewer is :in_deal(deal) { deal } else { none }}/>
+      <CallOffRecords records={@page.call_offs}/>
     </div>
     <About page={@page}/>
   </div>

@@ -38,7 +38,7 @@ pub view TakeDownButton(item: Item) {
   if @is_asking {
     <ReasonDialog
       question="Take down {item.details.title}?"
-      hint="The seller will see this, and so will the buyer if it has sold."
+      hint="The seller will see this, and so will any buyer or former buyer."
       accept="Take it down"
       on.send={await Server.moderation.take_down(item.id, value)}
       on.close={@is_asking = false}

@@ -18,6 +18,14 @@ pub view VisitorPanel() {
   </div>
 }
 
+// This leaves out their tries, since the last of those wasn't refused.
+pub view FormerBuyerPanel(page: ListingPage, obstacle: Str) {
+  <div class="card stack">
+    <h2>{obstacle}</h2>
+    <a href="/?category={page.item.details.category.name}">"See more like this"</a>
+  </div>
+}
+
 // `obstacle` says why this buyer can't offer, if they can't.
 pub view OfferPanel(page: ListingPage, obstacle: Text?) {
   live decision = calls.deciding_on(page.item)

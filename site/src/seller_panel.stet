@@ -17,6 +17,10 @@ pub view SellerPanel(page: ListingPage, facts: SellerFacts) {
       <div><dt>"Offers refused"</dt><dd>"{facts.refused_count}"</dd></div>
     </dl>
     <p class="aside"><Icon name={icons.lock}/>"Only you can see these figures."</p>
+    if not page.call_offs.is_empty() {
+      who = if page.call_offs.size == 1 { "The" } else { "Each" }
+      <p class="alert warning">"{who} former buyer knows what your lowest price was at that time."</p>
+    }
     if @may_change {
       <div class="row">
         <a class="button primary" href="/listings/{@id}/edit">"Edit"</a>
