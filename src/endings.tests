@@ -1,7 +1,8 @@
 import calls { ExportCall }
+import json
 import tasks
-import test_tabs { css }
-import server/scenarios { TestClient, anonymous, becomes_true }
+import test_tabs { BrowserTab, css }
+import server/scenarios { TestClient, anonymous, becomes_true, wait }
 import ./account { joined, signed_in }
 import ./activity { table_column }
 import ./board { Search }
@@ -98,6 +99,22 @@ test "nobody else can call off a deal, or find out who its buyer is by trying" {
   })
 }
 
+test "a reason has to have from 1 to 300 characters, and can't be blank" {
+  play(() => {
+    (ann, (bo, bo_id)) = (joined("ann"), invited("bo"))
+    chair = sell(ann, "Chair", bo)
+    reasons: List<Text> = ["", " \n\u{a0}", "x".repeat(301), "😀".repeat(300)]
+    statuses = reasons.map(reason => {
+      body = json.fill(`{"id": ?, "buyer_id": ?, "reason": ?}`, chair, bo_id, reason)
+      bo.post("/_calls/endings/call_off", body).status()
+    })
+
+    expect statuses == [400, 400, 400, 200]
+    expect ann.send(Server.listings.get(chair)).call_offs is [record]
+      and record.reason == reasons[3]
+  })
+}
+
 test "exactly one of two endings that arrive together takes effect" {
   set_time_limit(5m)
   is_handover = each(true, false)
@@ -114,6 +131,12 @@ test "exactly one of two endings that arrive together takes effect" {
       is_handed_over = is_handover and replies[0].status() == 200
       page = ann.send(Server.listings.get(desk))
       expect page.status == if is_handed_over { :sold } else { :withdrawn }
+      winner = if replies[0].status() == 200 { "ann" } else { "bo" }
+      expect if is_handed_over {
+        page.call_offs.is_empty()
+      } else {
+        page.call_offs is [record] and record.caller_name == winner
+      }
     })
   })
 }
@@ -180,5 +203,88 @@ test "a seller confirms a handover, and both people's screens and lists say so" 
     buyer.visit("/offers")
     expect table_column(buyer, 1) == ["Chair", "Table"]
     expect table_column(buyer, 6) == ["Handed over", "Open"]
+  })
+}
+
+fn call_off_by_form(tab: BrowserTab, reason: Str) {
+  tab.click("Call off the deal")
+  tab.type("Reason", reason)
+  tab.click("Call it off")
+}
+
+test "a buyer can back out of calling off, and has to give a reason" with test_tabs {
+  set_time_limit(2m)
+  play(() => {
+    (ann, bo) = (joined("ann"), joined("bo"))
+    chair = sell(ann, "Chair", bo)
+    tab = bo.open_tab("/listings/{chair}")
+    for reason in [Text(" "), "x".repeat(301)] {
+      call_off_by_form(tab, reason)
+      expect tab.is_visible("Give a reason, in up to 300 characters.")
+      tab.click("Cancel")
+      expect not deal_shown_to(bo, chair).is_handed_over
+    }
+
+    call_off_by_form(tab, "It's broken.")
+    expect tab.is_visible("The deal is called off.") and tab.count(css("dialog[open]")) == 0
+    expect tab.texts(css(".record h2, .record blockquote")) == ["Called off by bo", "It's broken."]
+    expect not tab.is_visible("ann@example.com") and tab.count(css(".terms button")) == 0
+  })
+}
+
+test "a deal is called off once, and its caller is told so, whatever the network does"
+    with test_tabs {
+  set_time_limit(2m)
+  play(() => {
+    (ann, bo) = (joined("ann"), joined("bo"))
+    tab = bo.open_tab("/listings/{sell(ann, "Desk", bo)}")
+    tab.set_network(each(:lost_request(1), :lost_reply(1), :repeat(5s)))
+    call_off_by_form(tab, "Too big")
+    expect becomes_true(10s, () => tab.is_visible("The deal is called off."))
+    wait(45s)
+    expect tab.count(css(".record")) == 1 and not tab.screen().contains(ended)
+  })
+}
+
+// The screen may catch up with Cy's deal while Ann is confirming, or only after she has.
+test "a screen that was cut off can't end the deal that came after the one it showed"
+    with test_tabs {
+  set_time_limit(2m)
+  (is_handover, catches_up) = (each(false, true), each(false, true))
+  play(() => {
+    (ann, bo, cy) = (joined("ann"), joined("bo"), joined("cy"))
+    rug = sell(ann, "Rug", bo)
+    tab = ann.open_tab("/listings/{rug}")
+    tab.set_network(:offline)
+    bo.send(call_off_call(bo, rug))
+    relist(ann, rug)
+    expect cy.send(offer_on(rug, 80)) == :bought(70)
+
+    expect tab.is_visible("bo@example.com")
+    tab.click(if is_handover { "Mark as handed over" } else { "Call off the deal" })
+    if not is_handover { tab.type("Reason", "No show") }
+    if catches_up {
+      tab.set_network(:ok)
+      expect becomes_true(1m, () => tab.has_text(css(".partner"), "cy@example.com"))
+    }
+
+    tab.click(if is_handover { "Yes, it's handed over" } else { "Call it off" })
+    tab.set_network(:ok)
+    expect becomes_true(30s, () => tab.screen().contains(ended))
+    expect not deal_shown_to(cy, rug).is_handed_over
+  })
+}
+
+test "a seller is told if the deal is called off while they're confirming a handover"
+    with test_tabs {
+  play(() => {
+    (ann, bo) = (joined("ann"), joined("bo"))
+    desk = sell(ann, "Desk", bo)
+    tab = ann.open_tab("/listings/{desk}")
+    tab.click("Mark as handed over")
+    bo.send(call_off_call(bo, desk))
+    expect becomes_true(5s, () => tab.count(css(".record")) == 1)
+    tab.click("Yes, it's handed over")
+    expect tab.screen().contains(ended)
   })
 }

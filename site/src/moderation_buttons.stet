@@ -1,12 +1,11 @@
 // The buttons that act on a listing which may not belong on the board.
 import calls
 import icons { Icon }
-import widgets/dialog
 import widgets/toasts
 import ../../share/catalog { Item }
 import ../../src/moderation { TakedownNotice }
 import ../../src/reports
-import ../../src/rows { Reason }
+import ./reason_dialog { ReasonDialog }
 
 pub view ReportButton(item: Item) {
   var is_asking = false
@@ -57,26 +56,4 @@ pub view PutBackButton(title: Str, notice: TakedownNotice) {
     <Icon name={icons.undo_2}/>
     "Put back"
   </button>
-}
-
-view ReasonDialog(question: Str, hint: Str, accept: Str, on.send: Reason, on.close) {
-  fn send(reason: Reason) {
-    await on.send(reason)
-    await on.close()
-  }
-
-  <dialog.Dialog aria-label={question} on.close={on.close()}>
-    <form on.submit={await send(form)}>
-      <h2>{question}</h2>
-      <label>
-        "Reason"
-        <textarea name="reason" aria-label="Reason" required autofocus></textarea>
-        <small>{hint}</small>
-      </label>
-      <footer>
-        <button type="button" on.click={on.close()}>"Cancel"</button>
-        <button class="danger">{accept}</button>
-      </footer>
-    </form>
-  </dialog.Dialog>
 }
