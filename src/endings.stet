@@ -3,6 +3,7 @@
 import server/backend { Tx, User }
 import server/private_rows { Private }
 import ./access
+import ./news
 import ./rows { CallOff, Listing, Reason, Sale }
 import ./state { State }
 
@@ -33,4 +34,5 @@ export mutation call_off(
   db.call_offs.insert((id, buyer_id), Private(buyer_id, record))
   db.sales.remove(id)
   db.listings.put(id, Listing { ..listing, stage: :withdrawn })
+  news.tell(edit tx, partner_id, id, :called_off)
 }

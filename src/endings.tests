@@ -2,7 +2,7 @@ import calls { ExportCall }
 import json
 import tasks
 import test_tabs { BrowserTab, css }
-import server/scenarios { TestClient, anonymous, becomes_true, wait }
+import server/scenarios { TestClient, anonymous, becomes_true, checkpoint, wait }
 import ./account { joined, signed_in }
 import ./activity { table_column }
 import ./board { Search }
@@ -123,6 +123,8 @@ test "exactly one of two endings that arrive together takes effect" {
     desk = sell(ann, "Desk", bo)
     by_ann = if is_handover { hand_over_call(ann, desk) } else { call_off_call(ann, desk) }
     by_bo = call_off_call(bo, desk)
+    wait(5s)
+    since = checkpoint()
     simulate(only: [], () => {
       replies =
         tasks.map_index(2, i => if i == 0 { ann.post_call(by_ann) } else { bo.post_call(by_bo) })
@@ -137,6 +139,11 @@ test "exactly one of two endings that arrive together takes effect" {
       } else {
         page.call_offs is [record] and record.caller_name == winner
       }
+
+      wait(5s)
+      mailed = since.outgoing_calls("MAIL").map(it => it.header("To"))
+      loser = if winner == "ann" { "bo" } else { "ann" }
+      expect if is_handed_over { mailed.is_empty() } else { mailed == ["{loser}@example.com"] }
     })
   })
 }
@@ -238,11 +245,14 @@ test "a deal is called off once, and its caller is told so, whatever the network
   play(() => {
     (ann, bo) = (joined("ann"), joined("bo"))
     tab = bo.open_tab("/listings/{sell(ann, "Desk", bo)}")
+    wait(5s)
+    since = checkpoint()
     tab.set_network(each(:lost_request(1), :lost_reply(1), :repeat(5s)))
     call_off_by_form(tab, "Too big")
     expect becomes_true(10s, () => tab.is_visible("The deal is called off."))
     wait(45s)
     expect tab.count(css(".record")) == 1 and not tab.screen().contains(ended)
+    expect since.outgoing_calls("MAIL").size == 1
   })
 }
 

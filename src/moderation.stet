@@ -30,7 +30,7 @@ export mutation take_down(staff: Staff, edit db: State, edit tx: Tx, id: Text, r
   listing.takedown = Takedown { moderator_id: tx.user_id, reason, at: tx.now }
   db.listings.put(id, listing)
   if access.may_handle_reports(db, tx.user_id, id) { _ = db.reports.remove_range(:under(id)) }
-  news.tell_seller(edit tx, listing.seller_id, id, :taken_down)
+  news.tell(edit tx, listing.seller_id, id, :taken_down)
 }
 
 export mutation put_back(staff: Staff, edit db: State, edit tx: Tx, seen: Seen<TakedownNotice>) {

@@ -1,5 +1,5 @@
-// Email that tells a seller what has happened to a listing while they were away. It has a link, and
-// no figures or contact details.
+// Email that tells someone what has happened to a listing while they were away. It has a link, and
+// no figures, reasons or contact details.
 import error
 import json { Json }
 import smtp
@@ -12,11 +12,13 @@ import ./state { database }
 pub table Event | subject: Str                  | advice: Str {
   sold          | "Your item has sold"          | "Sign in to see the price, and how to reach the buyer"
   taken_down    | "Your listing was taken down" | "Sign in to see the moderator's reason"
+  called_off    | "Your deal was called off"    | "Sign in to see why"
 }
 
 pub Event is Json
 
-data News { listing_id: Text, event: Event }
+// It goes to the seller if it names nobody, as a job from an earlier release doesn't.
+data News { listing_id: Text, event: Event, recipient_id: Text? = none }
 
 News is Json { is_saved = true }
 
@@ -28,20 +30,20 @@ Outbox is jobs.Queue {
 }
 
 // Call this in the change that it's about. A mail server that's down then delays only the mail.
-pub fn tell_seller(edit tx: Tx, seller_id: Str, listing_id: Str, event: Event) {
-  Outbox {}.add(edit tx, seller_id, News { listing_id, event })
+pub fn tell(edit tx: Tx, recipient_id: Str, listing_id: Str, event: Event) {
+  Outbox {}.add(edit tx, recipient_id, News { listing_id, event, recipient_id })
 }
 
 // Sends the news until the server stops.
 pub fn send_all() { Outbox {}.run_calls(database, :one_peer, send) }
 
 fn send(job: jobs.Job<News>) {
-  News { listing_id, event } = job.value
+  News { listing_id, event, recipient_id } = job.value
   listing = database.state().listings.get(listing_id) else return
-  seller = database.members().get(listing.seller_id) else return
-  if seller.disabled { return }
-  address = smtp.Address.parse_international(seller.name)
-    else fail jobs.give_up(error.other("the seller's address can't be mailed"))
+  recipient = database.members().get(recipient_id else listing.seller_id) else return
+  if recipient.disabled { return }
+  address = smtp.Address.parse_international(recipient.name)
+    else fail jobs.give_up(error.other("the member's address can't be mailed"))
 
   mailer = mail_settings.mailer()
   link: Href = "{mail_settings.site_url()}/listings/{listing_id}"

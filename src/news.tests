@@ -2,11 +2,14 @@ import calls { Edit }
 import server/scenarios { checkpoint, last_as_reply, wait }
 import ./account { joined, signed_in }
 import ./contacts { Extras }
+import ./endings { call_off_call, hand_over_call, sell }
 import ./main { play }
 import ./moderation
 import ./offers { offer_on }
+import ./people { invited }
 import ./reports
 import ./selling { list_item }
+import ./listings
 
 test "a seller is mailed about a sale and a takedown, but not a refusal" with scenarios {
   play(() => {
@@ -55,5 +58,42 @@ test "a seller's mail has a title and a link, and no figures or contact details"
     for secret in ["1.13", "555 0101", "Ring twice", "bo@example", "cy@example", "admin@example"] {
       expect not sent.any(it => it.contains(secret))
     }
+  })
+}
+
+test "calling off mails the other person a title and a link, and nothing else" with scenarios {
+  is_by_seller = each(true, false)
+  play(() => {
+    (ann, bo) = (joined("ann"), joined("bo"))
+    lamp = sell(ann, "Lamp", bo)
+    wait(1m)
+    (caller, since) = (if is_by_seller { ann } else { bo }, checkpoint())
+    caller.send(call_off_call(caller, lamp, "He never came."))
+    wait(1m)
+
+    [sent] = since.outgoing_calls("MAIL") else panic("there's one mail")
+    expect sent.header("To") == if is_by_seller { "bo@example.com" } else { "ann@example.com" }
+    expect sent.header("Subject") == "Your deal was called off"
+    expect sent.body.replace("\r\n", "\n")
+      == "Your deal was called off: Lamp\n\nSign in to see why:\nhttps://app.example/listings/{lamp}\n"
+    expect not sent.contains(if is_by_seller { "ann@example" } else { "bo@example" })
+  })
+}
+
+test "nobody is mailed about a handover, and someone who is disabled isn't told of a call-off"
+    with scenarios {
+  is_seller_disabled = each(true, false)
+  play(() => {
+    ((ann, ann_id), (bo, bo_id)) = (invited("ann"), invited("bo"))
+    (lamp, rug) = (sell(ann, "Lamp", bo), sell(ann, "Rug", bo))
+    wait(1m)
+    since = checkpoint()
+    ann.send(hand_over_call(ann, rug))
+    (caller, disabled_id) = if is_seller_disabled { (bo, ann_id) } else { (ann, bo_id) }
+    signed_in("admin").send(Server.people.set_disabled(disabled_id, true))
+    caller.send(call_off_call(caller, lamp))
+    wait(1m)
+    expect since.outgoing_calls("MAIL").is_empty()
+    expect caller.send(Server.listings.get(lamp)).status is :withdrawn
   })
 }

@@ -76,7 +76,7 @@ export mutation make(
 
   db.sales.insert(id, Private(user.id, sale))
   db.listings.put(id, rows.Listing { ..listing, stage: :sold })
-  news.tell_seller(edit tx, listing.seller_id, id, :sold)
+  news.tell(edit tx, listing.seller_id, id, :sold)
   :bought(sale.price)
 }
 
