@@ -41,6 +41,7 @@ pub data Attempt {
   tries_used: Int,
   last_offer: Price,
   last_offer_at: Moment,
+  is_called_off: Bool,
   deal: Deal?,
 }
 
@@ -75,6 +76,7 @@ pub fn attempt_on(db: State, user: User, id: Str) -> Attempt? {
     tries_used: offers.size,
     last_offer: last.amount,
     last_offer_at: last.made_at,
+    is_called_off: db.is_former_buyer(user.id, id),
     deal: deals.find(db, user, id),
   }
 }

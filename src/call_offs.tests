@@ -1,11 +1,12 @@
 import test_tabs { BrowserTab, css }
 import server/scenarios { TestClient, anonymous, becomes_true, kill, move_clock, start }
 import ../share/pricing { Price }
-import ./account { joined }
+import ./account { joined, signed_in }
 import ./board { Search }
 import ./endings { call_off_call, relist, sell }
 import ./listings
 import ./main { play }
+import ./moderation
 import ./offers { offer_by_form, offer_on }
 import ./people { invited }
 import ./photos { add_photo }
@@ -103,6 +104,37 @@ test "the item sells again with no fresh tries, and each buyer sees only their o
       }
     }
   })
+}
+
+test "a called-off deal counts in no total, and its buyer's row always says so" with test_tabs {
+  set_time_limit(2m)
+  play(() => {
+    Cast { ann, bo, cy, di: _, lamp } = call_off_the_lamp()
+    seller = ann.open_tab("/selling")
+    expect seller.texts(css(".stats dd")) == ["0", "0", "$0", "$0"]
+    expect seller.texts(css("tbody tr > *"))[1..8] == ["Withdrawn", "$100", "$60", "6", "", "", ""]
+
+    former = bo.open_tab("/offers")
+    check_lists_lamp_as_called_off(former)
+    change_terms(ann, lamp, terms_for("Lamp", lowest: 52))
+    relist(ann, lamp)
+    check_lists_lamp_as_called_off(former)
+    expect cy.send(offer_on(lamp, 75.01)) == :bought(63.50)
+    check_lists_lamp_as_called_off(former)
+    signed_in("admin").send(Server.moderation.take_down(lamp, "Spam"))
+    check_lists_lamp_as_called_off(former)
+
+    seller.reload()
+    expect seller.texts(css(".stats dd")) == ["0", "1", "$63.50", "$11.50"]
+    expect seller.texts(css("tbody tr > *"))[1..8]
+      == ["Taken down", "$100", "$52", "6", "$63.50", "cy", "Open"]
+  })
+}
+
+fn check_lists_lamp_as_called_off(tab: BrowserTab) {
+  tab.reload()
+  expect tab.texts(css(".stats dd")) == ["0", "0", "$0", "$0"]
+  expect tab.texts(css("tbody tr > *"))[..6] == ["Lamp", "Called off", "$100", "$80", "", ""]
 }
 
 test "a seller sees every record, newest first, even if the clock was put back" {

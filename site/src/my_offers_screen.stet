@@ -34,10 +34,11 @@ view MyOffersScreen() at "/offers" in Layout {
 }
 
 fn is_in_play(attempt: Attempt) -> Bool {
-  attempt.status is :on_sale and attempt.tries_used < max_tries
+  attempt.status is :on_sale and attempt.tries_used < max_tries and not attempt.is_called_off
 }
 
 fn outcome_of(attempt: Attempt) -> Text {
+  if attempt.is_called_off { return "Called off" }
   match attempt.status {
     :on_sale => "Refused, {tries_left(attempt.tries_used)}"
     :sold if attempt.deal is not none => "Bought"
