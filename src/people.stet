@@ -42,6 +42,8 @@ pub data Person {
   is_invited: Bool,
   is_disabled: Bool,
   may_change: Bool,
+  called_off_count: Int,
+  had_called_off_count: Int,  // Their deals that the other person called off.
 }
 
 pub Person is fields.Fields
@@ -56,6 +58,8 @@ export query list(staff: Staff) -> List<Person> {
     is_disabled: member.disabled,
     may_change: member.role < staff.role
       or (member.role == staff.role and staff.role >= Role.admin.rank() and member.id != staff.id),
+    called_off_count: database.state().call_offs.count_by(it => it.caller, member.id),
+    had_called_off_count: database.state().call_offs.count_by(it => it.partner, member.id),
   })
 }
 

@@ -1,7 +1,9 @@
 import test_tabs { open_tab }
 import server/scenarios { TestClient, anonymous, checkpoint }
 import ./account { mailed_code, signed_in }
+import ./activity { table_column }
 import ./contacts
+import ./endings { call_off_call, sell }
 import ./main { play }
 import ./people
 import ./reset
@@ -74,5 +76,33 @@ test "staff can withdraw an invitation, but can't remove or replace a member" wi
       and e.code == "taken"
     expect admin.send(Server.people.list()).map(person => copy person.name) == ["Admin", "ann"]
     expect ann.send(Server.contacts.mine()).email == "ann@example.com"
+  })
+}
+
+test "a moderator sees who calls deals off, and disabling someone ends none"
+    with scenarios, test_tabs {
+  set_time_limit(2m)
+  play(() => {
+    ((ann, _), (bo, bo_id), (mo, _)) = (invited("ann"), invited("bo"), invited("mo", :moderator))
+    ids = List.filled_by(10, _ => sell(ann, "Record", bo))
+    for id in ids[..3] { bo.send(call_off_call(bo, id, "Scratched")) }
+    for id in ids[3..5] { ann.send(call_off_call(ann, id, "Scratched")) }
+
+    tab = mo.open_tab("/people")
+    expect table_column(tab, 1) == ["Admin", "ann", "bo", "mo"]
+    expect table_column(tab, 4) == ["0", "2", "3", "0"]
+    expect table_column(tab, 5) == ["0", "3", "2", "0"]
+    for (heading, last) in [("Called off", "bo"), ("Had called off", "ann")] {
+      tab.click(heading)
+      expect table_column(tab, 1).last() == last
+    }
+
+    for secret in [ids[0][..], "Record", "Scratched"] {
+      expect not tab.received_text().contains(secret)
+    }
+
+    mo.send(Server.people.set_disabled(bo_id, true))
+    deals = ann.send(Server.activity.my_listings()).filter_map(it => copy it.deal)
+    expect deals.size == 5 and not deals.any(it => it.is_handed_over)
   })
 }

@@ -142,11 +142,17 @@ pub data CallOff {
   earlier_count: Int,  // This puts a listing's records in order, whatever the clock has done.
 }
 
-pub data CallOffIndexes { buyer_and_day: store.Index<(Text, time.Date)> }
+pub data CallOffIndexes {
+  buyer_and_day: store.Index<(Text, time.Date)>,
+  caller: store.Index<Text>,
+  partner: store.Index<Text>,
+}
 
 pub CallOffIndexes is store.Indexes<CallOffKey, Private<CallOff>> {
   fn add_keys(edit self, _key: CallOffKey, stored: Private<CallOff>) {
     day = time.date(stored.read_for_index(@buyer_and_day).sale.sold_at)
     @buyer_and_day.add((stored.owner, day))
+    @caller.add(copy stored.read_for_index(@caller).caller_id)
+    @partner.add(copy stored.read_for_index(@partner).partner_id)
   }
 }

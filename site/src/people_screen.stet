@@ -17,6 +17,9 @@ view PeopleScreen() at "/people" in Layout {
   <title>"People"</title>
   <h1>"People"</h1>
   <PeopleTable everyone={@everyone} is_admin={@is_admin}/>
+  <p class="muted">
+    "“Called off” counts the deals that a member called off. “Had called off” counts their deals that the other person did."
+  </p>
   <h2>"Invite someone"</h2>
   <form
     class="card short-form"
@@ -47,6 +50,8 @@ view PeopleTable(everyone: List<Person>, is_admin: Bool) {
     column("name", "Name"),
     column("email", "Email"),
     column("role", "Role", filter: true),
+    column("called_off_count", "Called off"),
+    column("had_called_off_count", "Had called off"),
     data_table.actions_column("Actions"),
   ]
   live table = data_table.table(everyone, person => person.id, @columns, default_sort: "name")
