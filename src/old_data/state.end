@@ -1,0 +1,2 @@
+
+2263312827 15255 23 2 5684
