@@ -2,16 +2,17 @@
 // everyone is shown after each. It covers what the proofs leave out: that no call panics, that no
 // list misses a row, and that the route for photos knows who is asking.
 import calls { Seen }
-import server/scenarios { TestClient, anonymous, kill, move_clock, start }
+import server/scenarios { Reply, TestClient, anonymous, kill, move_clock, start }
 import ../share/pricing { Price }
 import ./account { joined, signed_in }
 import ./activity
 import ./board { Search }
+import ./endings
 import ./listings
 import ./main { play }
 import ./moderation { put_back_call }
 import ./offers { offer_on }
-import ./people { invited }
+import ./people { id_of, invited }
 import ./photos { add_photo }
 import ./selling { change_terms, list_item, terms_for }
 
@@ -33,8 +34,14 @@ table Basket | count: Int {
   nine       | 9
 }
 
+type Ending = hand_over | call_off
+
+// Which of the lamp's deals a call is about.
+type Which = first | latest
+
 type Step =
   | offer(Person, Amount)
+  | end_deal(Person, Ending, Which)
   | shop_elsewhere(Person, Basket)
   | next_day
   | set_lowest(Amount)
@@ -44,6 +51,8 @@ type Step =
 
 type Steps = List<Step> where it.size <= 12
 
+data PastDeal { buyer: Person, caller: Person, lowest: Price, cents_paid: Int }
+
 data Lamp {
   lowest: Price = 60,
   is_withdrawn: Bool = false,
@@ -51,6 +60,8 @@ data Lamp {
   tries: List<(Person, Price)> = [],
   buyer: Person? = none,
   cents_paid: Int = 0,
+  is_handed_over: Bool = false,
+  called_off: List<PastDeal> = [],  // The oldest comes first.
   bought_today: List<Person> = [],  // The buyer in each of today's sales, including Di's.
   bought_elsewhere: List<Person> = [],
 }
@@ -63,11 +74,20 @@ fn Lamp.offers_by(self, person: Person) -> List<Price> {
   @tries.filter(it => it.0 == person).map(it => it.1)
 }
 
+fn Lamp.is_former_buyer(self, person: Person) -> Bool { @called_off.any(it => it.buyer == person) }
+
+// Everyone who has bought it, in order.
+fn Lamp.buyers(self) -> List<Person> {
+  var buyers = @called_off.map(it => it.buyer)
+  if @buyer is some(buyer) { buyers.push(buyer) }
+  buyers
+}
+
 fn Lamp.may_change(self) -> Bool { @buyer is none and not @is_down }
 fn Lamp.is_for_sale(self) -> Bool { @may_change() and not @is_withdrawn }
 
 fn Lamp.is_shown_to(self, person: Person) -> Bool {
-  if person is :ann | :admin { return true }
+  if person is :ann | :admin or @is_former_buyer(person) { return true }
   if @is_down { return @buyer == person }
   not @is_withdrawn or not @offers_by(person).is_empty()
 }
@@ -90,6 +110,16 @@ fn compare_with_model(steps: [Step]) {
         }
 
         compare_answer(edit lamp, person, amount.price, answer)
+      }
+      :end_deal(person, ending, which) => {
+        buyers = lamp.buyers()
+        buyer = (if which is :first { buyers.first() } else { buyers.last() }) else Person.bo
+        call = match ending {
+          :hand_over => Server.endings.hand_over(id, id_of(admin, buyer.name))
+          :call_off => Server.endings.call_off(id, id_of(admin, buyer.name), "No show")
+        }
+
+        compare_ending(edit lamp, person, ending, buyer, clients[Int(person)].post_call(call))
       }
       :shop_elsewhere(person, basket) => for _ in 0..basket.count {
         compare_shopping(edit lamp, person, clients[Int(person)], di)
@@ -143,9 +173,40 @@ fn compare_shopping(edit lamp: Lamp, person: Person, client: TestClient, di: Tes
   }
 }
 
+fn compare_ending(edit lamp: Lamp, person: Person, ending: Ending, buyer: Person, reply: Reply) {
+  is_allowed = person is :ann or (person == buyer and ending is :call_off)
+  if not is_allowed or not lamp.buyers().has(buyer) {
+    expect reply.status() is 401 | 403 | 404
+    return
+  }
+
+  if lamp.buyer != buyer or lamp.is_handed_over {
+    expect reply.contains("This deal has already ended.")
+    return
+  }
+
+  expect reply.status() == 200
+  if ending is :hand_over {
+    lamp.is_handed_over = true
+    return
+  }
+
+  lamp.called_off.push(PastDeal {
+    buyer,
+    caller: person,
+    lowest: lamp.lowest,
+    cents_paid: lamp.cents_paid,
+  })
+
+  lamp.buyer = none
+  lamp.is_withdrawn = true
+}
+
 // `answer` is none if the offer was sent back.
 fn compare_answer(edit lamp: Lamp, person: Person, amount: Price, answer: offers.Answer?) {
-  has_try = person is not :ann | :visitor and lamp.offers_by(person).size < 3
+  has_try = person is not :ann | :visitor
+    and lamp.offers_by(person).size < 3
+    and not lamp.is_former_buyer(person)
   if not (has_try and lamp.may_buy_today(person) and lamp.is_for_sale() and amount <= 100) {
     expect answer is none
     return
@@ -172,9 +233,11 @@ fn compare_screens(lamp: Lamp, person: Person, client: TestClient, id: Str, phot
     expect attempts.size - listed.size == lamp.bought_elsewhere.count(it => it == person)
     expect listed.size == if is_shown and not offered.is_empty() { 1 } else { 0 }
     expect listed.all(it => it.tries_used == offered.size and it.last_offer == offered.last())
+    expect listed.all(it => it.is_called_off == lamp.is_former_buyer(person))
     own = client.send(Server.activity.my_listings())
     expect own.size == if person is :ann { 1 } else { 0 }
     expect own.all(it => it.facts.lowest == lamp.lowest)
+    expect own.all(it => it.facts.refused_count == lamp.tries.size - lamp.buyers().size)
   }
 
   if not is_shown {
@@ -184,10 +247,22 @@ fn compare_screens(lamp: Lamp, person: Person, client: TestClient, id: Str, phot
 
   page = client.send(Server.listings.get(id))
   expect page.my_offers == offered and (page.takedown is not none) == lamp.is_down
+  expect (page.viewer is :former_buyer(_)) == lamp.is_former_buyer(person)
+  past_deals = lamp.called_off.filter(it => person is :ann or it.buyer == person).reversed()
+  expect page.call_offs.size == past_deals.size
+  for i, record in page.call_offs {
+    past = past_deals[i]
+    expect record.buyer_name.lower_ascii() == past.buyer.name
+    expect record.caller_name.lower_ascii() == past.caller.name
+    expect record.lowest == past.lowest and record.price.units == past.cents_paid
+    expect lamp.offers_by(past.buyer).last() == record.offer
+  }
+
   if lamp.buyer is some(buyer) and (person is :ann or person == buyer) {
     partner = if person is :ann { buyer } else { Person.ann }
     expect page.viewer is :in_deal(deal)
       and deal.price.units == lamp.cents_paid
+      and deal.is_handed_over == lamp.is_handed_over
       and deal.partner.email == "{partner.name}@example.com"
   } else {
     expect page.viewer is not :in_deal(_)
@@ -233,5 +308,45 @@ test "it agrees with the model when a buyer reaches the day's limit" with scenar
     :offer(:bo, :sixty),
     :shop_elsewhere(:bo, :one),
     :shop_elsewhere(:cy, :one),
+  ]))
+}
+
+// Generated steps seldom reach a second deal, so these follow one that was called off.
+test "it agrees with the model once a listing has sold again" (steps: Steps) with scenarios {
+  set_time_limit(5m)
+  sold_again: List<Step> = [
+    :offer(:bo, :odd),
+    :end_deal(:ann, :call_off, :latest),
+    :set_withdrawn(false),
+    :offer(:cy, :sixty),
+  ]
+
+  play(() => compare_with_model(sold_again + steps))
+}
+
+test "it agrees with the model through three deals" with scenarios {
+  play(() => compare_with_model([
+    :offer(:cy, :cent),
+    :shop_elsewhere(:bo, :nine),
+    :offer(:bo, :odd),
+    :end_deal(:bo, :hand_over, :latest),
+    :end_deal(:admin, :call_off, :latest),
+    :set_down(true),
+    :end_deal(:bo, :call_off, :latest),
+    :shop_elsewhere(:bo, :one),
+    :set_down(false),
+    :set_lowest(:just_under),
+    :set_withdrawn(false),
+    :next_day,
+    :offer(:bo, :odd),
+    :offer(:admin, :sixty),
+    :end_deal(:ann, each(:call_off, :hand_over), :first),
+    :end_deal(:ann, :call_off, :latest),
+    :crash,
+    :set_withdrawn(false),
+    :offer(:cy, :odd),
+    :end_deal(:ann, :hand_over, :latest),
+    :end_deal(:cy, :call_off, :latest),
+    :set_down(true),
   ]))
 }
