@@ -1,15 +1,17 @@
 // Each test plays a scene twice, changing only a secret, and fails if any route then sends an
 // outsider something different. That includes routes that are added later.
 import calls { Edit }
-import server/scenarios { TestClient, anonymous }
+import server/scenarios { Reply, TestClient, anonymous }
 import server/two_worlds
 import ./account { joined, signed_in }
 import ./deals { set_phone }
+import ./endings { call_off_call, relist, sell }
 import ./main { play }
 import ./offers { offer_on }
 import ./people { invited }
 import ./photos { add_photo }
 import ./reports
+import ./rows { Reason }
 import ./selling { list_item, terms_for }
 
 with scenarios
@@ -112,5 +114,76 @@ test "a seller can't tell who reported them, or why, even if they're a moderator
       () => cy.post_call(Server.reports.send(lamp, "Broken")),
     )
     try_uploads([ann], lamp)
+  })
+}
+
+// Ann changes her lowest price and sells the lamp again, and its buyer may call that off.
+fn sell_again(
+  ann: TestClient,
+  lamp: Str,
+  lowest: Price,
+  buyer: TestClient,
+  reason: Reason?,
+) -> Reply {
+  _ = ann.send(set_lowest(lamp, lowest))
+  reply = buyer.post_call(offer_on(lamp, lowest + 10))
+  expect reply.contains("bought")
+  if reason is some(given) { buyer.send(call_off_call(buyer, lamp, given)) }
+  reply
+}
+
+test "a former buyer can't tell a later lowest price, or a later deal's buyer, figures or reason" {
+  set_time_limit(5m)
+  is_called_off = each(false, true)
+  two_worlds.run(play, worlds => {
+    (ann, bo, cy, di) = (joined("ann"), invited("bo").0, joined("cy"), joined("di"))
+    lamp = sell(ann, "Lamp", bo)
+    ann.send(call_off_call(ann, lamp))
+    relist(ann, lamp)
+    offer = offer_on(lamp, 70)
+    _ = worlds.secretly_either(
+      owner: ann,
+      outsiders: [copy bo],
+      () => sell_again(ann, lamp, 52, cy, if is_called_off { "Too dim" } else { none }),
+      () => sell_again(ann, lamp, 85, di, if is_called_off { "Too tall" } else { none }),
+    )
+
+    expect bo.send(offer) fails e and e.message.contains("called off")
+    try_uploads([bo], lamp)
+  })
+}
+
+test "a later buyer can't tell that there was an earlier deal" {
+  set_time_limit(5m)
+  two_worlds.run(play, worlds => {
+    (ann, bo, cy) = (joined("ann"), joined("bo"), invited("cy").0)
+    lamp = list_item(ann, "Lamp")
+    _ = worlds.secretly(owner: ann, outsiders: [copy cy], () => {
+      _ = bo.send(offer_on(lamp, 80))
+      bo.send(call_off_call(bo, lamp))
+      ann.post_call(Server.selling.set_withdrawn(lamp, false))
+    })
+
+    expect cy.send(offer_on(lamp, 90)) == :bought(75)
+    try_uploads([cy], lamp)
+  })
+}
+
+test "an admin can't tell which listing's deal was called off, or its figures or reason" {
+  set_time_limit(5m)
+  two_worlds.run(play, worlds => {
+    (ann, (bo, bo_id), admin) = (joined("ann"), invited("bo"), signed_in("admin"))
+    (lamp, other) = (list_item(ann, "Lamp"), list_item(ann, "Lamp"))
+    _ = worlds.secretly_either(
+      owner: ann,
+      outsiders: [copy admin],
+      () => sell_again(ann, lamp, 52, bo, "Too dim"),
+      () => sell_again(ann, other, 85, bo, "Too tall"),
+    )
+
+    // Otherwise an offer on the one that's still for sale would rightly tell them apart.
+    for id in [copy lamp, other] { ann.send(Server.selling.set_withdrawn(id, true)) }
+    expect admin.send(Server.people.withdraw(bo_id)) fails _  // The test can't make up this call.
+    try_uploads([admin], lamp)
   })
 }
