@@ -31,7 +31,7 @@ fn call_off_the_lamp() -> Cast {
 }
 
 fn check_shows_bos_record(tab: BrowserTab) {
-  expect tab.texts(css(".record h2, .record blockquote, .record .people"))
+  expect tab.texts(css(".record h2, .record .reason, .record .people"))
     == ["Called off by ann", "He never came.", "ann had sold it to bo."]
   expect tab.texts(css(".record dd")) == ["$60", "$70", "$80"]
   expect tab.has_text(css(".record hgroup p"), "Mar 1, 2027")
@@ -57,7 +57,9 @@ test "a called-off deal leaves a withdrawn listing, and a record for its two peo
     }
 
     expect seller.texts(css(".stats dd")) == ["$60", "6"]
-    expect seller.is_visible("The former buyer knows what your lowest price was at that time.")
+    expect seller.is_visible(
+      "The former buyer knows what your lowest price was when they bought it."
+    )
     expect buyer.is_visible(called_off) and not buyer.screen().contains("refused")
     expect buyer.count(css(".tries s")) == 0
   })

@@ -234,7 +234,7 @@ test "a buyer can back out of calling off, and has to give a reason" with test_t
 
     call_off_by_form(tab, "It's broken.")
     expect tab.is_visible("The deal is called off.") and tab.count(css("dialog[open]")) == 0
-    expect tab.texts(css(".record h2, .record blockquote")) == ["Called off by bo", "It's broken."]
+    expect tab.texts(css(".record h2, .record .reason")) == ["Called off by bo", "It's broken."]
     expect not tab.is_visible("ann@example.com") and tab.count(css(".terms button")) == 0
   })
 }

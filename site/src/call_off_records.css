@@ -1,5 +1,5 @@
 .record { overflow-wrap: anywhere }
-blockquote { margin: 0; white-space: pre-line }
+.reason { white-space: pre-line }
 
 dl { display: grid; grid-template-columns: repeat(3, minmax(0, 1fr)); gap: 0; margin: 0 }
 dl > div { display: block }

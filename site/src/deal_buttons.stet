@@ -55,7 +55,7 @@ view CallOffDialog(id: Text, deal: Deal, on.close) {
 
   <ReasonDialog
     question="Call off your deal with {deal.partner.name}?"
-    hint="They'll see this. The listing is withdrawn, and {@buyer} can never offer on it again."
+    hint="They'll see this. The listing will be withdrawn, and {@buyer} can never offer on it again."
     accept="Call it off"
     on.send={
       await Server.endings.call_off(id, deal.buyer_id, value)
