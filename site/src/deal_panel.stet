@@ -35,7 +35,9 @@ fn what_was_gained(deal: Deal) -> Text {
 
 view PartnerCard(partner: Partner, is_handed_over: Bool) {
   <div class="card stack">
-    <h2>if is_handed_over { "Contact details" } else { "Arrange the payment and pickup" }</h2>
+    <h2>
+      if is_handed_over { "Contact details" } else { "Arrange the payment and pickup" }
+    </h2>
     <ul class="partner">
       <li><Avatar name={partner.name}/><strong>{partner.name}</strong></li>
       <li><Icon name={icons.mail}/><a href="mailto:{partner.email}">{partner.email}</a></li>

@@ -56,7 +56,9 @@ pub view StatusBadge(status: Status) {
   }
 }
 
-pub fn deal_stage(deal: Deal) -> Text { if deal.is_handed_over { "Handed over" } else { "Open" } }
+pub fn deal_stage(deal: Deal) -> Text {
+  if deal.is_handed_over { "Handed over" } else { "Open" }
+}
 
 // An item as a table's first cell shows it.
 pub view ItemLink(item: Item) {

@@ -19,7 +19,9 @@ pub view SellerPanel(page: ListingPage, facts: SellerFacts) {
     <p class="aside"><Icon name={icons.lock}/>"Only you can see these figures."</p>
     if not page.call_offs.is_empty() {
       who = if page.call_offs.size == 1 { "The" } else { "Each" }
-      <p class="alert warning">"{who} former buyer knows what your lowest price was when they bought it."</p>
+      <p class="alert warning">
+        "{who} former buyer knows what your lowest price was when they bought it."
+      </p>
     }
     if @may_change {
       <div class="row">
