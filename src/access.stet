@@ -169,6 +169,10 @@ pub fn lowest_price(db: State, user: User, id: Str) -> Price? {
 // Returns why `user` can't make an offer, or none if they can. The page is sent this too, so it
 // shows the form only if the server would take it.
 pub fn offer_obstacle(db: State, user: User, id: Str, listing: Listing, now: Moment) -> Text? {
+  claim if db.call_offs.row((id, user.id)) is not none {
+    result == "Your deal on this item was called off."
+  }
+
   // The rules would all hold if every offer were turned away, so this says exactly when one isn't.
   claim (result is none)
     == (listing.is_open()

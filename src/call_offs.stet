@@ -21,6 +21,8 @@ pub data Placed { earlier_count: Int, record: Record }
 
 // Returns the listing's records that the user is in, newest first.
 pub fn records_for(db: State, user: User, id: Str) -> List<Record> {
+  claim every record in result { is_own_record(db, user, id, record) }
+
   newest_first(access.buyers_to_look_up(db, user, id).map(buyer_id => find(db, user, id, buyer_id)))
 }
 
@@ -43,4 +45,15 @@ pub fn find(db: State, user: User, id: Str, buyer_id: Str) -> Placed? {
   }
 
   Placed { earlier_count: saved.earlier_count, record }
+}
+
+// Whether this is a saved record of the listing, and the user was its buyer or its seller.
+pub spec fn is_own_record(db: State, user: User, id: Str, shown: Record) -> Bool {
+  any buyer_id: Text {
+    (user.id == buyer_id or db.listings.row(id)?.seller_id == user.id)
+      and state.held_in(db.call_offs.row((id, buyer_id))) is some(saved)
+      and (shown.lowest, shown.offer, shown.price)
+        == (saved.sale.lowest, saved.sale.offer, saved.sale.price)
+      and (shown.at, shown.reason) == (saved.at, saved.reason)
+  }
 }

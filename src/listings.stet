@@ -44,14 +44,21 @@ export query get(user: User?, db: State, now: Now, id: Text) -> ListingPage by a
   // What a moderator has taken down never reaches a visitor, or a member who has no part in it.
   claim if succeeds and db.listings.row(id) is some(saved) and saved.takedown is not none {
     user is some(member)
-      and (member.role > 0 or member.id == saved.seller_id or db.sales.row(id)?.owner == member.id or db.call_offs.row((id, member.id)) is not none)
+      and (member.role > 0
+        or member.id == saved.seller_id
+        or db.sales.row(id)?.owner == member.id
+        or db.call_offs.row((id, member.id)) is not none)
   }
 
   claim if succeeds and user is some(member) {
     deals.is_right_deal(db, member, id, if result.viewer is :in_deal(deal) { deal } else { none })
   }
 
-  claim if succeeds and user is none { result.viewer is :visitor }
+  claim if succeeds and user is some(member) {
+    every record in result.call_offs { call_offs.is_own_record(db, member, id, record) }
+  }
+
+  claim if succeeds and user is none { result.viewer is :visitor and result.call_offs.is_empty() }
 
   // The lowest price that a seller is shown is the one that offers are held to.
   claim if succeeds and result.viewer is :seller(facts) {

@@ -9,9 +9,11 @@ import ../share/pricing { Price }
 import ./access
 import ./activity
 import ./board
+import ./call_offs
+import ./deals
 import ./listings
 import ./offers
-import ./rows { Contact, Sale }
+import ./rows { CallOff, Contact, Sale }
 import ./selling
 import ./state { State }
 
@@ -26,7 +28,8 @@ fn outcome<T, E>(call: fn() -> T fails E) -> Outcome<T, E> {
 // hidden from whom, so a proof about one covers any number of them.
 pub type Secret =
   | lowest_price(listing_id: Text, other: Price)
-  | sale(listing_id: Text, other: Sale)
+  | sale(listing_id: Text, other: Private<Sale>)                 // It may have had another buyer.
+  | call_off(listing_id: Text, buyer_id: Text, other: CallOff?)  // There may have been none.
   | contact(member_id: Text, other: Contact)
 
 // A role makes no difference, so these are hidden from moderators and admins too.
@@ -34,8 +37,13 @@ spec fn is_hidden(db: State, user: User?, secret: Secret) -> Bool {
   member = user else return true
   match secret {
     :lowest_price(id, _) => db.lowest_prices.row(id)?.owner != member.id
-    :sale(id, _) =>
-      db.sales.row(id)?.owner != member.id and access.partner_of(db, member, id) is none
+    :sale(id, other) => db.sales.row(id)?.owner != member.id
+      and other.owner != member.id
+      and access.partner_of(db, member, id) is none
+    :call_off(id, buyer_id, _) => buyer_id != member.id
+      and db.call_offs.row((id, buyer_id))?.owner != member.id
+      and db.listings.row(id)?.seller_id != member.id
+      and db.lowest_prices.row(id)?.owner != member.id
     :contact(owner_id, _) => owner_id != member.id
       and every id: Text { access.partner_of(db, member, id) != owner_id }
   }
@@ -46,13 +54,30 @@ fn change_secret(edit db: State, secret: Secret) {
     :lowest_price(id, other) => if db.lowest_prices.get(id) is some(row) {
       db.lowest_prices.put(id, Private(row.owner, other))
     }
-    :sale(id, other) => if db.sales.get(id) is some(row) {
-      db.sales.put(id, Private(row.owner, other))
-    }
+    :sale(id, other) => if db.sales.has(id) { db.sales.put(id, other) }
+    :call_off(id, buyer_id, some(other)) =>
+      db.call_offs.put((id, buyer_id), Private(buyer_id, other))
+    :call_off(id, buyer_id, none) => db.call_offs.remove((id, buyer_id))
     :contact(id, other) => if db.contacts.get(id) is some(row) {
       db.contacts.put(id, Private(row.owner, other))
     }
   }
+}
+
+// A seller's screen walks their listing's records, which another listing's can't affect.
+proof fn same_buyers_give_same_keys(one: State, other: State, id: Text) {
+  require every buyer_id: Text {
+    (one.call_offs.row((id, buyer_id)) is none) == (other.call_offs.row((id, buyer_id)) is none)
+  }
+
+  claim identical(one.call_offs.keys_in(:under(id)), other.call_offs.keys_in(:under(id)))
+
+  (keys, other_keys) = (one.call_offs.keys_in(:under(id)), other.call_offs.keys_in(:under(id)))
+  prove every key in keys { key.0 == id and other.call_offs.row(key) is not none }
+  prove every key in other_keys { key.0 == id and one.call_offs.row(key) is not none }
+  prove every key in keys { other_keys.has(key) }
+  prove every key in other_keys { keys.has(key) }
+  same_members_sorted(keys, other_keys, (a, b) => a < b)
 }
 
 pub fn listing_hides_secrets(
@@ -69,6 +94,40 @@ pub fn listing_hides_secrets(
   change_secret(edit db, secret)
   prove if user is some(member) {
     db.count_bought_that_day(member.id, now) == (old db).count_bought_that_day(member.id, now)
+  }
+
+  prove if user is some(member) and db.listings.row(id)?.seller_id == member.id {
+    identical((old db).call_offs.keys_in(:under(id)), db.call_offs.keys_in(:under(id)))
+  } by {
+    same_buyers_give_same_keys(old db, db, id)
+  }
+
+  prove if user is some(member) {
+    identical(
+      access.buyers_to_look_up(old db, member, id),
+      access.buyers_to_look_up(db, member, id),
+    )
+  }
+
+  prove if user is some(member) {
+    every buyer_id: Text {
+      identical(
+        call_offs.find(old db, member, id, buyer_id),
+        call_offs.find(db, member, id, buyer_id),
+      )
+    }
+  }
+
+  prove if user is some(member) {
+    identical(call_offs.records_for(old db, member, id), call_offs.records_for(db, member, id))
+  }
+
+  prove if user is some(member) {
+    identical(listings.seller_facts(old db, member, id), listings.seller_facts(db, member, id))
+  }
+
+  prove if user is some(member) {
+    identical(deals.find(old db, member, id), deals.find(db, member, id))
   }
 
   second = outcome(() => listings.get(user, db, now, id))
@@ -109,6 +168,14 @@ pub fn my_listings_hide_secrets(edit db: State, user: User, secret: Secret) -> P
 
   first = outcome(() => activity.my_listings(user, db))
   change_secret(edit db, secret)
+  prove every id: Text {
+    identical(listings.seller_facts(old db, user, id), listings.seller_facts(db, user, id))
+  }
+
+  prove every id: Text {
+    identical(deals.find(old db, user, id), deals.find(db, user, id))
+  }
+
   second = outcome(() => activity.my_listings(user, db))
   proof_only(identical(first, second))
 }
