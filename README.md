@@ -1,6 +1,6 @@
 # Meet in the Middle
 
-A classifieds board with no haggling. A seller sets a public asking price and a hidden lowest price, and each buyer gets three tries. The first offer to reach the lowest price buys the item, for halfway between the two, and the pair see each other's contact details. Members can report a listing, and moderators can take it down. NOTES.md has the rules, and the open questions.
+A classifieds board with no haggling. A seller sets a public asking price and a hidden lowest price, and each buyer gets three tries. The first offer to reach the lowest price buys the item, for halfway between the two, and the pair see each other's contact details. The seller then marks the item as handed over. Until they do, either of the two can call the deal off, and the item can be sold to someone else. Members can report a listing, and moderators can take it down. NOTES.md has the rules, and the open questions.
 
     ADMIN_EMAIL=you@example.com ADMIN_PASSWORD=… stet run --watch    # http://127.0.0.1:8081
     stet prove && stet test --scripts
@@ -11,25 +11,34 @@ It needs Node 22.15 or later, and some tests need Chromium. It also starts with 
 For every change that the server can make:
 - An offer that reaches the lowest price buys the item, and no other does.
 - The price is the midpoint, rounded down to a cent. It's never under the lowest price, or over the offer or the asking price.
-- An item is sold at most once, and is only marked sold by its sale. After that, the sale, the lowest price and the listing don't change, except that it can be taken down and put back.
+- A listing has at most one deal that isn't called off, and is only marked sold by its sale. While that stands, the lowest price and the listing don't change, except that it can be taken down and put back.
+- A deal starts open and ends at most once, and its figures never change. Only its seller can hand it over, and only its buyer or its seller can call it off.
+- Calling off only withdraws the listing, so it lifts no takedown. It leaves a record of the sale, who called it off and when, which is never changed or removed.
+- A former buyer never offers on that listing again, so nobody buys from one twice.
 - An account has at most three tries at a listing, and none is given back.
-- No sale takes an account's count of purchases for the day past 10, and each is dated when it's made. That the count finds all of that day's sales is only tested.
+- No sale takes an account's count of purchases for the day past 10, and each is dated when it's made. That the count finds all of that day's sales, including those that were called off, is only tested.
 - Nobody offers in another's name, on their own item, or on one that's sold, withdrawn or taken down.
-- Only its seller can edit a listing or its lowest price, and not while it's taken down. A lowest price is never above its asking price.
+- Only its seller can edit a listing or its lowest price, and not while it's taken down, apart from the withdrawal that calling off makes. A lowest price is never above its asking price.
 - Only a moderator can take a listing down or put it back, and its seller can't undo another moderator's takedown.
 - No account lists more than 200 items in a day, or goes over 1,000 for sale.
 - Nobody is added with a contact address whose mailbox has another account, except an admin by ADMIN_EMAIL. Finding a mailbox's accounts is only tested, and so is that each account's contact address is the one that it signs in with.
 - Nobody can edit another's contact details, or make a report in their name. No seller can remove the reports of their own listing.
 
 About making an offer:
-- It's answered exactly when the item is someone else's and for sale, the buyer has a try left and has bought fewer than 10 items that day, the amount is within the asking price, and the details and photos are still those that they saw. Any other is sent back, and changes nothing. Whether it's sent back, and in what words, doesn't depend on the lowest price.
+- It's answered exactly when the item is someone else's and for sale, the buyer has had no deal on it called off, has a try left and has bought fewer than 10 items that day, the amount is within the asking price, and the details and photos are still those that they saw. Any other is sent back, and changes nothing. Whether it's sent back, and in what words, doesn't depend on the lowest price.
 - Every answer costs one try. "Bought" gives the price of the sale that was saved for that buyer, and "refused" means that the offer was too low and nothing was sold.
 - An offer that's too low gets the same reply however far it missed by, and adds just its amount and its time to the app's tables. No other call can test a saved offer against a lowest price.
+
+About ending a deal:
+- A call works exactly when the deal that it names is open, and the caller is one who may end it that way. No role or takedown makes a difference. Any other call changes nothing.
+- It changes no other deal or listing, and no offer or lowest price. A reason is saved as it was sent.
+- Calling off doesn't bring its buyer back under the limit of 10 for the day that they bought it.
 
 About what people are sent:
 - A listing's screen and its photos go to just those whom NOTES.md lets read it. The board has only what's for sale, My listings only your own, and My offers only listings that you may read.
 - On that screen and in those two lists, the buyer and the seller get the sale's saved figures and each other's contact details, provided that the other has a row of those. Nobody else gets any.
-- A listing's screen, its edit form, the board, My offers and My listings don't depend on another seller's lowest price, on any figure in a sale that you aren't in, or on the contact details of someone you have no sale with. That includes their refusals, and holds for moderators too. A sale keeps its own copy of the lowest price, which its buyer sees.
+- Each record on that screen has the saved figures, time and reason of a deal that the reader was in. That none is missing, their order and their names are only tested.
+- A listing's screen, its edit form, the board, My offers and My listings don't depend on another seller's lowest price, on the buyer or any figure in a sale that you aren't in, on the record of a called-off deal that you weren't in, or whether there is one, or on the contact details of someone you have no sale with that stands. That includes their refusals, and holds for moderators too. A sale and its record keep their own copy of the lowest price, which their buyer sees.
 
 About listing an item and changing it:
 - A new listing is saved as it was sent. An edit saves what was typed, replies with that, and doesn't put a withdrawn item back on sale.
@@ -49,24 +58,29 @@ A change that breaks one of these rules isn't saved:
 - Only staff can set someone else's name.
 
 ## What's only tested
-- That no other route gives away a lowest price, a sale's price or contact details, and that none at all gives away a refused offer or a report.
-- That mail about a listing goes only to its seller, and has no figures or contact details.
+- That no other route gives away a lowest price, a deal's buyer, figures or reason, or contact details, and that none at all gives away a refused offer or a report.
+- That mail about a listing goes only to its seller, or to the other person when a deal is called off, and has no figures, reasons or contact details.
+- That the page names the deal that it showed, that an offer which bought is never shown or counted as refused, and the counts in People.
+- That sales which were saved before deals could end are open deals. src/upgrade.tests starts on data that the old release wrote.
 - That an offer doesn't panic, that every account has contact details, that the board and the lists miss nothing, and that the route for photos knows who is asking. src/model.tests compares these with a plain model, on generated steps.
 - That someone who is joining learns that a mailbox has an account only by giving the right code.
 - That other allowed calls aren't turned away.
 - That a member who floods the board can be disabled, and that the board and the moderators' lists send only a page.
-- Offers that race, screens that are out of date, lost replies, crashes and restarts.
+- Offers and endings that race, screens that are out of date, lost replies, crashes and restarts.
 - Search, uploads, accounts, and everything that the page shows, including its totals.
 
 ## Known limits
 A mailbox gets one account, so bo+1@ can't join once bo@ has. But a second real mailbox still gets fresh tries, and ten more purchases a day. Only joining by invitation stops that, which you can set in share/joining.stet.
 
-A search reads all that's for sale, and anyone can search as often as they like. With 35,000 long listings, one took 1.6 s. My listings and My offers aren't paged, and are sent whole.
+Calling off a deal gives nobody a try back, but a seller who retypes an item as a new listing still gives everyone fresh tries. A former buyer can't offer again, but can pass on what they saw, including the lowest price. So a seller should think about changing that before selling again.
+
+A search reads all that's for sale, and anyone can search as often as they like. With 35,000 long listings, one took 1.6 s. My listings and My offers aren't paged, and are sent whole. So are a listing's records to its seller, where 1,400 of the longest came to 2 MB and took 30 ms.
 
 The page redraws each photo before it's uploaded, which drops where it was taken. The server takes only a JPEG or PNG of up to 1,400 pixels a side, but it checks only the header. So a photo that's uploaded by a script keeps its metadata, and the rest of it may be junk. Photos that were saved before that limit stay.
 
 ## Finding your way
 - share/pricing.stet works out the price, and src/offers.stet takes an offer.
+- src/endings.stet hands a deal over or calls it off. src/deals.stet shows one that stands, and src/call_offs.stet one that was called off.
 - src/state.stet and src/rules.stet have the tables and their rules, src/access.stet says who may see and do what, and src/secrecy.stet has the proofs about secrets.
 - src/rows.stet says which addresses are one mailbox, and src/pictures.stet reads a photo's size.
 - site/src/app.stet imports each screen.
@@ -76,7 +90,7 @@ The page uses Stet's look, data tables, sortable list, zoomable picture, uploads
 The data tables need the opt-out `markup.attribute_text`, and package.stet keeps all other code from using it. The only text that they put in an attribute of their own is each cell's `data-label`, which is its column's heading. Those headings are fixed in site/src, so nothing that a member writes gets there, and src/tables.tests checks that in all four tables. `stet review` lists the opt-out for the server too, but only because src/reports.stet imports that package to page the takedowns. The server draws no table.
 
 ## Putting it online
-Stet's pages are experimental. After a change to the saved types, run `stet accept` and commit saved/.
+Stet's pages are experimental. After a change to the saved types, run `stet accept` and commit saved/. Take a backup before you upgrade from a release in which deals couldn't end, since that one may refuse the newer data.
 
 For a hosting service, run `stet release --verify --target x86_64-linux-gnu` and then `stet deploy docker`, which adds a Dockerfile and out/backup. Ship everything in out/, and give it these settings. `stet doc DEPLOY BACKUPS` has the rest.
 - HOST=0.0.0.0 serves other machines, and PORT is 8080 by default. HOSTS lists the names that people call it by, separated by commas, such as notes.example.com or a router's nas.lan or nas.fritz.box. The server refuses any other, apart from an address or a local name such as localhost.
