@@ -34,12 +34,22 @@ export mutation call_off(
     == (is_open_deal(old db, id, buyer_id) and (user.id == buyer_id or is_seller(old db, user, id)))
   claim if fails { identical(db, old db) }
 
-  // The listing is only withdrawn, so it keeps any takedown. The reason is saved as it was sent.
+  // The listing is only withdrawn, so it keeps any takedown.
   claim if succeeds {
     (old db).listings.row(id) is some(previous)
       and db.listings.row(id) == Listing { ..previous, stage: :withdrawn }
       and db.sales.row(id) is none
-      and state.held_in(db.call_offs.row((id, buyer_id)))?.reason == reason
+  }
+
+  // The record has the sale as it was, who called it off on whom, when, and the reason as sent.
+  claim if succeeds {
+    db.call_offs.row((id, buyer_id))?.owner == buyer_id
+      and state.held_in(db.call_offs.row((id, buyer_id))) is some(saved)
+      and state.held_in((old db).sales.row(id)) == saved.sale
+      and saved.caller_id == user.id
+      and access.partner_of(old db, user, id) == saved.partner_id
+      and saved.at == (old tx).now
+      and saved.reason == reason
   }
 
   // A buyer can't get past the day's limit by calling off what they've bought.
