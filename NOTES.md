@@ -1,14 +1,14 @@
 # Notes
 
 ## Open questions
-- **May a moderator who is a former buyer see the counts in People?** Here they may, like any moderator. The counts name no listing. But someone who watches a sold listing become withdrawn just as two members' counts go up can guess who its buyer was.
+- **What should a markdown do if it would take an item below its lowest price?** The ticket doesn't say, and a lowest price can neither move nor be above its asking price. Here the whole markdown is sent back, and the seller is told which item is in the way. Stopping at the lowest price would publish it. Skipping just that item would be handier, but anyone who saw the seller's other prices fall by 20% would learn that its lowest price is over 80% of what it asks.
 
 ## Rules that must always hold
 
 ### Who may see and do what
 - **A visitor** may browse the board and read listings.
-- **A member** may also list items, change or withdraw their own, make offers on other people's, end their own deals, and report a listing.
-- **A moderator** may also read reports, take listings down, put them back, and invite or disable members. They see members' email addresses, but no lowest price, offer, sale or phone number that a member wouldn't. Of deals, they see only two counts for each member: those that the member called off, and those that the other person did.
+- **A member** may also list items, change, mark down or withdraw their own, make offers on other people's, end their own deals, and report a listing.
+- **A moderator** may also read reports, take listings down, put them back, and invite or disable members. They see members' email addresses, but no lowest price, offer, sale or phone number that a member wouldn't. Of deals, they see only two counts for each member: those that the member called off, and those that the other person did. Every moderator sees those counts, even one who is a former buyer.
 - **An admin** is a moderator who also gives out roles.
 
 ### Prices
@@ -16,6 +16,8 @@
 - The price is halfway between the offer and the lowest price, rounded down to a whole cent.
 - No seller gets less than their lowest price. No buyer pays more than they offered, or more than the asking price.
 - A lowest price is never above its asking price.
+- A markdown changes only the asking prices of the caller's own items, and never raises one. Lowest prices, tries and deals stay as they were.
+- A markdown that's sent twice by a bad connection counts once.
 
 ### Offers and sales
 - Nobody gets more than three tries at one listing, and a try is never given back, even by calling off a deal.
@@ -36,9 +38,10 @@
 - Only the seller sees a lowest price, except that a buyer sees the one that they bought at.
 - A refused buyer is never told how close they came. So they aren't told what the item later sold for, either.
 - An offer that's sent back tells its buyer nothing about the lowest price.
+- Which prices a markdown changes, and what to, never depends on a lowest price. That can only stop the whole markdown, which nobody but the seller hears of.
 - Only its buyer sees a refused offer.
 - Only the two people in a sale see its figures and each other's contact details. Once it's called off, only they see its record, which has no contact details.
-- A former buyer learns nothing of a later lowest price, or of a later deal's buyer, figures or reason. A later buyer sees nothing of an earlier deal.
+- A former buyer learns nothing of a later lowest price, or of a later deal's buyer, figures or reason, apart from what a moderator can guess from the counts in People. A later buyer sees nothing of an earlier deal.
 - Only moderators see reports, and who made them. A seller never sees or clears those of their own listing, whatever their role, so those wait for another moderator.
 - Mail has no figures or contact details, and doesn't say why a deal was called off.
 
@@ -55,11 +58,15 @@
 - The buyer and the seller are both shown the offer, the lowest price and the price. Sellers are told so before they list.
 - A seller sees how many offers were refused, but not whose or how much.
 - A seller may change either price until the item sells, and again if the deal is called off. Buyers aren't told that a lowest price has changed, and get no new tries.
+- A member who has something for sale can mark it all down from My listings, by a whole percentage from 1 to 50. Anything else is sent back with "Enter a whole number from 1 to 50."
+- A markdown takes that much off the current asking price of each item that's for sale at that moment, rounded down to a whole cent. It leaves alone what's withdrawn, sold or taken down, and an item that asks $0.01, which can go no lower. The seller is told how many prices changed, as in "Marked down 3 items."
+- A markdown that would take any item below its lowest price changes nothing. The seller is told the title of one such item, and how many others there are. A new price may equal the lowest price.
+- To a buyer, a markdown is like any edit of an asking price. No mail is sent, and listings keep their dates.
 - After a member's tenth purchase of the day, each of their offers is sent back with "You can buy up to 10 items a day.", and a listing's screen says that in place of the form. It costs no try. Any other reason that they can't offer on that listing comes first.
 - An offer that comes too late, or that's sent back for a mistake, costs no try.
 - Both ways of ending a deal are on the listing's screen, and ask first. They work while the listing is taken down, or the other person is disabled. If the deal has ended, nothing changes, and the reply is "This deal has already ended."
 - After a handover, both people still see the figures and each other's contact details. Anyone else sees only that the item has sold.
-- Calling off takes a reason of up to 300 characters that isn't blank. The listing's screen then shows both people a record: their names, the three figures, who called it off, when and why. The seller sees all of the listing's records, newest first, and is warned that a former buyer knows the lowest price of that time.
+- Calling off takes a reason of up to 300 characters that isn't blank. The listing's screen then shows both people a record: their names, the three figures, who called it off, when and why. The seller sees all of the listing's records, newest first, above the box for photos, and is warned that a former buyer knows the lowest price of that time.
 - Each of a former buyer's offers is sent back with "Your deal on this item was called off.", before any other reason. The listing's screen says that in place of the form and their tries.
 - My listings and My offers say whether a sale is open or handed over. A former buyer's row always says "Called off". A deal that's called off counts in no total there, and isn't "Still in play".
 - A withdrawn listing can still be read by its seller, by moderators and by people who made an offer on it. Its seller can put it back on sale.

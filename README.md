@@ -74,6 +74,8 @@ A mailbox gets one account, so bo+1@ can't join once bo@ has. But a second real 
 
 Calling off a deal gives nobody a try back, but a seller who retypes an item as a new listing still gives everyone fresh tries. A former buyer can't offer again, but can pass on what they saw, including the lowest price. So a seller should think about changing that before selling again.
 
+The counts in People name no listing. But a moderator who watches a sold listing become withdrawn just as two members' counts go up can guess who its buyer was, and which of the two called it off. That includes a moderator who is a former buyer of that listing. The counts give away no figures or reasons.
+
 A search reads all that's for sale, and anyone can search as often as they like. With 35,000 long listings, one took 1.6 s. My listings and My offers aren't paged, and are sent whole. So are a listing's records to its seller, where 1,400 of the longest came to 2 MB and took 30 ms.
 
 The page redraws each photo before it's uploaded, which drops where it was taken. The server takes only a JPEG or PNG of up to 1,400 pixels a side, but it checks only the header. So a photo that's uploaded by a script keeps its metadata, and the rest of it may be junk. Photos that were saved before that limit stay.
