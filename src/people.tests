@@ -92,7 +92,7 @@ test "a moderator sees who calls deals off, and disabling someone ends none"
     expect table_column(tab, 1) == ["Admin", "ann", "bo", "mo"]
     expect table_column(tab, 4) == ["0", "2", "3", "0"]
     expect table_column(tab, 5) == ["0", "3", "2", "0"]
-    for (heading, last) in [("Called off", "bo"), ("Had called off", "ann")] {
+    for (heading, last) in [("Called off", "bo"), ("Called off on them", "ann")] {
       tab.click(heading)
       expect table_column(tab, 1).last() == last
     }

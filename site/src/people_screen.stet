@@ -18,7 +18,7 @@ view PeopleScreen() at "/people" in Layout {
   <h1>"People"</h1>
   <PeopleTable everyone={@everyone} is_admin={@is_admin}/>
   <p class="muted">
-    "“Called off” counts the deals that a member called off. “Had called off” counts their deals that the other person did."
+    "“Called off” counts the deals that a member called off. “Called off on them” counts their deals that the other person did."
   </p>
   <h2>"Invite someone"</h2>
   <form
@@ -51,7 +51,7 @@ view PeopleTable(everyone: List<Person>, is_admin: Bool) {
     column("email", "Email"),
     column("role", "Role", filter: true),
     column("called_off_count", "Called off"),
-    column("had_called_off_count", "Had called off"),
+    column("had_called_off_count", "Called off on them"),
     data_table.actions_column("Actions"),
   ]
   live table = data_table.table(everyone, person => person.id, @columns, default_sort: "name")
