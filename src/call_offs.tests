@@ -56,6 +56,8 @@ test "a called-off deal leaves a withdrawn listing, and a record for its two peo
       expect not tab.received_text().contains("@example.com")
     }
 
+    expect seller.texts(css(".terms h2")) == ["Your listing", "Called off by ann", "Photos"]
+    expect buyer.texts(css(".terms h2")) == [called_off, "Called off by ann"]
     expect seller.texts(css(".stats dd")) == ["$60", "6"]
     expect seller.is_visible(
       "The former buyer knows what your lowest price was when they bought it."

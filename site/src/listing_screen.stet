@@ -11,7 +11,8 @@ import ./layout { Layout }
 import ./moderation_buttons { PutBackButton, ReportButton, TakeDownButton }
 import ./offer_panel { FormerBuyerPanel, OfferPanel, VisitorPanel }
 import ./parts { dollars, StatusBadge }
-import ./seller_panel { SellerPanel }
+import ./photo_editor { PhotoEditor }
+import ./seller_panel { may_change, SellerPanel }
 
 view ListingScreen(id: Text) at "/listings/{id}" in Layout {
   live page = await Server.listings.get(id)
@@ -41,6 +42,7 @@ view ListingScreen(id: Text) at "/listings/{id}" in Layout {
       }
       <DealButtons id={id} deal={if @page.viewer is :in_deal(deal) { deal } else { none }}/>
       <CallOffRecords records={@page.call_offs}/>
+      if may_change(@page) { <PhotoEditor item={@page.item}/> }
     </div>
     <About page={@page}/>
   </div>

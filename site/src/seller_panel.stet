@@ -3,12 +3,14 @@ import icons { Icon }
 import ../../src/listings { ListingPage, SellerFacts }
 import ../../src/selling
 import ./parts { dollars }
-import ./photo_editor { PhotoEditor }
+
+pub fn may_change(page: ListingPage) -> Bool {
+  page.viewer is :seller(_) and page.status is :on_sale | :withdrawn
+}
 
 pub view SellerPanel(page: ListingPage, facts: SellerFacts) {
   live id = page.item.id
   live is_withdrawn = page.status is :withdrawn
-  live may_change = page.status is :on_sale | :withdrawn
 
   <div class="card stack">
     <h2>"Your listing"</h2>
@@ -23,7 +25,7 @@ pub view SellerPanel(page: ListingPage, facts: SellerFacts) {
         "{who} former buyer knows what your lowest price was when they bought it."
       </p>
     }
-    if @may_change {
+    if may_change(page) {
       <div class="row">
         <a class="button primary" href="/listings/{@id}/edit">"Edit"</a>
         <button on.click={await Server.selling.set_withdrawn(@id, not @is_withdrawn)}>
@@ -32,5 +34,4 @@ pub view SellerPanel(page: ListingPage, facts: SellerFacts) {
       </div>
     }
   </div>
-  if @may_change { <PhotoEditor item={page.item}/> }
 }
