@@ -25,3 +25,17 @@ expect settle(60, 59.99) is none
 expect settle(60, 60.01) == some(60)
 expect settle(10.01, 10.04) == some(10.02)
 expect settle(0.01, 1_000_000) == some(500_000)
+
+pub type Percent = Int where 1 <= it <= 50, "Enter a whole number from 1 to 50."
+
+// Returns the price with that much off, or none if less than a cent would be left.
+pub fn marked_down(asking: Price, percent: Percent) -> Price? {
+  Price.of(Usd.units(asking.units * (100 - percent) / 100))
+}
+
+expect marked_down(100, 15) == some(85)
+expect marked_down(19.99, 15) == some(16.99)
+expect marked_down(0.99, 1) == some(0.98)
+expect marked_down(1_000_000, 50) == some(500_000)
+expect marked_down(0.02, each(1, 50)) == some(0.01)
+expect marked_down(0.01, each(1, 50)) is none

@@ -141,6 +141,10 @@ pub fn listing_to_change(db: State, user: User, id: Str) -> Listing {
   saved
 }
 
+pub fn own_ids_for_sale(db: State, user: User) -> List<Text> {
+  db.listings.all_with_key(it => it.seller_if_open, user.id).keys()
+}
+
 pub fn check_room_on_board(db: State, seller_id: Str) {
   if db.count_for_sale(seller_id) >= max_for_sale {
     fail calls.invalid(

@@ -9,6 +9,7 @@ import ./board
 import ./contacts
 import ./endings
 import ./listings
+import ./markdowns
 import ./moderation
 import ./news
 import ./offers
@@ -34,6 +35,7 @@ pub fn add(edit router: backend.Router) {
   contacts.add_routes(edit router)
   endings.add_routes(edit router)
   listings.add_routes(edit router)
+  markdowns.add_routes(edit router)
   moderation.add_routes(edit router)
   offers.add_routes(edit router)
   people.add_routes(edit router)
