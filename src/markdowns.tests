@@ -1,15 +1,18 @@
 import calls { Edit }
 import tasks
-import server/scenarios { TestClient, anonymous, checkpoint, kill, start, wait }
+import test_tabs { BrowserTab, css }
+import server/scenarios {
+  TestClient, anonymous, becomes_true, checkpoint, kill, move_clock, start, wait,
+}
 import ../share/pricing { Price }
 import ./account { joined, signed_in }
-import ./activity
+import ./activity { table_column }
 import ./board { Search }
 import ./endings { call_off_call, hand_over_call, relist, sell }
 import ./listings
 import ./main { play }
 import ./moderation
-import ./offers { offer_on }
+import ./offers { offer_by_form, offer_on }
 import ./people { invited }
 import ./selling { change_terms, list_item, terms_for }
 
@@ -147,5 +150,161 @@ test "a markdown counts once, even if the server crashes or its disk fails" {
     start([])
     expect mark_down_by(client, 10) == 2
     expect asking_prices(ann) == [90, 90]
+  })
+}
+
+// ## Through the page
+
+fn mark_down_by_form(tab: BrowserTab, percent: Str) {
+  tab.click("Mark down")
+  tab.type("Percentage off", percent)
+  tab.click("Mark them down")
+}
+
+test "a seller marks down twice, and only their asking prices change" with test_tabs {
+  set_time_limit(2m)
+  play(() => {
+    (ann, bo) = (joined("ann"), joined("bo"))
+    items: List<(TestClient, Text, Price, Price)> = [
+      (ann, "Lamp", 100, 60),
+      (ann, "Book", 19.99, 5),
+      (bo, "Sled", 100, 60),
+      (ann, "Piano", 1_000_000, 1_000),
+    ]
+
+    for (seller, title, asking, lowest) in items {
+      _ = list_item(seller, title, asking, lowest)
+      wait(1m)
+    }
+
+    dates = anonymous().send(Server.board.browse(Search {})).cards.map(it => it.listed_at)
+    (tab, board, since) = (ann.open_tab("/selling"), bo.open_tab("/"), checkpoint())
+    mark_down_by_form(tab, "15")
+    expect tab.is_visible("Marked down 3 items.") and tab.count(css("dialog form")) == 0
+    expect table_column(tab, 3) == ["$850,000", "$16.99", "$85"]
+    expect becomes_true(
+      5s,
+      () => board.texts(css(".cards strong")) == ["$850,000", "$100", "$16.99", "$85"],
+    )
+
+    mark_down_by_form(tab, "10")
+    for is_restarted in [false, true] {
+      if is_restarted {
+        kill()
+        start([])
+      }
+
+      for each_tab in [tab, board] { each_tab.reload() }
+      expect table_column(tab, 3) == ["$765,000", "$15.29", "$76.50"]
+      expect table_column(tab, 4) == ["$1,000", "$5", "$60"]
+      expect board.texts(css(".cards strong")) == ["$765,000", "$100", "$15.29", "$76.50"]
+    }
+
+    wait(1m)
+    expect since.outgoing_calls("MAIL").is_empty()
+    expect anonymous().send(Server.board.browse(Search {})).cards.map(it => it.listed_at) == dates
+  })
+}
+
+test "anything but a whole number from 1 to 50 is sent back" with test_tabs {
+  set_time_limit(2m)
+  play(() => {
+    ann = joined("ann")
+    _ = list_item(ann, "Lamp", lowest: 20)
+    tab = ann.open_tab("/selling")
+    for typed in ["0", "51", "-5", "12.5", "", "ten", "99999999999999999999"] {
+      mark_down_by_form(tab, typed)
+      expect tab.texts(css(".field-error")) == ["Enter a whole number from 1 to 50."]
+      expect asking_prices(ann) == [100]
+      tab.click("Cancel")
+    }
+
+    mark_down_by_form(tab, "1")
+    expect tab.is_visible("Marked down 1 item.") and table_column(tab, 3) == ["$99"]
+    mark_down_by_form(tab, "50")
+    expect table_column(tab, 3) == ["$49.50"]
+  })
+}
+
+test "a seller is warned that it shows at once, and told which item is in the way" with test_tabs {
+  play(() => {
+    ann = joined("ann")
+    _ = (list_item(ann, "Lamp"), list_item(ann, "Chair", lowest: 90))
+    tab = ann.open_tab("/selling")
+    mark_down_by_form(tab, "15")
+    expect tab.has_text(css("dialog"), "Buyers will see the new prices at once.")
+    expect tab.has_text(css(".field-error"), "“Chair” below your lowest price")
+    tab.click("Cancel")
+    expect table_column(tab, 3) == ["$100", "$100"]
+  })
+}
+
+test "the button is only shown to a member who has something for sale" with test_tabs {
+  play(() => {
+    (ann, bo) = (joined("ann"), joined("bo"))
+    lamp = list_item(ann, "Lamp")
+    expect not bo.open_tab("/selling").is_visible("Mark down")
+
+    tab = ann.open_tab("/selling")
+    tab.click("Mark down")
+    tab.type("Percentage off", "20")
+    expect bo.send(offer_on(lamp, 100)) == :bought(80)
+    expect becomes_true(5s, () => table_column(tab, 2) == ["Sold"])
+    tab.click("Mark them down")
+    expect tab.is_visible("Marked down 0 items.") and table_column(tab, 3) == ["$100"]
+    expect not tab.is_visible("Mark down")
+  })
+}
+
+test "an offer from before a markdown is sent back, and so is one above the new price"
+    with test_tabs {
+  play(() => {
+    (ann, cy) = (joined("ann"), joined("cy"))
+    lamp = list_item(ann, "Lamp")
+    tab = cy.open_tab("/listings/{lamp}")
+    offer_by_form(tab, "50")
+    tab.set_network(:offline)
+    expect mark_down_by(ann, 20) == 1
+    offer_by_form(tab, "70")
+    tab.set_network(:ok)
+    expect becomes_true(30s, () => tab.has_text(css("body"), "has just changed this listing"))
+
+    tab.reload()
+    tab.type("Your offer", "90")
+    tab.click("Make an offer")
+    expect tab.has_text(css(".field-error"), "more than the asking price")
+    expect tab.is_visible("Your offer of $50 was refused. You have 2 tries left.")
+    offer_by_form(tab, "80")
+    expect tab.texts(css(".meeting dd")) == ["$60", "$70", "$80"]
+  })
+}
+
+test "a markdown counts once, whatever the network does" with test_tabs {
+  play(() => {
+    ann = joined("ann")
+    _ = list_item(ann, "Lamp")
+    tab = ann.open_tab("/selling")
+    tab.set_network(each(:lost_request(1), :lost_reply(1), :repeat(5s)))
+    mark_down_by_form(tab, "10")
+    expect becomes_true(30s, () => tab.is_visible("Marked down 1 item."))
+    wait(45s)
+    expect asking_prices(ann) == [90]
+  })
+}
+
+test "1,000 items are marked down once, though the reply is lost" with test_tabs {
+  set_time_limit(5m)
+  play(() => {
+    ann = joined("ann")
+    for _ in 0..5 {
+      move_clock(24h)
+      for _ in 0..200 { _ = list_item(ann, "Record") }
+    }
+
+    tab = ann.open_tab("/selling")
+    tab.set_network(:lost_reply(1))
+    mark_down_by_form(tab, "10")
+    expect becomes_true(30s, () => tab.is_visible("Marked down 1,000 items."))
+    expect asking_prices(ann) == List.filled(1_000, 90)
   })
 }

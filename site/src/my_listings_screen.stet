@@ -7,14 +7,19 @@ import ../../share/pricing { Usd }
 import ../../src/activity { OwnListing }
 import ../../src/rows { Status }
 import ./layout { Layout }
+import ./mark_down_button { MarkDownButton }
 import ./parts { deal_stage, dollars, ItemLink, StatusBadge }
 
 view MyListingsScreen() at "/selling" in Layout {
   live listings = await Server.activity.my_listings()
+  live for_sale_count = @listings.count(it => it.status is :on_sale)
   live sales = @listings.filter_map(listing => copy listing.deal)
 
   <title>"My listings"</title>
-  <h1>"My listings"</h1>
+  <header>
+    <h1>"My listings"</h1>
+    <MarkDownButton has_items_for_sale={@for_sale_count > 0}/>
+  </header>
   if @listings.is_empty() {
     <div class="empty">
       <p>"You haven't listed anything yet."</p>
@@ -22,7 +27,7 @@ view MyListingsScreen() at "/selling" in Layout {
     </div>
   } else {
     <dl class="stats">
-      <div><dt>"For sale"</dt><dd>"{@listings.count(it => it.status is :on_sale)}"</dd></div>
+      <div><dt>"For sale"</dt><dd>"{@for_sale_count}"</dd></div>
       <div><dt>"Sold"</dt><dd>"{@sales.size}"</dd></div>
       <div><dt>"Earned"</dt><dd>{dollars(@sales.sum(it => Usd(it.price)))}</dd></div>
       <div>
