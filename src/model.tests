@@ -3,13 +3,14 @@
 // list misses a row, and that the route for photos knows who is asking.
 import calls { Seen }
 import server/scenarios { Reply, TestClient, anonymous, kill, move_clock, start }
-import ../share/pricing { Price }
+import ../share/pricing { Percent, Price, Usd }
 import ./account { joined, signed_in }
 import ./activity
 import ./board { Search }
 import ./endings
 import ./listings
 import ./main { play }
+import ./markdowns
 import ./moderation { put_back_call }
 import ./offers { offer_on }
 import ./people { id_of, invited }
@@ -19,7 +20,7 @@ import ./selling { change_terms, list_item, terms_for }
 // Ann sells the lamp. Between them, they've got their accounts in each of the three ways.
 type Person = ann | bo | cy | admin | visitor
 
-// She asks $100.
+// She asks $100 at first.
 table Amount | price: Price {
   cent       | 0.01
   just_under | 59.99
@@ -34,6 +35,13 @@ table Basket | count: Int {
   nine       | 9
 }
 
+// The middle one takes $100 to just the first lowest price.
+table Cut | percent: Percent {
+  least   | 1
+  forty   | 40
+  most    | 50
+}
+
 type Ending = hand_over | call_off
 
 // Which of the lamp's deals a call is about.
@@ -45,6 +53,7 @@ type Step =
   | shop_elsewhere(Person, Basket)
   | next_day
   | set_lowest(Amount)
+  | mark_down(Person, Cut)
   | set_withdrawn(Bool)
   | set_down(Bool)
   | crash
@@ -54,6 +63,7 @@ type Steps = List<Step> where it.size <= 12
 data PastDeal { buyer: Person, caller: Person, lowest: Price, cents_paid: Int }
 
 data Lamp {
+  asking: Price = 100,
   lowest: Price = 60,
   is_withdrawn: Bool = false,
   is_down: Bool = false,
@@ -97,7 +107,7 @@ fn compare_with_model(steps: [Step]) {
   clients = [copy ann, joined("bo"), invited("cy").0, copy admin, anonymous()]
   id = list_item(ann, "Lamp", asking: 100, lowest: 60)
   add_photo(ann, id)
-  item = ann.send(Server.listings.get(id)).item
+  var item = ann.send(Server.listings.get(id)).item
   var lamp = Lamp {}
   for step in steps {
     match step {
@@ -129,13 +139,18 @@ fn compare_with_model(steps: [Step]) {
         lamp.bought_today.clear()
       }
       :set_lowest(amount) => {
-        terms = terms_for("Lamp", lowest: amount.price)
-        if lamp.may_change() and amount.price <= 100 {
+        terms = terms_for("Lamp", asking: lamp.asking, lowest: amount.price)
+        if lamp.may_change() and amount.price <= lamp.asking {
           change_terms(ann, id, terms)
           lamp.lowest = amount.price
         } else {
           expect change_terms(ann, id, terms) fails e and e.kind is :forbidden | :invalid
         }
+      }
+      :mark_down(person, cut) => {
+        reply = clients[Int(person)].post_call(Server.markdowns.mark_down(cut.percent))
+        compare_markdown(edit lamp, person, cut.percent, reply)
+        item.details.asking = lamp.asking
       }
       :set_withdrawn(is_withdrawn) => {
         reply = ann.post_call(Server.selling.set_withdrawn(id, is_withdrawn))
@@ -173,6 +188,21 @@ fn compare_shopping(edit lamp: Lamp, person: Person, client: TestClient, di: Tes
   }
 }
 
+fn compare_markdown(edit lamp: Lamp, person: Person, percent: Int, reply: Reply) {
+  // Rounding the price down is rounding the saving up.
+  cents = lamp.asking.units - (lamp.asking.units * percent).ceil_div(100)
+  if person is :visitor {
+    expect reply.status() == 401
+  } else if person is not :ann or not lamp.is_for_sale() or cents == 0 {
+    expect reply.body == "0"
+  } else if cents < lamp.lowest.units {
+    expect reply.status() == 400 and reply.contains("nothing was marked down")
+  } else {
+    expect reply.body == "1"
+    lamp.asking = Usd.units(cents)
+  }
+}
+
 fn compare_ending(edit lamp: Lamp, person: Person, ending: Ending, buyer: Person, reply: Reply) {
   is_allowed = person is :ann or (person == buyer and ending is :call_off)
   if not is_allowed or not lamp.buyers().has(buyer) {
@@ -207,7 +237,7 @@ fn compare_answer(edit lamp: Lamp, person: Person, amount: Price, answer: offers
   has_try = person is not :ann | :visitor
     and lamp.offers_by(person).size < 3
     and not lamp.is_former_buyer(person)
-  if not (has_try and lamp.may_buy_today(person) and lamp.is_for_sale() and amount <= 100) {
+  if not (has_try and lamp.may_buy_today(person) and lamp.is_for_sale() and amount <= lamp.asking) {
     expect answer is none
     return
   }
@@ -246,6 +276,7 @@ fn compare_screens(lamp: Lamp, person: Person, client: TestClient, id: Str, phot
   }
 
   page = client.send(Server.listings.get(id))
+  expect page.item.details.asking == lamp.asking
   expect page.my_offers == offered and (page.takedown is not none) == lamp.is_down
   expect (page.viewer is :former_buyer(_)) == lamp.is_former_buyer(person)
   past_deals = lamp.called_off.filter(it => person is :ann or it.buyer == person).reversed()
@@ -348,5 +379,30 @@ test "it agrees with the model through three deals" with scenarios {
     :end_deal(:ann, :hand_over, :latest),
     :end_deal(:cy, :call_off, :latest),
     :set_down(true),
+  ]))
+}
+
+test "it agrees with the model through markdowns at each stage of a listing" with scenarios {
+  play(() => compare_with_model([
+    :offer(:cy, :just_under),
+    :mark_down(:ann, :most),
+    :mark_down(:admin, :forty),
+    :mark_down(:ann, :forty),
+    :mark_down(:ann, :least),
+    :set_lowest(:odd),
+    :offer(:bo, :odd),
+    :offer(:bo, :sixty),
+    :mark_down(:ann, :least),
+    :end_deal(:bo, :call_off, :latest),
+    :set_lowest(:cent),
+    :mark_down(:ann, :least),
+    :set_withdrawn(false),
+    :set_down(true),
+    :mark_down(:ann, :least),
+    :set_down(false),
+    :mark_down(:ann, :least),
+    :mark_down(:ann, :least),
+    :crash,
+    :offer(:cy, :cent),
   ]))
 }

@@ -7,6 +7,7 @@ import ./account { joined, signed_in }
 import ./deals { set_phone }
 import ./endings { call_off_call, relist, sell }
 import ./main { play }
+import ./markdowns
 import ./offers { offer_on }
 import ./people { invited }
 import ./photos { add_photo }
@@ -42,6 +43,29 @@ test "a refused buyer can't tell whether they missed by a cent or by a mile" {
     amounts: List<Price> = [20, 40, 50]
     for amount in amounts { expect bo.send(offer_on(lamp, amount)) is :refused }
     expect bo.send(offer_on(lamp, 75)) fails _
+    try_uploads(outsiders, lamp)
+  })
+}
+
+test "a markdown shows no lowest price, whether it's made or sent back" {
+  set_time_limit(5m)
+  is_sent_back = each(false, true)
+  two_worlds.run(play, worlds => {
+    (ann, bo) = (joined("ann"), invited("bo").0)
+    (lamp, outsiders) = (list_item(ann, "Lamp"), [copy bo, anonymous()])
+    _ = list_item(ann, "Rug", lowest: if is_sent_back { 90 } else { 60 })
+
+    // With a try left, an offer could rightly tell the two prices apart.
+    for _ in 0..3 { expect bo.send(offer_on(lamp, 50)) is :refused }
+    expect bo.send(offer_on(lamp, 75)) fails _
+    _ = worlds.secretly_either(
+      owner: ann,
+      outsiders: outsiders,
+      () => ann.post_call(set_lowest(lamp, 50.01)),
+      () => ann.post_call(set_lowest(lamp, if is_sent_back { 95 } else { 80 })),
+    )
+
+    expect (ann.post_call(Server.markdowns.mark_down(20)).status() != 200) == is_sent_back
     try_uploads(outsiders, lamp)
   })
 }
