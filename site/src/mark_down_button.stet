@@ -55,6 +55,9 @@ view MarkDownDialog(on.close) {
 
 // The form could read a Percent itself, but would use its own words for a blank or a fraction.
 fn read_percent(typed: Str) -> Percent {
-  if typed.trim().to_int() is some(number) and Percent.of(number) is some(percent) { return percent }
+  if typed.trim().to_int() is some(number) and Percent.of(number) is some(percent) {
+    return percent
+  }
+
   fail calls.invalid("Enter a whole number from 1 to 50.", field: "percent")
 }
