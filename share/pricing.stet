@@ -30,6 +30,16 @@ pub type Percent = Int where 1 <= it <= 50, "Enter a whole number from 1 to 50."
 
 // Returns the price with that much off, or none if less than a cent would be left.
 pub fn marked_down(asking: Price, percent: Percent) -> Price? {
+  claim (result is none) == (asking == 0.01)
+
+  // It's the exact figure, less any part of a cent.
+  claim if result is some(price) {
+    0 <= asking.units * (100 - percent) - 100 * price.units < 100
+  }
+
+  // So each price that's counted as changed has really fallen.
+  claim if result is some(price) { price < asking }
+
   Price.of(Usd.units(asking.units * (100 - percent) / 100))
 }
 
