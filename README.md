@@ -1,6 +1,6 @@
 # Meet in the Middle
 
-A classifieds board with no haggling. A seller sets a public asking price and a hidden lowest price, and each buyer gets three tries. The first offer to reach the lowest price buys the item, for halfway between the two, and the pair see each other's contact details. The seller then marks the item as handed over. Until they do, either of the two can call the deal off, and the item can be sold to someone else. Members can report a listing, and moderators can take it down. NOTES.md has the rules, and the open questions.
+A classifieds board with no haggling. A seller sets a public asking price and a hidden lowest price, and each buyer gets three tries. The first offer to reach the lowest price buys the item, for halfway between the two, and the pair see each other's contact details. The seller then marks the item as handed over. Until they do, either of the two can call the deal off, and the item can be sold to someone else. A seller can mark down all that they have for sale in one go. Members can report a listing, and moderators can take it down. NOTES.md has the rules, and the open questions.
 
     ADMIN_EMAIL=you@example.com ADMIN_PASSWORD=… stet run --watch    # http://127.0.0.1:8081
     stet prove && stet test --scripts
@@ -46,6 +46,11 @@ About listing an item and changing it:
 - A photo is only added if the size that was read from its header is from 1 to 1,400 pixels a side. Reading that size never panics, but that it's read correctly is only tested.
 - Withdrawing or taking down a listing closes it. Another moderator's takedown replaces one that the seller made.
 
+About a markdown:
+- It takes the percentage off each item that the caller has for sale, rounded down to a cent, unless the item asks just $0.01. The reply is how many prices fell.
+- It changes nothing else in the app's tables: no other listing, and no date, lowest price, try or deal. It never raises a price.
+- It's sent back exactly when it would take one of those items below its lowest price, and then changes nothing. Otherwise the new prices don't depend on any lowest price.
+
 ### Where the proofs stop
 - They take Stet's store and sign-in on trust, and the rules about changes say nothing of rows that another release saved.
 - They're about calls that return. One that panics saves nothing and gets a 500.
@@ -64,15 +69,18 @@ A change that breaks one of these rules isn't saved:
 - That sales which were saved before deals could end are open deals. src/upgrade.tests starts on data that the old release wrote.
 - That an offer doesn't panic, that every account has contact details, that the board and the lists miss nothing, and that the route for photos knows who is asking. src/model.tests compares these with a plain model, on generated steps.
 - That someone who is joining learns that a mailbox has an account only by giving the right code.
+- That a markdown refuses any percentage but a whole one from 1 to 50, sends no mail, names the right item when it's sent back, and counts once if it's sent twice.
 - That other allowed calls aren't turned away.
 - That a member who floods the board can be disabled, and that the board and the moderators' lists send only a page.
-- Offers and endings that race, screens that are out of date, lost replies, crashes and restarts.
+- Offers, endings and markdowns that race, screens that are out of date, lost replies, crashes and restarts.
 - Search, uploads, accounts, and everything that the page shows, including its totals.
 
 ## Known limits
 A mailbox gets one account, so bo+1@ can't join once bo@ has. But a second real mailbox still gets fresh tries, and ten more purchases a day. Only joining by invitation stops that, which you can set in share/joining.stet.
 
 Calling off a deal gives nobody a try back, but a seller who retypes an item as a new listing still gives everyone fresh tries. A former buyer can't offer again, but can pass on what they saw, including the lowest price. So a seller should think about changing that before selling again.
+
+One item whose lowest price is too high stops a whole markdown, until its seller changes that price or withdraws it. NOTES.md says why. A markdown is one change, and other changes wait for it. With 1,000 of the longest listings, it took about 60 ms.
 
 The counts in People name no listing. But a moderator who watches a sold listing become withdrawn just as two members' counts go up can guess who its buyer was, and which of the two called it off. That includes a moderator who is a former buyer of that listing. The counts give away no figures or reasons.
 
@@ -81,7 +89,7 @@ A search reads all that's for sale, and anyone can search as often as they like.
 The page redraws each photo before it's uploaded, which drops where it was taken. The server takes only a JPEG or PNG of up to 1,400 pixels a side, but it checks only the header. So a photo that's uploaded by a script keeps its metadata, and the rest of it may be junk. Photos that were saved before that limit stay.
 
 ## Finding your way
-- share/pricing.stet works out the price, and src/offers.stet takes an offer.
+- share/pricing.stet works out the price, src/offers.stet takes an offer, and src/markdowns.stet marks down a seller's items.
 - src/endings.stet hands a deal over or calls it off. src/deals.stet shows one that stands, and src/call_offs.stet one that was called off.
 - src/state.stet and src/rules.stet have the tables and their rules, src/access.stet says who may see and do what, and src/secrecy.stet has the proofs about secrets.
 - src/rows.stet says which addresses are one mailbox, and src/pictures.stet reads a photo's size.
