@@ -11,23 +11,26 @@ It needs Node 22.15 or later, and some tests need Chromium. It also starts with 
 For every change that the server can make:
 - An offer that reaches the lowest price buys the item, and no other does.
 - The price is the midpoint, rounded down to a cent. It's never under the lowest price, or over the offer or the asking price.
-- A listing has at most one deal that isn't called off, and is only marked sold by its sale. While that stands, the lowest price and the listing don't change, except that it can be taken down and put back.
+- A listing has at most one deal that isn't called off, and is only marked sold by its sale. While that deal stands, the lowest price and the listing don't change, except that the listing can be taken down and put back.
 - A deal starts open and ends at most once, and its figures never change. Only its seller can hand it over, and only its buyer or its seller can call it off.
 - Calling off only withdraws the listing, so it lifts no takedown. It leaves a record of the sale, who called it off and when, which is never changed or removed.
 - A former buyer never offers on that listing again, so nobody buys from one twice.
 - An account has at most three tries at a listing, and none is given back.
-- No sale takes an account's count of purchases for the day past 10, and each is dated when it's made. That the count finds all of that day's sales, including those that were called off, is only tested.
+- No account buys more than 10 items in a day, lists more than 200 in a day, or has more than 1,000 for sale. Each limit is proved against the app's own count. That those counts miss nothing, such as a purchase that was called off, is only tested, and so are the figures 200 and 1,000.
 - Nobody offers in another's name, on their own item, or on one that's sold, withdrawn or taken down.
 - Only its seller can edit a listing or its lowest price, and not while it's taken down, apart from the withdrawal that calling off makes. A lowest price is never above its asking price.
 - Only a moderator can take a listing down or put it back, and its seller can't undo another moderator's takedown.
-- No account lists more than 200 items in a day, or goes over 1,000 for sale.
-- Nobody is added with a contact address whose mailbox has another account, except an admin by ADMIN_EMAIL. Finding a mailbox's accounts is only tested, and so is that each account's contact address is the one that it signs in with.
+- No account is added if the app finds another in the same mailbox, except an admin by ADMIN_EMAIL. That it looks up the right address, and finds the other account, is only tested. It misses some spellings (see Known limits).
 - Nobody can edit another's contact details, or make a report in their name. No seller can remove the reports of their own listing.
 
 About making an offer:
-- It's answered exactly when the item is someone else's and for sale, the buyer has had no deal on it called off, has a try left and has bought fewer than 10 items that day, the amount is within the asking price, and the details and photos are still those that they saw. Any other is sent back, and changes nothing. Whether it's sent back, and in what words, doesn't depend on the lowest price.
+- An offer is answered exactly when all of these hold:
+  - The item is someone else's, is for sale, and still has the details and photos that the buyer saw.
+  - The buyer has a try left, has had no deal on it called off, and has bought fewer than 10 items that day.
+  - The amount is no more than the asking price.
+- Any other offer is sent back, and changes nothing. Whether it's sent back, and in what words, doesn't depend on the lowest price.
 - Every answer costs one try. "Bought" gives the price of the sale that was saved for that buyer, and "refused" means that the offer was too low and nothing was sold.
-- An offer that's too low gets the same reply however far it missed by, and adds just its amount and its time to the app's tables. No other call can test a saved offer against a lowest price.
+- An offer that's too low gets the same reply however far it missed by, and only its amount and its time are saved. No other call uses the code that tests an offer against a lowest price.
 
 About ending a deal:
 - A call works exactly when the deal that it names is open, and the caller is one who may end it that way. No role or takedown makes a difference. Any other call changes nothing.
@@ -36,15 +39,21 @@ About ending a deal:
 
 About what people are sent:
 - A listing's screen and its photos go to just those whom NOTES.md lets read it. The board has only what's for sale, My listings only your own, and My offers only listings that you may read.
-- On that screen and in those two lists, the buyer and the seller get the sale's saved figures and each other's contact details, provided that the other has a row of those. Nobody else gets any.
-- Each record on that screen has the saved figures, time and reason of a deal that the reader was in. That none is missing, their order and their names are only tested.
-- A listing's screen, its edit form, the board, My offers and My listings don't depend on another seller's lowest price, on the buyer or any figure in a sale that you aren't in, on the record of a called-off deal that you weren't in, or whether there is one, or on the contact details of someone you have no sale with that stands. That includes their refusals, and holds for moderators too. A sale and its record keep their own copy of the lowest price, which their buyer sees.
+- On a listing's screen, in My listings and in My offers, a sale's buyer and seller get its saved figures and each other's contact details, and nobody else does. That every account has contact details to show is only tested.
+- You're only shown the records of called-off deals that you were in, with their saved figures, time and reason. That none is missing, their order and the names in them are only tested.
+- A listing's screen, its edit form, the board, My offers and My listings give away none of these, even in a refusal, and even to a moderator:
+  - another seller's lowest price, except the one that you bought at
+  - the buyer or the figures of a sale that you aren't in
+  - the record of a called-off deal that you weren't in
+  - someone's contact details, unless you have a deal with them that isn't called off
+
+That doesn't hide everything. Anyone who sees a sold listing become withdrawn, or go back on sale, can tell that its deal was called off. And moderators see every member's email address in People.
 
 About listing an item and changing it:
 - A new listing is saved as it was sent. An edit saves what was typed, replies with that, and doesn't put a withdrawn item back on sale.
 - Neither withdrawing an item nor changing its photos alters a price. A lowest price that's shown to its seller is the saved one.
 - A photo is only added if the size that was read from its header is from 1 to 1,400 pixels a side. Reading that size never panics, but that it's read correctly is only tested.
-- Withdrawing or taking down a listing closes it. Another moderator's takedown replaces one that the seller made.
+- Withdrawing or taking down a listing takes it off the board. Another moderator's takedown replaces one that the seller made.
 
 About a markdown:
 - It takes the percentage off each item that the caller has for sale, rounded down to a cent, unless the item asks just $0.01. The reply is how many prices fell.
@@ -71,12 +80,12 @@ A change that breaks one of these rules isn't saved:
 - That someone who is joining learns that a mailbox has an account only by giving the right code.
 - That a markdown refuses any percentage but a whole one from 1 to 50, sends no mail, names the right item when it's sent back, and counts once if it's sent twice.
 - That other allowed calls aren't turned away.
-- That a member who floods the board can be disabled, and that the board and the moderators' lists send only a page.
+- That a member who floods the board can be disabled, and that the board and the lists of reports and takedowns send only a page.
 - Offers, endings and markdowns that race, screens that are out of date, lost replies, crashes and restarts.
 - Search, uploads, accounts, and everything that the page shows, including its totals.
 
 ## Known limits
-A mailbox gets one account, so bo+1@ can't join once bo@ has. But a second real mailbox still gets fresh tries, and ten more purchases a day. Only joining by invitation stops that, which you can set in share/joining.stet.
+A mailbox gets one account, so bo+1@ can't join once bo@ has. But a second real mailbox still gets fresh tries, and ten more purchases a day. Only joining by invitation stops that, which you can set in share/joining.stet. The app ignores only case and +tags when it compares addresses, so one with an accent can join again under another spelling, as bo@bücher.example can as bo@xn--bcher-kva.example. REVIEWS.md has that as a bug.
 
 Calling off a deal gives nobody a try back, but a seller who retypes an item as a new listing still gives everyone fresh tries. A former buyer can't offer again, but can pass on what they saw, including the lowest price. So a seller should think about changing that before selling again.
 
@@ -84,7 +93,7 @@ One item whose lowest price is too high stops a whole markdown, until its seller
 
 The counts in People name no listing. But a moderator who watches a sold listing become withdrawn just as two members' counts go up can guess who its buyer was, and which of the two called it off. That includes a moderator who is a former buyer of that listing. The counts give away no figures or reasons.
 
-A search reads all that's for sale, and anyone can search as often as they like. With 35,000 long listings, one took 1.6 s. My listings and My offers aren't paged, and are sent whole. So are a listing's records to its seller, where 1,400 of the longest came to 2 MB and took 30 ms.
+A search reads all that's for sale, and anyone can search as often as they like. With 35,000 long listings, one took 1.6 s. My listings, My offers and People are sent whole, and not a page at a time. So are a listing's records to its seller, where 1,400 of the longest came to 2 MB and took 30 ms.
 
 The page redraws each photo before it's uploaded, which drops where it was taken. The server takes only a JPEG or PNG of up to 1,400 pixels a side, but it checks only the header. So a photo that's uploaded by a script keeps its metadata, and the rest of it may be junk. Photos that were saved before that limit stay.
 
