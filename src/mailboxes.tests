@@ -2,11 +2,11 @@
 import calls { ExportCall }
 import tasks
 import test_tabs { css, open_tab }
-import server/scenarios { Reply, anonymous, checkpoint, start, wait }
+import server/scenarios { Reply, anonymous, as_user, checkpoint, move_clock, start, wait }
 import ./account { code_mailed_to, join_by_form, joined, mailed_code, signed_in }
 import ./deals { set_phone }
 import ./listings
-import ./main { play }
+import ./main { play, play_on }
 import ./offers { offer_on }
 import ./people { id_of }
 import ./selling { list_item }
@@ -49,6 +49,28 @@ test "a member can't come back with a +tag, even once they're disabled" {
 
     for address in ["bob@example.com", "b.o@example.com", "bo@example.org"] { join(address) }
     expect admin.send(Server.people.list()).size == 5
+  })
+}
+
+test "a member can't come back by respelling their domain, even once they're disabled" {
+  play(() => {
+    join("bo@bücher.example")
+    admin = signed_in("admin")
+    bo = admin.send(Server.people.list()).first_where(it => it.role is :member)
+      else panic("he joined")
+    if each(false, true) { admin.send(Server.people.set_disabled(bo.id, true)) }
+
+    for address in [
+      "bo@xn--bcher-kva.example",
+      "bo+2@XN--BCHER-KVA.example",
+      "bo+1@bu\u{308}cher.example",
+    ] {
+      expect join(address) fails e and e.message == taken
+      expect admin.send(inviting(address)) fails e and e.message == taken
+    }
+
+    join("bo@bucher.example")
+    expect admin.send(Server.people.list()).size == 3
   })
 }
 
@@ -137,6 +159,39 @@ test "accounts that already share a mailbox keep working, and it gets no more" {
     }
 
     expect join("bo+2@example.com") fails e and e.message == taken
+  })
+}
+
+// The last release that ignored only case and +tags saved these in a scene, where four people
+// joined.
+const state_0: [u8] = embed "old_accounts/state.0"
+const state_1: [u8] = embed "old_accounts/state.1"
+
+test "accounts from an earlier release all sign in, and their mailboxes get no more" {
+  play_on([("data/state.0", state_0), ("data/state.1", state_1)], () => {
+    // Every scene draws the same idempotency keys, so those of the old one have to expire.
+    move_clock(48h)
+    wait(1m)
+    for (name, address) in [
+      ("Eva", "é@example.com"),
+      ("Bo", "bo@example.com"),
+      ("Cy", "cy@bücher.example"),
+      ("Cy again", "cy@xn--bcher-kva.example"),
+    ] {
+      reply = anonymous().post_call(Server.account.sign_in(address, "a-password"))
+      member = as_user(name).with_login(reply)
+      expect member.send(Server.account.my_name()) == name
+      _ = member.send(set_phone("555 0101"))
+    }
+
+    admin = signed_in("admin")
+    for address in ["e\u{301}+1@example.com", "bo@ｅxample.com", "cy+1@bücher.example"] {
+      expect join(address) fails e and e.message == taken
+      expect admin.send(inviting(address)) fails e and e.message == taken
+    }
+
+    join("e@example.com")
+    expect admin.send(Server.people.list()).size == 6
   })
 }
 
