@@ -205,11 +205,17 @@ test "ADMIN_EMAIL adds an admin at a second address of an admin's mailbox" {
 // ## Generated addresses
 
 // Each row says which mailbox it's a spelling of, so the test doesn't have to work that out.
-table Spelling | user: Str | domain: Str   | mailbox: Int {
-  bo           | "bo"      | "example.com" | 1
-  capitals     | "BO"      | "Example.COM" | 1
-  dotted       | "b.o"     | "example.com" | 2
-  elsewhere    | "bo"      | "example.org" | 3
+table Spelling   | user: Str | domain: Str             | mailbox: Int {
+  bo             | "bo"      | "example.com"           | 1
+  capitals       | "BO"      | "Example.COM"           | 1
+  dotted         | "b.o"     | "example.com"           | 2
+  elsewhere      | "bo"      | "example.org"           | 3
+  full_width     | "ｂo"     | "ｅxample.com"          | 1
+  accented       | "bo"      | "bücher.example"        | 4
+  decomposed     | "bo"      | "bu\u{308}cher.example" | 4
+  encoded        | "bo"      | "xn--bcher-kva.example" | 4
+  symbol         | "bo"      | "☃.example"             | 5
+  encoded_symbol | "bo"      | "xn--n3h.example"       | 5
 }
 
 type Way = join | invite
