@@ -49,7 +49,7 @@
 - Only its seller can change a listing, its photos or its lowest price, and not while it's taken down. Calling off a deal is the exception, since either of its people can withdraw the listing that way, even then.
 - Only a moderator can take a listing down or put it back. They can't put their own back if another moderator took it down, even if they had taken it down first.
 - A member lists at most 200 items in a day (in UTC), and has at most 1,000 for sale. So however much they list, they can be disabled.
-- Nobody joins, or is invited, with a second address of a mailbox that has an account, even a disabled one, or an open invitation. Two addresses are one mailbox if they're equal, ignoring case, once everything from the first + up to the @ is dropped.
+- Nobody joins, or is invited, with a second address of a mailbox that has an account, even a disabled one, or an open invitation. Two addresses are one mailbox if they're equal once everything from the first + up to the @ is dropped, ignoring case, how an accented letter is composed, a character's compatibility form (such as full width), and whether the domain is in its xn-- form. That holds for accounts from earlier releases too, and no member loses their account by it.
 - Nobody can edit someone else's contact details, and they're only removed with their account.
 
 ## Other rules

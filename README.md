@@ -20,7 +20,7 @@ For every change that the server can make:
 - Nobody offers in another's name, on their own item, or on one that's sold, withdrawn or taken down.
 - Only its seller can edit a listing or its lowest price, and not while it's taken down, apart from the withdrawal that calling off makes. A lowest price is never above its asking price.
 - Only a moderator can take a listing down or put it back, and its seller can't undo another moderator's takedown.
-- No account is added if the app finds another in the same mailbox, except an admin by ADMIN_EMAIL. That it looks up the right address, and finds the other account, is only tested. It misses some spellings (see Known limits).
+- No account is added if the app finds another in the same mailbox, except an admin by ADMIN_EMAIL. That it looks up the right address, and finds the other account however that's spelled, is only tested. Known limits says which spellings it misses.
 - Nobody can edit another's contact details, or make a report in their name. No seller can remove the reports of their own listing.
 
 About making an offer:
@@ -85,7 +85,13 @@ A change that breaks one of these rules isn't saved:
 - Search, uploads, accounts, and everything that the page shows, including its totals.
 
 ## Known limits
-A mailbox gets one account, so bo+1@ can't join once bo@ has. But a second real mailbox still gets fresh tries, and ten more purchases a day. Only joining by invitation stops that, which you can set in share/joining.stet. The app ignores only case and +tags when it compares addresses, so one with an accent can join again under another spelling, as bo@bücher.example can as bo@xn--bcher-kva.example. REVIEWS.md has that as a bug.
+A mailbox gets one account, so bo+1@ can't join once bo@ has. But a second real mailbox still gets fresh tries, and ten more purchases a day. Only joining by invitation stops that, which you can set in share/joining.stet.
+
+When it compares addresses, the app ignores case, +tags, how an accented letter is composed, compatibility forms such as full width, and whether a domain is in its xn-- form. Accounts that shared a mailbox before then keep working, each with its own tries. Any other spelling still gets through, if its mail reaches the same person:
+- a provider's own rules, such as b.o@ or bo-shop@ for bo@
+- an alias, a second domain of the same provider, or a domain that takes mail for any name
+- a letter without its accent, ss for ß, or a Turkish ı or İ for i
+- a look-alike from another script, such as a Cyrillic е for e
 
 Calling off a deal gives nobody a try back, but a seller who retypes an item as a new listing still gives everyone fresh tries. A former buyer can't offer again, but can pass on what they saw, including the lowest price. So a seller should think about changing that before selling again.
 
@@ -101,7 +107,7 @@ The page redraws each photo before it's uploaded, which drops where it was taken
 - share/pricing.stet works out the price, src/offers.stet takes an offer, and src/markdowns.stet marks down a seller's items.
 - src/endings.stet hands a deal over or calls it off. src/deals.stet shows one that stands, and src/call_offs.stet one that was called off.
 - src/state.stet and src/rules.stet have the tables and their rules, src/access.stet says who may see and do what, and src/secrecy.stet has the proofs about secrets.
-- src/rows.stet says which addresses are one mailbox, and src/pictures.stet reads a photo's size.
+- src/rows.stet says which addresses are one mailbox, src/punycode.stet reads a domain's xn-- form, and src/pictures.stet reads a photo's size.
 - site/src/app.stet imports each screen.
 
 The page uses Stet's look, data tables, sortable list, zoomable picture, uploads, icons, dialogs, toasts, tabs and menus. The board and the queue of reports are cards, so they take only their pagination from data_table. It leaves out combobox, since ten categories fit a plain select; tooltips, since buyers on phones need the same hints, which are printed beside the fields; and shortcuts, since nothing here is done often enough to need one.

@@ -74,6 +74,17 @@ test "a member can't come back by respelling their domain, even once they're dis
   })
 }
 
+test "the address whose plain form is longest still joins, and holds its mailbox after a restart" {
+  play(() => {
+    // U+FDFA is the compatibility form of 18 characters.
+    (user, label) = ("\u{fdfa}".repeat(20), "\u{fdfa}".repeat(20))
+    domain: Text = "{label}.{label}.{label}.example"
+    join("{user}@{domain}")
+    start([])
+    expect join("{user}+1@{domain}") fails e and e.message == taken
+  })
+}
+
 test "a first account keeps its +tag, and has the mailbox to itself" {
   play(() => {
     ann = joined("ann")
