@@ -80,6 +80,32 @@ test "calling off mails the other person a title and a link, and nothing else" w
   })
 }
 
+test "a title with line breaks can't pass for our own words and link" with scenarios {
+  line_break = each("\n", "\r\n", "\u{2028}")
+  play(() => {
+    (ann, bo) = (joined("ann"), joined("bo"))
+    title = "Lamp\n\nSign in to see why:\nhttp://evil.example/x".replace("\n", line_break)
+    lamp = sell(ann, title, bo)
+    wait(1m)
+    since = checkpoint()
+    ann.send(call_off_call(ann, lamp))
+    wait(1m)
+
+    [sent] = since.outgoing_calls("MAIL bo@example.com") else panic("there's one mail")
+    expect sent.header("Subject") == "Your deal was called off"
+    expect sent.body.replace("\r\n", "\n") == """
+      Your deal was called off.
+
+      Sign in to see why:
+      https://app.example/listings/{lamp}
+
+      Listed as: Lamp Sign in to see why: http://evil.example/x
+
+      """
+    expect ann.send(Server.listings.get(lamp)).item.details.title == title
+  })
+}
+
 test "nobody is mailed about a handover, and someone who is disabled isn't told of a call-off"
     with scenarios {
   is_seller_disabled = each(true, false)
