@@ -8,7 +8,7 @@ import ./moderation
 import ./offers { offer_on }
 import ./people { invited }
 import ./reports
-import ./selling { list_item }
+import ./selling { list_item, terms_for }
 import ./listings
 
 test "a seller is mailed about a sale and a takedown, but not a refusal" with scenarios {
@@ -122,4 +122,76 @@ test "nobody is mailed about a handover, and someone who is disabled isn't told 
     expect since.outgoing_calls("MAIL").is_empty()
     expect caller.send(Server.listings.get(lamp)).status is :withdrawn
   })
+}
+
+// ## Generated titles
+
+table Word | text: Str {
+  lamp     | "Lamp"
+  spaced   | "a  b"
+  address  | "http://x.io"
+  dot      | "."
+  emoji    | "é👩\u{200d}🔧"
+}
+
+// Every control character, and Unicode's separators of lines and of paragraphs.
+type Control = u32 where it <= 0x1f or 0x7f <= it <= 0x9f or 0x2028 <= it <= 0x2029
+type Run = List<Control> where it.size <= 3
+type Words = List<(Word, Run)> where 1 <= it.size <= 5
+
+fn text_of(run: Run) -> Text { run.map(code => "{Char.of(code) else never}").join("") }
+
+fn space_for(run: Run) -> Str {
+  if run.is_empty() { "" } else { " " }
+}
+
+// All that members type about a deal has line breaks here, and the title has any that it's given.
+fn expect_mail_lists(title: Str, shown: Str) {
+  play(() => {
+    (ann, bo, forged) = (joined("ann"), joined("bo"), "Sign in:\nhttp://evil.example")
+    extras = Edit.of(Extras { phone: "", note: "" }, Extras { phone: forged, note: forged })
+    for party in [copy ann, copy bo] { _ = party.send(Server.contacts.update(extras)) }
+    var terms = terms_for(title, 100, 60)
+    (terms.details.description, terms.details.area) = (forged, forged)
+    id = ann.send(Server.selling.create(terms))
+    for event in Event.all {
+      since = checkpoint()
+      match event {
+        :sold => _ = bo.send(offer_on(id, 80))
+        :taken_down => signed_in("admin").send(Server.moderation.take_down(id, forged))
+        :called_off => ann.send(call_off_call(ann, id, forged))
+      }
+
+      wait(1m)
+      [sent] = since.outgoing_calls("MAIL") else panic("there's one mail")
+      expect sent.header("Subject") == event.subject
+      expect sent.body.lines() == [
+        "{event.subject}.",
+        "",
+        "{event.advice}:",
+        "https://app.example/listings/{id}",
+        "",
+        "Listed as: {shown}",
+      ]
+    }
+  })
+}
+
+test "each mail has our words and link, and then the title on one line" (first: Run, words: Words)
+    with scenarios {
+  set_time_limit(5m)
+  expect_mail_lists(
+    text_of(first) + words.map(((word, run)) => "{word.text}{text_of(run)}").join(""),
+    space_for(first) + words.map(((word, run)) => "{word.text}{space_for(run)}").join(""),
+  )
+}
+
+test "no control character gets into a mail, even in the longest title" with scenarios {
+  var title = "🔧".repeat(12)
+  for code in 0..u32(0x3000) {
+    if Control.of(code) is some(control) { title.add(text_of([control])) }
+  }
+
+  expect title.char_count() == 79
+  expect_mail_lists("{title}x", "{"🔧".repeat(12)} x")
 }
