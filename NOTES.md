@@ -46,6 +46,7 @@
 - Mail has no figures or contact details, and doesn't say why a deal was called off.
 
 ### Listings and people
+- Nothing that a member types adds a line to a mail, or comes before our link.
 - Only its seller can change a listing, its photos or its lowest price, and not while it's taken down. Calling off a deal is the exception, since either of its people can withdraw the listing that way, even then.
 - Only a moderator can take a listing down or put it back. They can't put their own back if another moderator took it down, even if they had taken it down first.
 - A member lists at most 200 items in a day (in UTC), and has at most 1,000 for sale. So however much they list, they can be disabled.
@@ -79,4 +80,5 @@
 - A moderator is shown up to 20 of a listing's reports at once. Dismissing those brings the next.
 - A listing has up to six photos, which are shown to whoever can read it. A member can store up to 3,000 photos, or 500 MB.
 - A new photo has to be a JPEG or PNG whose header gives a width and a height from 1 to 1,400, which the page shrinks each one to. Anything else is refused with "A photo has to be a JPEG or PNG of up to 1,400 pixels a side.", and isn't saved.
-- A seller is emailed a link when their item sells or is taken down. When a deal is called off, the other person is emailed the title and a link. Nobody who is disabled gets either.
+- A seller is emailed a link when their item sells or is taken down. When a deal is called off, the other person is emailed one. Nobody who is disabled gets either.
+- In a mail about a listing, our words and link come first. The title comes last, on one line that begins "Listed as: ". There, each run of line breaks (U+2028 and U+2029 too) or other control characters becomes one space. The subject has no title, and the saved title stays as it was typed.

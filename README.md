@@ -74,6 +74,7 @@ A change that breaks one of these rules isn't saved:
 ## What's only tested
 - That no other route gives away a lowest price, a deal's buyer, figures or reason, or contact details, and that none at all gives away a refused offer or a report.
 - That mail about a listing goes only to its seller, or to the other person when a deal is called off, and has no figures, reasons or contact details.
+- That nothing a member types adds a line to a mail, or comes before our link.
 - That the page names the deal that it showed, that an offer which bought is never shown or counted as refused, and the counts in People.
 - That sales which were saved before deals could end are open deals. src/upgrade.tests starts on data that the old release wrote.
 - That an offer doesn't panic, that every account has contact details, that the board and the lists miss nothing, and that the route for photos knows who is asking. src/model.tests compares these with a plain model, on generated steps.
@@ -94,6 +95,8 @@ When it compares addresses, the app ignores case, +tags, how an accented letter 
 - a look-alike from another script, such as a Cyrillic е for e
 
 Calling off a deal gives nobody a try back, but a seller who retypes an item as a new listing still gives everyone fresh tries. A former buyer can't offer again, but can pass on what they saw, including the lowest price. So a seller should think about changing that before selling again.
+
+A title can still mention a web address, and a mail program may make that a link. It comes below ours, on the line that begins "Listed as: ".
 
 One item whose lowest price is too high stops a whole markdown, until its seller changes that price or withdraws it. NOTES.md says why. A markdown is one change, and other changes wait for it. With 1,000 of the longest listings, it took about 60 ms.
 

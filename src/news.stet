@@ -3,6 +3,7 @@
 import error
 import json { Json }
 import smtp
+import unicode
 import server/backend { Tx }
 import server/jobs
 import server/mail
@@ -47,12 +48,26 @@ fn send(job: jobs.Job<News>) {
 
   mailer = mail_settings.mailer()
   link: Href = "{mail_settings.site_url()}/listings/{listing_id}"
+  title = on_one_line(listing.details.title)
   message = smtp.Mail {
     sender: smtp.Mailbox { name: "Meet in the Middle", address: mailer.sender },
     to: [smtp.Mailbox { name: "", address }],
     subject: event.subject,
-    text: "{event.subject}: {listing.details.title}\n\n{event.advice}:\n{link}\n",
+    // The seller wrote the title, so it comes last and on one line, where it can't pass for ours.
+    text: "{event.subject}.\n\n{event.advice}:\n{link}\n\nListed as: {title}\n",
   }
 
   jobs.require_sent(mail.try_send_smtp(mailer.relay, job.idempotency_key, message))
+}
+
+// Each run of line breaks or other control characters becomes one space.
+fn on_one_line(text: Str) -> Text {
+  var line = "", is_in_run = false
+  for c in text.chars {
+    is_control = unicode.category(c) is :control | :line_separator | :paragraph_separator
+    if not is_control { line.push_char(c) } else if not is_in_run { line.push(' ') }
+    is_in_run = is_control
+  }
+
+  line
 }

@@ -20,12 +20,13 @@ test "a seller is mailed about a sale and a takedown, but not a refusal" with sc
     wait(1m)
     expect since.outgoing_calls(to_ann).size == 1
     sent = last_as_reply(since.outgoing_calls(to_ann))
-    expect sent.contains("Your item has sold: Lamp")
+    expect sent.contains("Your item has sold.") and sent.contains("Listed as: Lamp")
     expect sent.contains("https://app.example/listings/{lamp}")
 
     signed_in("admin").send(Server.moderation.take_down(lamp, "Spam"))
     wait(1m)
-    expect last_as_reply(since.outgoing_calls(to_ann)).contains("Your listing was taken down: Lamp")
+    later = last_as_reply(since.outgoing_calls(to_ann))
+    expect later.contains("Your listing was taken down.") and later.contains("Listed as: Lamp")
   })
 }
 
@@ -35,7 +36,7 @@ test "a seller's mail has a title and a link, and no figures or contact details"
     extras =
       Edit.of(Extras { phone: "", note: "" }, Extras { phone: "555 0101", note: "Ring twice" })
     for party in [copy ann, copy bo] { _ = party.send(Server.contacts.update(extras)) }
-    (lamp, since) = (list_item(ann, "Lamp", asking: 91.13, lowest: 61.13), checkpoint())
+    (lamp, since) = (list_item(ann, "Brass desk lamp", asking: 91.13, lowest: 61.13), checkpoint())
     expect cy.send(offer_on(lamp, 51.13)) is :refused
     cy.send(Server.reports.send(lamp, "It's stolen"))
     expect bo.send(offer_on(lamp, 81.13)) == :bought(71.13)
@@ -45,13 +46,13 @@ test "a seller's mail has a title and a link, and no figures or contact details"
 
     // This is the mail to everyone, and the whole of each body, so nothing can be added unnoticed.
     sent = since.outgoing_calls("MAIL")
-    link: Text = "https://app.example/listings/{lamp}"
+    ending: Text = "https://app.example/listings/{lamp}\n\nListed as: Brass desk lamp\n"
     expect sent.map(it => it.header("To")) == ["ann@example.com", "ann@example.com"]
     expect sent.map(it => it.header("Subject"))
       == ["Your item has sold", "Your listing was taken down"]
     expect sent.map(it => it.body.replace("\r\n", "\n")) == [
-      "Your item has sold: Lamp\n\nSign in to see the price, and how to reach the buyer:\n{link}\n",
-      "Your listing was taken down: Lamp\n\nSign in to see the moderator's reason:\n{link}\n",
+      "Your item has sold.\n\nSign in to see the price, and how to reach the buyer:\n{ending}",
+      "Your listing was taken down.\n\nSign in to see the moderator's reason:\n{ending}",
     ]
 
     // A header such as Reply-To could carry one too. Every figure above ends in 1.13.
@@ -72,10 +73,11 @@ test "calling off mails the other person a title and a link, and nothing else" w
     wait(1m)
 
     [sent] = since.outgoing_calls("MAIL") else panic("there's one mail")
+    link: Text = "https://app.example/listings/{lamp}"
     expect sent.header("To") == if is_by_seller { "bo@example.com" } else { "ann@example.com" }
     expect sent.header("Subject") == "Your deal was called off"
     expect sent.body.replace("\r\n", "\n")
-      == "Your deal was called off: Lamp\n\nSign in to see why:\nhttps://app.example/listings/{lamp}\n"
+      == "Your deal was called off.\n\nSign in to see why:\n{link}\n\nListed as: Lamp\n"
     expect not sent.contains(if is_by_seller { "ann@example" } else { "bo@example" })
   })
 }

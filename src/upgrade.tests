@@ -23,7 +23,8 @@ test "sales that were saved before deals could end are open deals" with scenario
     wait(1m)
     expect since.outgoing_calls("MAIL") is [sent]
       and sent.header("To") == "ann@example.com"
-      and sent.contains("Your item has sold: Lamp")
+      and sent.contains("Your item has sold.")
+      and sent.contains("Listed as: Lamp")
 
     // Every scene draws the same idempotency keys, so those of the old one have to expire.
     move_clock(48h)
