@@ -1,5 +1,5 @@
 import codec
-import test_tabs { css }
+import test_tabs { BrowserTab, css }
 import server/scenarios {
   TestClient, anonymous, becomes_true, count_writes_containing, kill, start,
 }
@@ -172,5 +172,61 @@ test "the page shrinks a large picture to a size that the server takes" with tes
     saved = anonymous().get("/photos/{lamp}/{photo_ids(lamp)[0]}").bytes()
     frame = saved.find_bytes([0xff, 0xc0]) else panic("a canvas makes a baseline JPEG")
     expect saved.be16(frame + 7) == 1_400 and saved.be16(frame + 5) == 933
+  })
+}
+
+// ## The order of photos
+
+// These tests tell photos apart by their widths, as they were saved.
+fn width_at(address: Str) -> Int {
+  saved = anonymous().get(address).bytes()
+  frame = saved.find_bytes([0xff, 0xc0]) else panic("a canvas makes a baseline JPEG")
+  saved.be16(frame + 7) else panic("it has a whole header")
+}
+
+fn saved_widths(id: Str) -> List<Int> {
+  photo_ids(id).map(photo_id => width_at("/photos/{id}/{photo_id}"))
+}
+
+fn wait_for_uploads(tab: BrowserTab) {
+  expect becomes_true(60s, () => tab.count(css(".uploads li:not([data-stage=failed])")) == 0)
+}
+
+test "photos that are added together keep their order, though the first is largest" with test_tabs {
+  set_time_limit(2m)
+  play(() => {
+    ann = joined("ann")
+    lamp = list_item(ann, "Lamp")
+    tab = ann.open_tab("/listings/{lamp}")
+    tab.add_file("1.jpg", "image/jpeg", jpeg(4_032, 3_024))
+    for number in 2..=6 {
+      tab.add_file("{number}.jpg", "image/jpeg", jpeg(u16(198 + number), 150))
+    }
+
+    tab.drop_files(css(".drop-zone"), ["1.jpg", "2.jpg", "3.jpg", "4.jpg", "5.jpg", "6.jpg"])
+    wait_for_uploads(tab)
+    expect saved_widths(lamp) == [1_400, 200, 201, 202, 203, 204]
+    tab.visit("/")
+    expect width_at(tab.attribute(css(".cards img"), "src") else "") == 1_400
+  })
+}
+
+test "the first photos that fit are kept, and one that can't be read stops none" with test_tabs {
+  set_time_limit(2m)
+  play(() => {
+    ann = joined("ann")
+    lamp = list_item(ann, "Lamp")
+    for width in 1..=u16(4) { upload(ann, lamp, jpeg(width, 1)) }
+    tab = ann.open_tab("/listings/{lamp}")
+    tab.add_file("A.jpg", "image/jpeg", jpeg(4_032, 3_024))
+    tab.add_file("B.jpg", "image/jpeg", "Not a picture")
+    tab.add_file("C.jpg", "image/jpeg", jpeg(200, 150))
+    tab.add_file("D.jpg", "image/jpeg", jpeg(201, 150))
+    tab.drop_files(css(".drop-zone"), ["A.jpg", "B.jpg", "C.jpg", "D.jpg"])
+    wait_for_uploads(tab)
+    expect saved_widths(lamp) == [1, 2, 3, 4, 1_400, 200]
+    [unread, extra] = tab.texts(css(".uploads li")) else panic("two were refused")
+    expect unread.contains("B.jpg") and unread.contains("can't be read as a picture")
+    expect extra.contains("D.jpg") and extra.contains("A listing can have up to 6 photos.")
   })
 }
