@@ -1,7 +1,7 @@
 import codec
-import test_tabs { BrowserTab, css }
+import test_tabs { BrowserTab, css, in_row }
 import server/scenarios {
-  TestClient, anonymous, becomes_true, count_writes_containing, kill, start,
+  TestClient, anonymous, becomes_true, count_writes_containing, kill, start, wait,
 }
 import ./account { joined, signed_in }
 import ./listings
@@ -228,5 +228,93 @@ test "the first photos that fit are kept, and one that can't be read stops none"
     [unread, extra] = tab.texts(css(".uploads li")) else panic("two were refused")
     expect unread.contains("B.jpg") and unread.contains("can't be read as a picture")
     expect extra.contains("D.jpg") and extra.contains("A listing can have up to 6 photos.")
+  })
+}
+
+type Chosen = small | medium | large | unreadable
+type Batch = List<Chosen> where 1 <= it.size <= 4
+type Network = steady | slow_at_first | losing_a_request | losing_a_reply
+
+// The second batch is dropped while the first may still be on its way.
+test "a listing gets the first photos that can be read, in order" (
+  first: Batch,
+  second: Batch,
+  network: Network,
+) with test_tabs {
+  set_time_limit(5m)
+  play(() => {
+    ann = joined("ann")
+    lamp = list_item(ann, "Lamp")
+    tab = ann.open_tab("/listings/{lamp}")
+    var names = List<Text>(), readable = List<Int>()
+    for i, chosen in first + second {
+      width = u16(100 + i)
+      names.push("{i}.jpg")
+      tab.add_file(names[i], "image/jpeg", match chosen {
+        :small => jpeg(width, 1)
+        :medium => jpeg(width, 1_400)
+        :large => jpeg(width * 6, 1_400 * 6)
+        :unreadable => concat(["Not a picture"])
+      })
+
+      if chosen is not :unreadable { readable.push(width) }
+    }
+
+    tab.set_network(
+      match network {
+        :steady => :ok
+        :slow_at_first => :late_request(5s)
+        :losing_a_request => :lost_request(1)
+        :losing_a_reply => :lost_reply(1)
+      },
+      optional: true,
+    )
+    tab.drop_files(css(".drop-zone"), names[..first.size].map(name => name[..]))
+    tab.drop_files(css(".drop-zone"), names[first.size..].map(name => name[..]))
+    wait_for_uploads(tab)
+    readable.truncate(6)
+    expect saved_widths(lamp) == readable
+    expect tab.count(css(".uploads li")) == names.size - readable.size
+  })
+}
+
+// Drops five small photos, whose widths are their numbers.
+fn drop_five(tab: BrowserTab) {
+  for number in 1..=u16(5) { tab.add_file("{number}.jpg", "image/jpeg", jpeg(number, 1)) }
+  tab.drop_files(css(".drop-zone"), ["1.jpg", "2.jpg", "3.jpg", "4.jpg", "5.jpg"])
+}
+
+test "after an outage, photos keep their order whichever is tried again first" with test_tabs {
+  set_time_limit(2m)
+  play(() => {
+    ann = joined("ann")
+    lamp = list_item(ann, "Lamp")
+    tab = ann.open_tab("/listings/{lamp}")
+    tab.set_network(:offline)
+    drop_five(tab)
+    wait(5m)
+    tab.set_network(:ok)
+    tab.click(in_row("2.jpg", "Remove"))
+    for name in ["5.jpg", "3.jpg", "1.jpg", "4.jpg", "3.jpg", "4.jpg", "5.jpg"] {
+      if tab.has_text(css(".drop-zone"), name) { tab.click(in_row(name, "Try again")) }
+      wait_for_uploads(tab)
+    }
+
+    expect saved_widths(lamp) == [1, 3, 4, 5] and tab.count(css(".uploads li")) == 0
+  })
+}
+
+test "each photo that's waiting is listed, and canceling one stops no other" with test_tabs {
+  set_time_limit(2m)
+  play(() => {
+    ann = joined("ann")
+    lamp = list_item(ann, "Lamp")
+    tab = ann.open_tab("/listings/{lamp}")
+    tab.set_network(:late_request(20s))
+    drop_five(tab)
+    expect tab.count(css(".uploads li")) == 5
+    for name in ["2.jpg", "5.jpg"] { tab.click(in_row(name, "Cancel")) }
+    wait_for_uploads(tab)
+    expect saved_widths(lamp) == [1, 3, 4]
   })
 }
