@@ -48,6 +48,7 @@
 ### Listings and people
 - Nothing that a member types adds a line to a mail, or comes before our link.
 - Only its seller can change a listing, its photos or its lowest price, and not while it's taken down. Calling off a deal is the exception, since either of its people can withdraw the listing that way, even then.
+- Photos that are added together keep their order, whatever their sizes.
 - Only a moderator can take a listing down or put it back. They can't put their own back if another moderator took it down, even if they had taken it down first.
 - A member lists at most 200 items in a day (in UTC), and has at most 1,000 for sale. So however much they list, they can be disabled.
 - Nobody joins, or is invited, with a second address of a mailbox that has an account, even a disabled one, or an open invitation. Two addresses are one mailbox if they're equal once everything from the first + up to the @ is dropped, ignoring case, how an accented letter is composed, a character's compatibility form (such as full width), and whether the domain is in its xn-- form. That holds for accounts from earlier releases too, and no member loses their account by it.
@@ -79,6 +80,8 @@
 - A member has one report for each listing, and a second replaces it. Reports go when they're dismissed, or when someone other than its seller takes the listing down.
 - A moderator is shown up to 20 of a listing's reports at once. Dismissing those brings the next.
 - A listing has up to six photos, which are shown to whoever can read it. A member can store up to 3,000 photos, or 500 MB.
+- Photos are saved in the order that they were chosen or dropped, after any that were added earlier. If there's room for only some, the first ones are kept. One that can't be read, or is canceled, doesn't stop the rest.
+- While a photo that couldn't be sent still offers "Try again", later ones for that listing are held back with "An earlier photo hasn't been sent. Try that one again, or remove it."
 - A new photo has to be a JPEG or PNG whose header gives a width and a height from 1 to 1,400, which the page shrinks each one to. Anything else is refused with "A photo has to be a JPEG or PNG of up to 1,400 pixels a side.", and isn't saved.
 - A seller is emailed a link when their item sells or is taken down. When a deal is called off, the other person is emailed one. Nobody who is disabled gets either.
 - In a mail about a listing, our words and link come first. The title comes last, on one line that begins "Listed as: ". There, each run of line breaks (U+2028 and U+2029 too) or other control characters becomes one space. The subject has no title, and the saved title stays as it was typed.

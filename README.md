@@ -83,6 +83,7 @@ A change that breaks one of these rules isn't saved:
 - That other allowed calls aren't turned away.
 - That a member who floods the board can be disabled, and that the board and the lists of reports and takedowns send only a page.
 - Offers, endings and markdowns that race, screens that are out of date, lost replies, crashes and restarts.
+- That photos are saved in the order that they were added, even after an outage. The page sees to that, and the server saves them as they come.
 - Search, uploads, accounts, and everything that the page shows, including its totals.
 
 ## Known limits

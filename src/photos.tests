@@ -253,7 +253,7 @@ test "a listing gets the first photos that can be read, in order" (
       tab.add_file(names[i], "image/jpeg", match chosen {
         :small => jpeg(width, 1)
         :medium => jpeg(width, 1_400)
-        :large => jpeg(width * 6, 1_400 * 6)
+        :large => jpeg(width * 3, 1_400 * 3)
         :unreadable => concat(["Not a picture"])
       })
 

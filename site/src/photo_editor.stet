@@ -56,11 +56,26 @@ fn name_of(item: Item, photo_id: Str) -> Text {
 action add_photo(listing_id: Text, file: File) {
   overlap if running
 
-  _ = await uploads.send(
-    file,
-    () => await Server.photos.add(listing_id, await shrink(file)),
-    group: listing_id,
-  )
+  _ = await uploads.send(file, () => await send_in_order(listing_id, file), group: listing_id)
+}
+
+// The queue works on several files at once, and a small one is shrunk sooner than a large one.
+fn send_in_order(listing_id: Str, file: File) {
+  photo = await shrink(file)
+  await until not stages_ahead_of(file).any(stage => stage is :sending | :canceling)
+
+  // Waiting for one of these could leave the queue no room to try it again.
+  if stages_ahead_of(file).any(stage => stage is :waiting | :failed(_, true)) {
+    fail calls.unreachable("An earlier photo hasn't been sent. Try that one again, or remove it.")
+  }
+
+  await Server.photos.add(listing_id, photo)
+}
+
+// How far the files that were added to its listing before this one have got, if they aren't saved.
+fn stages_ahead_of(file: File) -> List<uploads.Stage> {
+  own = uploads.queue.first_where(it => it.file == file) else return []
+  uploads.queue.filter(it => it.group == own.group and it.id < own.id).map(it => copy it.stage)
 }
 
 // Drawing a photo afresh also drops its metadata, which may say where the seller lives.
