@@ -66,6 +66,33 @@ test "a buyer sees how each attempt ended, and what they've spent" with test_tab
   })
 }
 
+// The first cell of each row that a search finds, in alphabetical order.
+pub fn found_by(tab: BrowserTab, search: Str) -> List<Text> {
+  tab.type(css("input[type=search]"), search)
+  wait(1s)
+  tab.texts(css("tbody td[data-label]:first-child")).sorted()
+}
+
+test "a row is found by its status and its prices as they're shown" with test_tabs {
+  play(() => {
+    (ann, bo) = (joined("ann"), joined("bo"))
+    lamp = list_item(ann, "Lamp")
+    piano = list_item(ann, "Piano", asking: 1_200.50)
+    book = list_item(ann, "Book", asking: 9, lowest: 5)
+    expect bo.send(offer_on(lamp, 55)) is :refused and bo.send(offer_on(piano, 40)) is :refused
+    for id in [piano, book] { ann.send(Server.selling.set_withdrawn(id, true)) }
+
+    tab = ann.open_tab("/selling")
+    tab.click(css("th button", text: "Asking"))
+    expect table_column(tab, 1) == ["Book", "Lamp", "Piano"]
+    expect found_by(tab, "For sale") == ["Lamp"]
+    expect found_by(tab, "$100") == ["Lamp"]
+    expect found_by(tab, "$1,200.50") == ["Piano"]
+    expect found_by(tab, "Withdrawn") == ["Book", "Piano"]
+    expect found_by(bo.open_tab("/offers"), "$55") == ["Lamp"]
+  })
+}
+
 test "an item is out of play for a buyer who has no tries left" with test_tabs {
   play(() => {
     (lamp, bo) = (list_item(joined("ann"), "Lamp"), joined("bo"))
