@@ -8,7 +8,7 @@ import ../../src/activity { OwnListing }
 import ../../src/rows { Status }
 import ./layout { Layout }
 import ./mark_down_button { MarkDownButton }
-import ./parts { deal_stage, dollars, ItemLink, StatusBadge }
+import ./parts { deal_stage, dollars, ItemLink, status_label, StatusBadge }
 
 view MyListingsScreen() at "/selling" in Layout {
   live listings = await Server.activity.my_listings()
@@ -38,14 +38,19 @@ view MyListingsScreen() at "/selling" in Layout {
   }
 }
 
+// The search reads only these fields, so a cell that rewords one has its text here too.
 data Row {
   item: Item,
   title: Text,
   status: Status,
+  status_text: Text,
   asking: Usd,
+  asking_text: Text,
   lowest: Usd,
+  lowest_text: Text,
   refused: Int,
   price: Usd?,
+  price_text: Text?,
   buyer: Text?,
   deal: Text?,
   listed_at: Moment,
@@ -58,10 +63,14 @@ fn Row.new(listing: OwnListing) -> Row {
     item: listing.item,
     title: listing.item.details.title,
     status: listing.status,
+    status_text: status_label(listing.status),
     asking: listing.item.details.asking,
+    asking_text: dollars(listing.item.details.asking),
     lowest: listing.facts.lowest,
+    lowest_text: dollars(listing.facts.lowest),
     refused: listing.facts.refused_count,
     price: listing.deal?.price,
+    price_text: listing.deal.map(deal => dollars(deal.price)),
     buyer: listing.deal?.partner.name,
     deal: listing.deal.map(deal => deal_stage(deal)),
     listed_at: listing.listed_at,
@@ -71,11 +80,11 @@ fn Row.new(listing: OwnListing) -> Row {
 view ListingsTable(rows: List<Row>) {
   live columns = [
     column("title", "Item", cell_class: "wrap"),
-    column("status", "Status"),
-    column("asking", "Asking"),
-    column("lowest", "Lowest"),
+    column("status", "Status", also_shows: ["status_text"]),
+    column("asking", "Asking", also_shows: ["asking_text"]),
+    column("lowest", "Lowest", also_shows: ["lowest_text"]),
     column("refused", "Refused"),
-    column("price", "Sold for"),
+    column("price", "Sold for", also_shows: ["price_text"]),
     column("buyer", "Buyer"),
     column("deal", "Deal"),
     column("listed_at", "Listed"),
@@ -87,9 +96,9 @@ view ListingsTable(rows: List<Row>) {
       match field {
         "title" => <ItemLink item={row.item}/>
         "status" => <StatusBadge status={row.status}/>
-        "asking" => "{dollars(row.asking)}"
-        "lowest" => "{dollars(row.lowest)}"
-        "price" => if row.price is some(price) { <strong>{dollars(price)}</strong> }
+        "asking" => "{row.asking_text}"
+        "lowest" => "{row.lowest_text}"
+        "price" => if row.price_text is some(price) { <strong>{price}</strong> }
         "listed_at" => <RelativeTime at={row.listed_at} is_past={true}/>
         else => "{@table.cell_text(row, field)}"
       }

@@ -49,14 +49,18 @@ fn outcome_of(attempt: Attempt) -> Text {
   }
 }
 
+// The search reads only these fields, so a cell that rewords one has its text here too.
 data Row {
   item: Item,
   title: Text,
   outcome: Text,
   is_in_play: Bool,
   asking: Usd,
+  asking_text: Text,
   offer: Usd,
+  offer_text: Text,
   price: Usd?,
+  price_text: Text?,
   deal: Text?,
   offered_at: Moment,
 }
@@ -70,8 +74,11 @@ fn Row.new(attempt: Attempt) -> Row {
     outcome: outcome_of(attempt),
     is_in_play: is_in_play(attempt),
     asking: attempt.item.details.asking,
+    asking_text: dollars(attempt.item.details.asking),
     offer: attempt.last_offer,
+    offer_text: dollars(attempt.last_offer),
     price: attempt.deal?.price,
+    price_text: attempt.deal.map(deal => dollars(deal.price)),
     deal: attempt.deal.map(deal => deal_stage(deal)),
     offered_at: attempt.last_offer_at,
   }
@@ -81,9 +88,9 @@ view OffersTable(rows: List<Row>) {
   live columns = [
     column("title", "Item", cell_class: "wrap"),
     column("outcome", "Outcome"),
-    column("asking", "Asking"),
-    column("offer", "Last offer"),
-    column("price", "Bought for"),
+    column("asking", "Asking", also_shows: ["asking_text"]),
+    column("offer", "Last offer", also_shows: ["offer_text"]),
+    column("price", "Bought for", also_shows: ["price_text"]),
     column("deal", "Deal"),
     column("offered_at", "Offered"),
   ]
@@ -100,9 +107,9 @@ view OffersTable(rows: List<Row>) {
         >
           {row.outcome}
         </span>
-        "asking" => "{dollars(row.asking)}"
-        "offer" => "{dollars(row.offer)}"
-        "price" => if row.price is some(price) { <strong>{dollars(price)}</strong> }
+        "asking" => "{row.asking_text}"
+        "offer" => "{row.offer_text}"
+        "price" => if row.price_text is some(price) { <strong>{price}</strong> }
         "deal" => "{@table.cell_text(row, field)}"
         else => <RelativeTime at={row.offered_at} is_past={true}/>
       }

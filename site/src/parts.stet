@@ -47,13 +47,22 @@ pub view PriceField(label: Str, hint: Str, ...input) {
   </div>
 }
 
+pub table status_label(status: Status) -> Str {
+  :on_sale => "For sale"
+  :withdrawn => "Withdrawn"
+  :sold => "Sold"
+  :taken_down => "Taken down"
+}
+
 pub view StatusBadge(status: Status) {
-  match status {
-    :on_sale => <span class="badge primary">"For sale"</span>
-    :withdrawn => <span class="badge">"Withdrawn"</span>
-    :sold => <span class="badge success">"Sold"</span>
-    :taken_down => <span class="badge danger">"Taken down"</span>
-  }
+  <span
+    class="badge"
+    class.primary={status is :on_sale}
+    class.success={status is :sold}
+    class.danger={status is :taken_down}
+  >
+    {status_label(status)}
+  </span>
 }
 
 pub fn deal_stage(deal: Deal) -> Text {

@@ -1,5 +1,6 @@
 // The moderators' list of accounts. For anyone else the query is refused, and they get the error
 // page.
+import fields
 import icons { Icon }
 import extra/data_table { column, DataTable }
 import widgets/dialog
@@ -16,7 +17,7 @@ view PeopleScreen() at "/people" in Layout {
 
   <title>"People"</title>
   <h1>"People"</h1>
-  <PeopleTable everyone={@everyone} is_admin={@is_admin}/>
+  <PeopleTable rows={@everyone.map(person => Row(person))} is_admin={@is_admin}/>
   <p class="muted">
     "“Called off” counts the deals that a member called off. “Called off on them” counts their deals that the other person did."
   </p>
@@ -45,27 +46,41 @@ view PeopleScreen() at "/people" in Layout {
   </form>
 }
 
-view PeopleTable(everyone: List<Person>, is_admin: Bool) {
+// The search reads only these fields, so the badges have their text here.
+data Row { person: Person, invited_text: Text?, disabled_text: Text? }
+
+Row is fields.Fields
+
+fn Row.new(person: Person) -> Row {
+  Row {
+    person,
+    invited_text: if person.is_invited { "Invited" } else { none },
+    disabled_text: if person.is_disabled { "Disabled" } else { none },
+  }
+}
+
+view PeopleTable(rows: List<Row>, is_admin: Bool) {
   live columns = [
-    column("name", "Name"),
-    column("email", "Email"),
-    column("role", "Role", filter: true),
-    column("called_off_count", "Called off"),
-    column("had_called_off_count", "Called off on them"),
+    column("person.name", "Name", also_shows: ["invited_text", "disabled_text"]),
+    column("person.email", "Email"),
+    column("person.role", "Role", filter: true),
+    column("person.called_off_count", "Called off"),
+    column("person.had_called_off_count", "Called off on them"),
     data_table.actions_column("Actions"),
   ]
-  live table = data_table.table(everyone, person => person.id, @columns, default_sort: "name")
+  live table = data_table.table(rows, row => row.person.id, @columns, default_sort: "person.name")
 
   <DataTable table={@table} label="Accounts">
-    view cell(person, field) {
+    view cell(row, field) {
+      person = row.person
       match field {
-        "name" => <span class="row">
+        "person.name" => <span class="row">
           {person.name}
-          if person.is_invited { <span class="badge">"Invited"</span> }
-          if person.is_disabled { <span class="badge danger">"Disabled"</span> }
+          if row.invited_text is some(text) { <span class="badge">{text}</span> }
+          if row.disabled_text is some(text) { <span class="badge danger">{text}</span> }
         </span>
         "actions" => if person.may_change { <PersonMenu person={person} is_admin={is_admin}/> }
-        else => "{@table.cell_text(person, field)}"
+        else => "{@table.cell_text(row, field)}"
       }
     }
   </DataTable>
