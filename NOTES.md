@@ -72,6 +72,7 @@
 - Each of a former buyer's offers is sent back with "Your deal on this item was called off.", before any other reason. The listing's screen says that in place of the form and their tries.
 - My listings and My offers say whether a sale is open or handed over. A former buyer's row always says "Called off". A deal that's called off counts in no total there, and isn't "Still in play".
 - In My listings, My offers and People, a search finds a row by its words and prices as they're shown, such as "For sale" or "$1,200.50". A date isn't found by words such as "2 days ago". Prices sort by amount.
+- On a phone, a listing's screen shows all of its pickup area, with no scrolling sideways.
 - A withdrawn listing can still be read by its seller, by moderators and by people who made an offer on it. Its seller can put it back on sale.
 - A listing that's taken down can be read only by its seller, its buyer, its former buyers and moderators, who all see the reason. It leaves other buyers' lists of offers. If it had sold, the sale stands.
 - A second address of a mailbox is refused with "That mailbox already has an account." Someone who is joining hears that only after giving the right code, so a stranger can't learn who is a member.

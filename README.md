@@ -84,6 +84,7 @@ A change that breaks one of these rules isn't saved:
 - That a member who floods the board can be disabled, and that the board and the lists of reports and takedowns send only a page.
 - Offers, endings and markdowns that race, screens that are out of date, lost replies, crashes and restarts.
 - That photos are saved in the order that they were added, even after an outage. The page sees to that, and the server saves them as they come.
+- That each table's search finds what its cells show, and that the screens fit a phone of 390 pixels when all that members type is at its longest. Dialogs aren't measured.
 - Search, uploads, accounts, and everything that the page shows, including its totals.
 
 ## Known limits

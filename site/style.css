@@ -15,6 +15,8 @@
 .brand { font-family: var(--font-heading); font-size: 1.125rem; white-space: nowrap }
 .brand img { width: 1.75rem; height: 1.75rem }
 main { overflow-wrap: break-word }
+/* What's in a row may not shrink, so a long area, name or title would widen the page. */
+main .row > * { max-width: 100%; overflow-wrap: anywhere }
 main > .stats { margin-bottom: 1.5rem }
 .short-form { max-width: 28rem }
 

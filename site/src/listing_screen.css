@@ -1,4 +1,5 @@
 .listing { display: grid; grid-template-columns: minmax(0, 1fr); align-items: start; gap: 1.25rem 2.5rem }
+.alert { overflow-wrap: anywhere }
 .asking { align-items: baseline }
 .asking strong { font-size: 1.75rem; line-height: 1 }
 .description { white-space: pre-line; font-size: 1.0625rem }
