@@ -1,8 +1,5 @@
 # Notes
 
-## Open questions
-- **What should a markdown do if it would take an item below its lowest price?** The ticket doesn't say, and a lowest price can neither move nor be above its asking price. Here the whole markdown is sent back, and the seller is told which item is in the way. Stopping at the lowest price would publish it. Skipping just that item would be handier, but anyone who saw the seller's other prices fall by 20% would learn that its lowest price is over 80% of what it asks.
-
 ## Rules that must always hold
 
 ### Who may see and do what
@@ -40,8 +37,8 @@
 - An offer that's sent back tells its buyer nothing about the lowest price.
 - Which prices a markdown changes, and what to, never depends on a lowest price. That can only stop the whole markdown, which nobody but the seller hears of.
 - Only its buyer sees a refused offer.
-- Only the two people in a sale see its figures and each other's contact details. Once it's called off, only they see its record, which has no contact details.
-- A former buyer learns nothing of a later lowest price, or of a later deal's buyer, figures or reason, apart from what a moderator can guess from the counts in People. A later buyer sees nothing of an earlier deal.
+- Only the two people in a sale see its figures and each other's contact details. Once it's called off, only they see its record, which has no contact details. Only the record is secret: anyone who watches the listing may tell that a deal was called off.
+- A former buyer learns nothing of a later lowest price, or of a later deal's buyer, figures or reason, apart from what a moderator can guess from the counts in People. A later buyer sees nothing of an earlier deal's record.
 - Only moderators see reports, and who made them. A seller never sees or clears those of their own listing, whatever their role, so those wait for another moderator.
 - Mail has no figures or contact details, and doesn't say why a deal was called off.
 
@@ -62,13 +59,14 @@
 - A seller may change either price until the item sells, and again if the deal is called off. Buyers aren't told that a lowest price has changed, and get no new tries.
 - A member who has something for sale can mark it all down from My listings, by a whole percentage from 1 to 50. Anything else is sent back with "Enter a whole number from 1 to 50."
 - A markdown takes that much off the current asking price of each item that's for sale at that moment, rounded down to a whole cent. It leaves alone what's withdrawn, sold or taken down, and an item that asks $0.01, which can go no lower. The seller is told how many prices changed, as in "Marked down 3 items."
-- A markdown that would take any item below its lowest price changes nothing. The seller is told the title of one such item, and how many others there are. A new price may equal the lowest price.
+- A markdown that would take any item below its lowest price is sent back whole, and changes nothing. Stopping at that price would publish it, and skipping the item would hint at it. The seller is told the title of one such item, and how many others there are. A new price may equal the lowest price.
 - To a buyer, a markdown is like any edit of an asking price. No mail is sent, and listings keep their dates.
 - After a member's tenth purchase of the day, each of their offers is sent back with "You can buy up to 10 items a day.", and a listing's screen says that in place of the form. It costs no try. Any other reason that they can't offer on that listing comes first.
 - An offer that comes too late, or that's sent back for a mistake, costs no try.
 - Both ways of ending a deal are on the listing's screen, and ask first. They work while the listing is taken down, or the other person is disabled. If the deal has ended, nothing changes, and the reply is "This deal has already ended."
 - After a handover, both people still see the figures and each other's contact details. Anyone else sees only that the item has sold.
 - Calling off takes a reason of up to 300 characters that isn't blank. The listing's screen then shows both people a record: their names, the three figures, who called it off, when and why. The seller sees all of the listing's records, newest first, above the box for photos, and is warned that a former buyer knows the lowest price of that time.
+- A buyer who calls off has seen the lowest price, and pays nothing for that.
 - Each of a former buyer's offers is sent back with "Your deal on this item was called off.", before any other reason. The listing's screen says that in place of the form and their tries.
 - My listings and My offers say whether a sale is open or handed over. A former buyer's row always says "Called off". A deal that's called off counts in no total there, and isn't "Still in play".
 - In My listings, My offers and People, a search finds a row by its words and prices as they're shown, such as "For sale" or "$1,200.50". A date isn't found by words such as "2 days ago". Prices sort by amount.
@@ -81,7 +79,8 @@
 - Disabling a member takes down all that they have for sale. A moderator can put each listing back once the member is enabled again.
 - A member has one report for each listing, and a second replaces it. Reports go when they're dismissed, or when someone other than its seller takes the listing down.
 - A moderator is shown up to 20 of a listing's reports at once. Dismissing those brings the next.
-- A listing has up to six photos, which are shown to whoever can read it. A member can store up to 3,000 photos, or 500 MB.
+- The count in the moderators' "Taken down" tab follows the search.
+- A listing has up to six photos, which are shown to whoever can read it. A member can store up to 3,000 photos, or 500 MB. Photos of sold items count against that for good.
 - Photos are saved in the order that they were chosen or dropped, after any that were added earlier. If there's room for only some, the first ones are kept. One that can't be read, or is canceled, doesn't stop the rest.
 - While a photo that couldn't be sent still offers "Try again", later ones for that listing are held back with "An earlier photo hasn't been sent. Try that one again, or remove it."
 - A new photo has to be a JPEG or PNG whose header gives a width and a height from 1 to 1,400, which the page shrinks each one to. Anything else is refused with "A photo has to be a JPEG or PNG of up to 1,400 pixels a side.", and isn't saved.

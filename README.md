@@ -1,6 +1,6 @@
 # Meet in the Middle
 
-A classifieds board with no haggling. A seller sets a public asking price and a hidden lowest price, and each buyer gets three tries. The first offer to reach the lowest price buys the item, for halfway between the two, and the pair see each other's contact details. The seller then marks the item as handed over. Until they do, either of the two can call the deal off, and the item can be sold to someone else. A seller can mark down all that they have for sale in one go. Members can report a listing, and moderators can take it down. NOTES.md has the rules, and the open questions.
+A classifieds board with no haggling. A seller sets a public asking price and a hidden lowest price, and each buyer gets three tries. The first offer to reach the lowest price buys the item, for halfway between the two, and the pair see each other's contact details. The seller then marks the item as handed over. Until they do, either of the two can call the deal off, and the item can be sold to someone else. A seller can mark down all that they have for sale in one go. Members can report a listing, and moderators can take it down. NOTES.md has the rules.
 
     ADMIN_EMAIL=you@example.com ADMIN_PASSWORD=… stet run --watch    # http://127.0.0.1:8081
     stet prove && stet test --scripts
@@ -47,7 +47,7 @@ About what people are sent:
   - the record of a called-off deal that you weren't in
   - someone's contact details, unless you have a deal with them that isn't called off
 
-That doesn't hide everything. Anyone who sees a sold listing become withdrawn, or go back on sale, can tell that its deal was called off. And moderators see every member's email address in People.
+That doesn't hide everything. Anyone who sees a sold listing become withdrawn, or go back on sale, can tell that its deal was called off. Only its record is secret. And moderators see every member's email address in People.
 
 About listing an item and changing it:
 - A new listing is saved as it was sent. An edit saves what was typed, replies with that, and doesn't put a withdrawn item back on sale.
@@ -96,7 +96,7 @@ When it compares addresses, the app ignores case, +tags, how an accented letter 
 - a letter without its accent, ss for ß, or a Turkish ı or İ for i
 - a look-alike from another script, such as a Cyrillic е for e
 
-Calling off a deal gives nobody a try back, but a seller who retypes an item as a new listing still gives everyone fresh tries. A former buyer can't offer again, but can pass on what they saw, including the lowest price. So a seller should think about changing that before selling again.
+Calling off a deal gives nobody a try back, but a seller who retypes an item as a new listing still gives everyone fresh tries. A buyer who calls off has seen the lowest price, at no cost. They can't offer again, but can pass on what they saw. So a seller should think about changing that before selling again.
 
 A title can still mention a web address, and a mail program may make that a link. It comes below ours, on the line that begins "Listed as: ".
 
@@ -104,7 +104,11 @@ One item whose lowest price is too high stops a whole markdown, until its seller
 
 The counts in People name no listing. But a moderator who watches a sold listing become withdrawn just as two members' counts go up can guess who its buyer was, and which of the two called it off. That includes a moderator who is a former buyer of that listing. The counts give away no figures or reasons.
 
+The count in the moderators' "Taken down" tab follows the search, so it can say 0 while listings are down.
+
 A search reads all that's for sale, and anyone can search as often as they like. With 35,000 long listings, one took 1.6 s. My listings, My offers and People are sent whole, and not a page at a time. So are a listing's records to its seller, where 1,400 of the longest came to 2 MB and took 30 ms.
+
+A member can store 3,000 photos, or 500 MB. A sold listing can't change, so its photos count against its seller's storage for good. A seller who fills it that way can add no more.
 
 The page redraws each photo before it's uploaded, which drops where it was taken. The server takes only a JPEG or PNG of up to 1,400 pixels a side, but it checks only the header. So a photo that's uploaded by a script keeps its metadata, and the rest of it may be junk. Photos that were saved before that limit stay.
 

@@ -1,5 +1,7 @@
 # Reviews
 
+The four bugs in the two reviews below have been fixed, and the owner has settled their questions. NOTES.md and README.md say what holds.
+
 ## 2027-01-08, at 2d5374e
 
 Two bugs, both small. None was found in prices, tries, deals, markdowns or who sees what.
