@@ -20,9 +20,10 @@ pub fn mailbox_of(address: Str) -> Text {
 
   // Encoding the domain wouldn't do. A final ς folds to σ, which has another xn-- form, and smtp
   // leaves some domains as they are, such as ☃.example.
-  labels = plain_form(domain else "").split('.').list().map(label => {
-    plain_form(punycode.decode(label) else label)
-  })
+  labels = plain_form(domain else "")
+    .split('.')
+    .list()
+    .map(label => plain_form(punycode.decode(label) else label))
 
   "{plain_form(local_part).cut('+').0}@{labels.join(".")}"
 }

@@ -48,9 +48,9 @@ pub view PriceField(label: Str, hint: Str, ...input) {
 }
 
 pub table status_label(status: Status) -> Str {
-  :on_sale => "For sale"
-  :withdrawn => "Withdrawn"
-  :sold => "Sold"
+  :on_sale    => "For sale"
+  :withdrawn  => "Withdrawn"
+  :sold       => "Sold"
   :taken_down => "Taken down"
 }
 
