@@ -9,7 +9,7 @@ fn as_mailed(address: Str) -> Text {
 
 test "no character has a spelling that makes another mailbox" {
   set_time_limit(5m)
-  for code in 0x80..0x20000 {
+  for code in 0x80..=0x10ffff {
     c = Char.of(u32(code)) else continue
     if unicode.category(c) is :unassigned | :private_use { continue }
     (typed, address) = ("{c}", "a{c}b@c{c}d.example")
