@@ -52,6 +52,18 @@ test "a visitor sorts the board by date and by asking price" with test_tabs {
   })
 }
 
+test "in either order of price, the newer of two equal prices comes first" with test_tabs {
+  play(() => {
+    ann = joined("ann")
+    _ = (list_item(ann, "Lamp"), list_item(ann, "Rug", asking: 80), list_item(ann, "Vase"))
+    tab = open_tab("/")
+    tab.type("Order", "Price: low to high")
+    expect titles(tab) == ["Rug", "Vase", "Lamp"]
+    tab.type("Order", "Price: high to low")
+    expect titles(tab) == ["Vase", "Lamp", "Rug"]
+  })
+}
+
 test "a search needs every word, in the title, the description or the area" with test_tabs {
   play(() => {
     stock_board(joined("ann"))

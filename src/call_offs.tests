@@ -141,6 +141,25 @@ fn check_lists_lamp_as_called_off(tab: BrowserTab) {
   expect tab.texts(css("tbody tr > *"))[..6] == ["Lamp", "Called off", "$100", "$80", "", ""]
 }
 
+test "a seller whose item sold twice is shown both records, with their figures" with test_tabs {
+  play(() => {
+    (ann, bo, cy) = (joined("ann"), joined("bo"), joined("cy"))
+    rug = sell(ann, "Rug", bo)
+    bo.send(call_off_call(bo, rug))
+    relist(ann, rug)
+    expect cy.send(offer_on(rug, 90)) == :bought(75)
+    ann.send(call_off_call(ann, rug))
+
+    tab = ann.open_tab("/listings/{rug}")
+    expect tab.is_visible("Each former buyer knows what your lowest price was when they bought it.")
+    expect tab.texts(css(".stats dt, .stats dd")) == ["Lowest price", "$60", "Offers refused", "0"]
+    expect tab.texts(css(".record h2")) == ["Called off by ann", "Called off by bo"]
+    labels: List<Text> = ["Seller's lowest", "Sale price", "Buyer's offer"]
+    expect tab.texts(css(".record dt")) == labels + labels
+    expect tab.texts(css(".record dd")) == ["$60", "$75", "$90", "$60", "$70", "$80"]
+  })
+}
+
 test "a seller sees every record, newest first, even if the clock was put back" {
   play(() => {
     (ann, buyers) = (joined("ann"), ["cy", "bo", "di"].map(name => (name, joined(name))))

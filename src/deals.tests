@@ -4,6 +4,7 @@ import server/scenarios { anonymous, becomes_true }
 import ./account { joined, signed_in }
 import ./contacts { Extras }
 import ./main { play }
+import ./moderation
 import ./offers { offer_by_form, offer_on }
 import ./people { invited }
 import ./selling { list_item }
@@ -34,6 +35,24 @@ test "the buyer and the seller both see the price, and how to reach each other" 
     expect becomes_true(5s, () => seller.is_visible("It's a deal! You sold it for $67.77."))
     expect seller.is_visible("That's $7.77 more than your lowest price.")
     expect seller.texts(css(".partner li > :last-child")) == ["bo", "bo@example.com"]
+  })
+}
+
+test "an odd cent goes to the buyer, whose purchase still counts once it's taken down"
+    with test_tabs {
+  play(() => {
+    (ann, bo) = (joined("ann"), joined("bo"))
+    lamp = list_item(ann, "Lamp")
+    expect bo.send(offer_on(lamp, 60.01)) == :bought(60)
+    (seller, buyer) = (ann.open_tab("/listings/{lamp}"), bo.open_tab("/listings/{lamp}"))
+    expect seller.is_visible("That's just the figure that you named.")
+    expect buyer.is_visible("That's $0.01 less than you offered.")
+
+    invited("mo", :moderator).0.send(Server.moderation.take_down(lamp, "Recalled"))
+    buyer.visit("/offers")
+    expect buyer.texts(css("tbody tr > *"))[..6]
+      == ["Lamp", "Bought, then taken down", "$100", "$60.01", "$60", "Open"]
+    expect buyer.texts(css(".stats dd")) == ["0", "1", "$60", "$0.01"]
   })
 }
 

@@ -1,8 +1,9 @@
 import tasks
 import test_tabs { css }
-import server/scenarios { TestClient, anonymous, becomes_true }
+import server/scenarios { TestClient, anonymous, becomes_true, checkpoint, wait }
 import ./account { joined, signed_in }
 import ./board { Search }
+import ./endings { deal_shown_to, sell }
 import ./listings
 import ./main { play }
 import ./offers { offer_on }
@@ -114,6 +115,27 @@ test "a disabled member's listings stay down until they're enabled" {
     admin.send(Server.people.set_disabled(ann_id, false))
     admin.send(put_back_call(admin, lamp))
     expect titles_on_board() == ["Vase", "Lamp"]
+  })
+}
+
+test "disabling a member takes down only what's for sale, and mails nobody" {
+  play(() => {
+    ((ann, ann_id), bo, admin) = (invited("ann"), joined("bo"), signed_in("admin"))
+    (vase, rug) = (list_item(ann, "Vase"), list_item(ann, "Rug"))
+    (chair, lamp) = (sell(ann, "Chair", bo), list_item(ann, "Lamp"))
+    ann.send(Server.selling.set_withdrawn(rug, true))
+    invited("mo", :moderator).0.send(Server.moderation.take_down(lamp, "Recalled"))
+    wait(1m)
+
+    since = checkpoint()
+    admin.send(Server.people.set_disabled(ann_id, true))
+    wait(1m)
+    pages = [vase, rug, copy chair, lamp].map(id => admin.send(Server.listings.get(id)))
+    expect pages.map(page => page.status) == [:taken_down, :withdrawn, :sold, :taken_down]
+    expect pages[0].takedown?.reason == "The seller's account was disabled."
+    expect pages[3].takedown?.reason == "Recalled"
+    expect not deal_shown_to(bo, chair).is_handed_over
+    expect since.outgoing_calls("MAIL").is_empty()
   })
 }
 

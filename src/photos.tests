@@ -132,6 +132,21 @@ test "a buyer gets the item in the photos that they saw" {
   })
 }
 
+test "a photo that's been removed can't be moved, and one that's moved before it goes last" {
+  play(() => {
+    ann = joined("ann")
+    vase = list_item(ann, "Vase")
+    for _ in 0..3 { add_photo(ann, vase) }
+    [a, b, c] = photo_ids(vase) else panic("there are three")
+    ann.send(Server.photos.remove(vase, b))
+    expect ann.send(Server.photos.move(vase, b, a)) fails e
+      and e.message == "That photo has been removed."
+    expect photo_ids(vase) == [a, c]
+    ann.send(Server.photos.move(vase, a, b))
+    expect photo_ids(vase) == [c, a]
+  })
+}
+
 test "a seller adds, reorders and removes photos, and the first is on the board" with test_tabs {
   set_time_limit(2m)
   play(() => {

@@ -1,7 +1,8 @@
 import test_tabs { css }
-import server/scenarios { anonymous, wait }
+import server/scenarios { anonymous, checkpoint, wait }
 import ./account { joined, signed_in }
 import ./activity { table_column }
+import ./listings
 import ./main { play }
 import ./people { invited }
 import ./selling { list_item }
@@ -35,6 +36,26 @@ test "members report listings, and a moderator takes one down and dismisses the 
       == ["Lamp", "ann", "It may be stolen.", "Admin"]
     tab.click("Put back Lamp")
     expect tab.is_visible("Nothing has been taken down.")
+  })
+}
+
+test "a second report replaces the first, but a second takedown changes nothing" {
+  play(() => {
+    (ann, bo, (mo, _)) = (joined("ann"), joined("bo"), invited("mo", :moderator))
+    (lamp, since) = (list_item(ann, "Lamp"), checkpoint())
+    bo.send(Server.reports.send(lamp, "Ugly"))
+    bo.send(Server.reports.send(lamp, "Stolen"))
+    expect mo.send(Server.reports.waiting(1)).cards is [card]
+      and card.complaints is [complaint]
+      and complaint.reporter_name == "bo"
+      and complaint.reason == "Stolen"
+
+    mo.send(Server.moderation.take_down(lamp, "Recalled"))
+    signed_in("admin").send(Server.moderation.take_down(lamp, "Spam"))
+    wait(1m)
+    expect ann.send(Server.listings.get(lamp)).takedown?.reason == "Recalled"
+    expect since.outgoing_calls("MAIL").map(it => it.header("To")) == ["ann@example.com"]
+    expect mo.send(Server.reports.waiting_count()) == 0
   })
 }
 

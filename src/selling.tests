@@ -72,6 +72,16 @@ test "a withdrawn listing is hidden, except from those who made an offer on it" 
 
 // ## Through the page
 
+test "a visitor who opens Sell gets the form to sign in" with test_tabs {
+  play(() => {
+    tab = open_tab("/")
+    tab.click("Sell")
+    expect tab.is_visible("You need an account to sell or to make an offer.")
+    expect tab.is_visible("Sign in") and tab.is_visible("Password")
+    expect not tab.is_visible("Title") and not tab.is_visible("Put it on the board")
+  })
+}
+
 test "a seller lists an item, after correcting their lowest price" with test_tabs {
   play(() => {
     tab = joined("ann").open_tab("/")
