@@ -2,14 +2,12 @@ import calls { Seen }
 import server/access_test { Customer }
 import server/scenarios { anonymous }
 import server/two_worlds
-import ./account { joined, signed_in }
-import ./endings { call_off_call, hand_over_call, sell }
+import ./helpers {
+  add_photo, call_off_call, hand_over_call, invited, joined, list_item, offer_on, sell, signed_in,
+}
 import ./main { play }
-import ./offers { offer_on }
-import ./people { invited }
-import ./photos { add_photo }
+import ./people
 import ./reports
-import ./selling { list_item }
 
 // This fails if a user can see or change what's another's, or use what's only for staff. It finds
 // each export by itself, so what the app is meant to share has to be listed here.

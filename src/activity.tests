@@ -1,9 +1,8 @@
 import test_tabs { BrowserTab, css }
 import server/scenarios { TestClient, wait }
-import ./account { joined }
+import ./helpers { found_by, joined, list_item, offer_on, table_column }
 import ./main { play }
-import ./offers { offer_on }
-import ./selling { list_item }
+import ./selling
 
 with scenarios
 
@@ -35,10 +34,6 @@ fn trade() -> (TestClient, TestClient) {
   (ann, bo)
 }
 
-pub fn table_column(tab: BrowserTab, number: Int) -> List<Text> {
-  tab.texts(css("tbody tr > :nth-child({number})"))
-}
-
 test "a seller sees each listing, and what they've earned" with test_tabs {
   play(() => {
     tab = trade().0.open_tab("/selling")
@@ -64,13 +59,6 @@ test "a buyer sees how each attempt ended, and what they've spent" with test_tab
     expect table_column(tab, 4) == ["$90", "$1", "$7", "$100", "$33.01"]
     expect table_column(tab, 5) == ["$75", "", "", "", "$31.50"]
   })
-}
-
-// The first cell of each row that a search finds, in alphabetical order.
-pub fn found_by(tab: BrowserTab, search: Str) -> List<Text> {
-  tab.type(css("input[type=search]"), search)
-  wait(1s)
-  tab.texts(css("tbody td[data-label]:first-child")).sorted()
 }
 
 test "a row is found by its status and its prices as they're shown" with test_tabs {

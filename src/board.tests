@@ -1,9 +1,8 @@
 import test_tabs { BrowserTab, css, open_tab }
 import server/scenarios { TestClient, becomes_true }
-import ./account { joined }
+import ./helpers { joined, list_item, offer_on }
 import ./main { play }
-import ./offers { offer_on }
-import ./selling { list_item, Terms }
+import ./selling { Terms }
 
 with scenarios
 

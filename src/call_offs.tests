@@ -1,16 +1,14 @@
 import test_tabs { BrowserTab, css }
 import server/scenarios { TestClient, anonymous, becomes_true, kill, move_clock, start }
 import ../share/pricing { Price }
-import ./account { joined, signed_in }
 import ./board { Search }
-import ./endings { call_off_call, relist, sell }
+import ./helpers {
+  add_photo, call_off_call, change_terms, invited, joined, list_item, offer_by_form, offer_on,
+  relist, sell, signed_in, terms_for,
+}
 import ./listings
 import ./main { play }
 import ./moderation
-import ./offers { offer_by_form, offer_on }
-import ./people { invited }
-import ./photos { add_photo }
-import ./selling { change_terms, list_item, terms_for }
 
 with scenarios
 

@@ -1,13 +1,9 @@
 import calls { Edit }
 import test_tabs { css }
 import server/scenarios { anonymous, becomes_true }
-import ./account { joined, signed_in }
-import ./contacts { Extras }
+import ./helpers { invited, joined, list_item, offer_by_form, offer_on, set_phone, signed_in }
 import ./main { play }
 import ./moderation
-import ./offers { offer_by_form, offer_on }
-import ./people { invited }
-import ./selling { list_item }
 
 with scenarios
 
@@ -71,9 +67,4 @@ test "everyone else learns only that the item has sold" with test_tabs {
       }
     }
   })
-}
-
-// For someone who has no phone number yet.
-pub fn set_phone(phone: Str) -> calls.ExportCall<Extras> {
-  Server.contacts.update(Edit.of(Extras { phone: "", note: "" }, Extras { phone, note: "" }))
 }

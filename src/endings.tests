@@ -3,43 +3,20 @@ import json
 import tasks
 import test_tabs { BrowserTab, css }
 import server/scenarios { TestClient, anonymous, becomes_true, checkpoint, wait }
-import ./account { joined, signed_in }
-import ./activity { table_column }
 import ./board { Search }
-import ./deals { Deal }
+import ./helpers {
+  call_off_call, change_terms, deal_shown_to, hand_over_call, invited, joined, offer_on,
+  put_back_call, relist, sell, signed_in, table_column, terms_for,
+}
 import ./listings
 import ./main { play }
-import ./moderation { put_back_call }
-import ./offers { offer_on }
-import ./people { invited }
-import ./selling { change_terms, list_item, terms_for }
+import ./moderation
+import ./people
+import ./selling
 
 with scenarios
 
 const ended = "This deal has already ended."
-
-// The seller lists an item, and the buyer gets it for $70. Returns the listing's id.
-pub fn sell(seller: TestClient, title: Str, buyer: TestClient) -> Text {
-  id = list_item(seller, title)
-  expect buyer.send(offer_on(id, 80)) == :bought(70)
-  id
-}
-
-pub fn deal_shown_to(party: TestClient, id: Str) -> Deal {
-  :in_deal(deal) = party.send(Server.listings.get(id)).viewer else panic("they have no deal")
-  deal
-}
-
-// The call that ends the deal which `party` is shown now.
-pub fn hand_over_call(party: TestClient, id: Str) -> ExportCall<()> {
-  Server.endings.hand_over(id, deal_shown_to(party, id).buyer_id)
-}
-
-pub fn call_off_call(party: TestClient, id: Str, reason: Reason = "No show") -> ExportCall<()> {
-  Server.endings.call_off(id, deal_shown_to(party, id).buyer_id, reason)
-}
-
-pub fn relist(seller: TestClient, id: Str) { seller.send(Server.selling.set_withdrawn(id, false)) }
 
 test "only its seller can hand a deal over, and it's then final" {
   play(() => {

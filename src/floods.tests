@@ -3,16 +3,16 @@ import tasks
 import test_tabs
 import server/scenarios { TestClient, anonymous, move_clock }
 import ../share/catalog { Details }
-import ./account { joined, signed_in }
 import ./board { Search }
-import ./endings { call_off_call, relist, sell }
+import ./helpers {
+  call_off_call, invited, joined, list_item, offer_on, put_back_call, relist, sell, signed_in,
+}
 import ./main { play }
-import ./moderation { put_back_call }
-import ./offers { offer_on }
-import ./people { invited }
+import ./moderation
+import ./people
 import ./reports
 import ./rows { Listing }
-import ./selling { list_item, Terms }
+import ./selling { Terms }
 import ./state { State }
 
 // Each of these characters takes four bytes.

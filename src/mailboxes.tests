@@ -3,13 +3,14 @@ import calls { ExportCall }
 import tasks
 import test_tabs { css, open_tab }
 import server/scenarios { Reply, anonymous, as_user, checkpoint, move_clock, start, wait }
-import ./account { code_mailed_to, join_by_form, joined, mailed_code, signed_in }
-import ./deals { set_phone }
+import ./account
+import ./helpers {
+  code_mailed_to, id_of, join_by_form, joined, list_item, mailed_code, offer_on, set_phone,
+  signed_in,
+}
 import ./listings
 import ./main { play, play_on }
-import ./offers { offer_on }
-import ./people { id_of }
-import ./selling { list_item }
+import ./people
 
 with scenarios
 

@@ -5,16 +5,16 @@ import server/scenarios {
   TestClient, anonymous, becomes_true, checkpoint, kill, move_clock, start, wait,
 }
 import ../share/pricing { Price }
-import ./account { joined, signed_in }
-import ./activity { table_column }
+import ./activity
 import ./board { Search }
-import ./endings { call_off_call, hand_over_call, relist, sell }
+import ./helpers {
+  call_off_call, change_terms, hand_over_call, invited, joined, list_item, offer_by_form, offer_on,
+  relist, sell, signed_in, table_column, terms_for,
+}
 import ./listings
 import ./main { play }
 import ./moderation
-import ./offers { offer_by_form, offer_on }
-import ./people { invited }
-import ./selling { change_terms, list_item, terms_for }
+import ./selling
 
 with scenarios
 

@@ -4,18 +4,19 @@
 import calls { Seen }
 import server/scenarios { Reply, TestClient, anonymous, kill, move_clock, start }
 import ../share/pricing { Percent, Price, Usd }
-import ./account { joined, signed_in }
 import ./activity
 import ./board { Search }
 import ./endings
+import ./helpers {
+  add_photo, change_terms, id_of, invited, joined, list_item, offer_on, put_back_call, signed_in,
+  terms_for,
+}
 import ./listings
 import ./main { play }
 import ./markdowns
-import ./moderation { put_back_call }
-import ./offers { offer_on }
-import ./people { id_of, invited }
-import ./photos { add_photo }
-import ./selling { change_terms, list_item, terms_for }
+import ./moderation
+import ./offers
+import ./selling
 
 // Ann sells the lamp. Between them, they've got their accounts in each of the three ways.
 type Person = ann | bo | cy | admin | visitor

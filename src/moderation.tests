@@ -1,22 +1,18 @@
 import tasks
 import test_tabs { css }
 import server/scenarios { TestClient, anonymous, becomes_true, checkpoint, wait }
-import ./account { joined, signed_in }
+import ./activity
 import ./board { Search }
-import ./endings { deal_shown_to, sell }
+import ./helpers {
+  change_terms, deal_shown_to, invited, joined, list_item, offer_on, put_back_call, sell, signed_in,
+  terms_for,
+}
 import ./listings
 import ./main { play }
-import ./offers { offer_on }
-import ./people { invited }
-import ./selling { change_terms, list_item, terms_for }
-import ./activity
+import ./people
+import ./selling
 
 with scenarios
-
-pub fn put_back_call(reader: TestClient, id: Str) -> calls.ExportCall<()> {
-  notice = reader.send(Server.listings.get(id)).takedown else panic("it isn't down")
-  Server.moderation.put_back(Seen.of(notice))
-}
 
 fn titles_on_board() -> List<Text> {
   anonymous().send(Server.board.browse(Search {})).cards.map(card => Text(card.item.details.title))

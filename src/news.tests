@@ -1,15 +1,15 @@
 import calls { Edit }
 import server/scenarios { checkpoint, last_as_reply, wait }
-import ./account { joined, signed_in }
 import ./contacts { Extras }
-import ./endings { call_off_call, hand_over_call, sell }
+import ./helpers {
+  call_off_call, hand_over_call, invited, joined, list_item, offer_on, sell, signed_in, terms_for,
+}
+import ./listings
 import ./main { play }
 import ./moderation
-import ./offers { offer_on }
-import ./people { invited }
+import ./people
 import ./reports
-import ./selling { list_item, terms_for }
-import ./listings
+import ./selling
 
 test "a seller is mailed about a sale and a takedown, but not a refusal" with scenarios {
   play(() => {

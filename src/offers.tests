@@ -2,17 +2,14 @@ import calls { ExportCall }
 import tasks
 import test_tabs { BrowserTab, css, open_tab }
 import server/scenarios { TestClient, anonymous, becomes_true, kill, start, wait }
-import ./account { join_by_form, joined }
+import ./helpers {
+  change_terms, join_by_form, joined, list_item, offer_by_form, offer_on, terms_for,
+}
 import ./listings
 import ./main { play }
-import ./selling { change_terms, list_item, terms_for }
+import ./selling
 
 with scenarios
-
-// An offer on the listing as it is now.
-pub fn offer_on(id: Str, amount: Price) -> ExportCall<Answer> {
-  Server.offers.make(Seen.of(anonymous().send(Server.listings.get(id)).item), amount)
-}
 
 fn amounts_offered(buyer: TestClient, id: Str) -> List<Price> {
   buyer.send(Server.listings.get(id)).my_offers
@@ -145,12 +142,6 @@ test "an offer counts once, even if the server crashes or its disk fails" {
 }
 
 // ## Through the page
-
-pub fn offer_by_form(tab: BrowserTab, amount: Str) {
-  tab.type("Your offer", amount)
-  tab.click("Make an offer")
-  tab.click("Send offer")
-}
 
 test "a visitor joins from a listing, and is refused three times" with test_tabs {
   play(() => {

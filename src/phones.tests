@@ -2,16 +2,14 @@
 import calls { Edit }
 import test_tabs { BrowserTab, css }
 import server/scenarios { TestClient, anonymous, checkpoint }
-import ./account { joined, mailed_code, signed_in }
 import ./contacts { Extras }
-import ./endings { call_off_call }
+import ./helpers { call_off_call, joined, mailed_code, offer_on, signed_in, terms_for }
 import ./main { play }
-import ./offers { offer_on }
-import ./selling { terms_for }
-import ./people
-import ./reset
-import ./reports
 import ./moderation
+import ./people
+import ./reports
+import ./reset
+import ./selling
 
 with scenarios
 

@@ -3,33 +3,15 @@ import test_tabs { BrowserTab, css, in_row }
 import server/scenarios {
   TestClient, anonymous, becomes_true, count_writes_containing, kill, start, wait,
 }
-import ./account { joined, signed_in }
+import ./helpers { add_photo, joined, list_item, offer_on, signed_in, upload }
 import ./listings
 import ./main { play }
 import ./moderation
-import ./offers { offer_on }
-import ./pictures { jpeg, png, Sample }
-import ./selling { list_item }
+import ./sample_pictures { jpeg, png, red_dot, Sample }
 
 with scenarios
 
 const unfit = "A photo has to be a JPEG or PNG of up to 1,400 pixels a side."
-
-fn red_dot() -> List<u8> {
-  png =
-    "iVBORw0KGgoAAAANSUhEUgAAAAEAAAABCAIAAACQd1PeAAAADElEQVR42mP4z8AAAAMBAQD3A0FDAAAAAElFTkSuQmCC"
-  codec.from_base64(png) else panic("that's base64")
-}
-
-pub fn add_photo(seller: TestClient, id: Str) { upload(seller, id, red_dot()) }
-
-fn upload(seller: TestClient, id: Str, bytes: [u8]) {
-  seller.send(Server.photos.add(id, calls.Upload {
-    client_file_name: "a.png",
-    client_content_type: "image/png",
-    bytes,
-  }))
-}
 
 fn photo_ids(id: Str) -> List<Text> { anonymous().send(Server.listings.get(id)).item.photo_ids }
 

@@ -4,13 +4,12 @@ import tasks
 import test_tabs { css }
 import server/scenarios { TestClient, becomes_true, checkpoint, kill, move_clock, start, wait }
 import ../share/pricing { Price }
-import ./account { joined, signed_in }
-import ./endings { call_off_call }
+import ./helpers { call_off_call, joined, list_item, offer_by_form, offer_on, signed_in }
 import ./listings
 import ./main { play }
 import ./moderation
-import ./offers { Answer, offer_by_form, offer_on }
-import ./selling { list_item }
+import ./offers { Answer }
+import ./selling
 
 with scenarios
 

@@ -1,11 +1,9 @@
 import test_tabs { css }
 import server/scenarios { anonymous, checkpoint, wait }
-import ./account { joined, signed_in }
-import ./activity { table_column }
+import ./helpers { invited, joined, list_item, signed_in, table_column }
 import ./listings
 import ./main { play }
-import ./people { invited }
-import ./selling { list_item }
+import ./moderation
 
 with scenarios
 

@@ -3,17 +3,16 @@
 import calls { Edit }
 import server/scenarios { Reply, TestClient, anonymous }
 import server/two_worlds
-import ./account { joined, signed_in }
-import ./deals { set_phone }
-import ./endings { call_off_call, relist, sell }
+import ./helpers {
+  add_photo, call_off_call, invited, joined, list_item, offer_on, relist, sell, set_phone,
+  signed_in, terms_for,
+}
 import ./main { play }
 import ./markdowns
-import ./offers { offer_on }
-import ./people { invited }
-import ./photos { add_photo }
+import ./people
 import ./reports
 import ./rows { Reason }
-import ./selling { list_item, terms_for }
+import ./selling
 
 with scenarios
 

@@ -1,25 +1,10 @@
 import test_tabs { css, open_tab }
 import server/scenarios { TestClient, anonymous }
-import ./account { joined, signed_in }
-import ./main { play }
-import ./offers { offer_on }
+import ./helpers { change_terms, joined, list_item, offer_on, signed_in, terms_for }
 import ./listings
+import ./main { play }
 
 with scenarios
-
-pub fn terms_for(title: Str, asking: Price = 100, lowest: Price = 60) -> Terms {
-  Terms { details: Details { title, area: "Northside", asking }, lowest }
-}
-
-// Lists an item, and returns its id.
-pub fn list_item(seller: TestClient, title: Str, asking: Price = 100, lowest: Price = 60) -> Text {
-  seller.send(Server.selling.create(terms_for(title, asking, lowest)))
-}
-
-pub fn change_terms(seller: TestClient, id: Str, terms: Terms) {
-  seen = seller.send(Server.selling.terms_of(id))
-  _ = seller.send(Server.selling.update(id, Edit.of(seen, terms)))
-}
 
 test "a lowest price may equal the asking price, but not pass it" {
   play(() => {

@@ -1,14 +1,13 @@
 // What has to hold in all four of the data tables.
 import test_tabs { BrowserTab, css, open_blank_tab }
 import server/scenarios
-import ./account { joined, signed_in }
-import ./activity { found_by }
-import ./endings { call_off_call, hand_over_call, sell }
+import ./helpers {
+  call_off_call, found_by, hand_over_call, invited, joined, list_item, offer_on, sell, signed_in,
+}
 import ./main { play }
 import ./moderation
-import ./offers { offer_on }
-import ./people { invited }
-import ./selling { list_item }
+import ./people
+import ./selling
 
 // Each cell's `data-label` is filled by an opt-out, so no member's text may get there.
 test "a table shows what members wrote, but keeps it out of its labels" with scenarios, test_tabs {

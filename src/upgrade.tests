@@ -1,12 +1,12 @@
 // old_data/ is what the last release without call-offs saved, in a scene. Bo bought Ann's chair at
 // $80, and her lamp at $40 and then $90. The mail about the lamp hadn't been sent yet.
 import server/scenarios { checkpoint, move_clock, wait }
-import ./account { joined, signed_in }
 import ./activity
-import ./endings { call_off_call, deal_shown_to, hand_over_call, relist }
+import ./helpers {
+  call_off_call, deal_shown_to, hand_over_call, joined, offer_on, relist, signed_in,
+}
 import ./listings
 import ./main { play_on }
-import ./offers { offer_on }
 
 const state_0: [u8] = embed "old_data/state.0"
 const state_1: [u8] = embed "old_data/state.1"
