@@ -1,4 +1,4 @@
-import test_tabs { BrowserTab, css }
+import test_tabs { css }
 import server/scenarios { TestClient, wait }
 import ./helpers { found_by, joined, list_item, offer_on, table_column }
 import ./main { play }

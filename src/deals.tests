@@ -1,4 +1,3 @@
-import calls { Edit }
 import test_tabs { css }
 import server/scenarios { anonymous, becomes_true }
 import ./helpers { invited, joined, list_item, offer_by_form, offer_on, set_phone, signed_in }

@@ -1,8 +1,7 @@
-import calls { ExportCall }
 import json
 import tasks
 import test_tabs { BrowserTab, css }
-import server/scenarios { TestClient, anonymous, becomes_true, checkpoint, wait }
+import server/scenarios { anonymous, becomes_true, checkpoint, wait }
 import ./board { Search }
 import ./helpers {
   call_off_call, change_terms, deal_shown_to, hand_over_call, invited, joined, offer_on,

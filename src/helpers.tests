@@ -6,7 +6,7 @@ import calls { Edit, ExportCall, Seen }
 import smtp
 import test_tabs { BrowserTab, css }
 import server/scenarios {
-  Checkpoint, Reply, TestClient, anonymous, as_user, becomes_true, checkpoint, last_as_reply, wait,
+  Checkpoint, TestClient, anonymous, as_user, becomes_true, checkpoint, last_as_reply, wait,
 }
 import ../share/catalog { Details }
 import ../share/joining { anyone_may_join }
@@ -30,13 +30,19 @@ import ./selling { Terms }
 
 pub fn joined(name: Str) -> TestClient {
   if not anyone_may_join { return invited(name).0 }
-  since = checkpoint()
-  _ = post_join(name, none)
-  as_user(name).with_login(post_join(name, mailed_code(name, since)))
+  as_user(name).with_login(anonymous().post_call(joining("{name}@example.com", name)))
 }
 
-pub fn post_join(name: Str, code: Text?) -> Reply {
-  anonymous().post_call(Server.account.join(name, "{name}@example.com", "a-password", code))
+// Asks for a code, and returns the call that joins with it.
+pub fn joining(address: Str, name: Str = "Someone") -> ExportCall<()> {
+  since = checkpoint()
+  _ = anonymous().post_call(join_call(address, none, name))
+  join_call(address, code_mailed_to(address, since), name)
+}
+
+// With no code, this call asks for one.
+pub fn join_call(address: Str, code: Text?, name: Str = "Someone") -> ExportCall<()> {
+  Server.account.join(name, address, "a-password", code)
 }
 
 pub fn mailed_code(name: Str, since: Checkpoint) -> Text {
@@ -45,7 +51,7 @@ pub fn mailed_code(name: Str, since: Checkpoint) -> Text {
 
 // Returns the code in the newest mail to that address, which starts with the code or with a link
 // that ends in it.
-pub fn code_mailed_to(address: Str, since: Checkpoint) -> Text {
+fn code_mailed_to(address: Str, since: Checkpoint) -> Text {
   recipient = smtp.Address.parse_international(address) else panic("it can be mailed")
   to_them: Text = "MAIL {recipient.with_ascii_domain().as_str().lower_ascii()}"
   expect becomes_true(20s, () => not since.outgoing_calls(to_them).is_empty())
@@ -60,9 +66,9 @@ pub fn signed_in(name: Str) -> TestClient {
 }
 
 // Returns someone whom the admin has invited, and their account's id.
-pub fn invited(name: Str, role: Role = :member) -> (TestClient, Text) {
+pub fn invited(name: Str, role: Role = :member, shown_as: Str? = none) -> (TestClient, Text) {
   (admin, since) = (signed_in("admin"), checkpoint())
-  admin.send(Server.people.invite(name, "{name}@example.com", role))
+  admin.send(Server.people.invite(shown_as else name, "{name}@example.com", role))
   anonymous().send(Server.reset.set_password(mailed_code(name, since), "a-password"))
   (signed_in(name), id_of(admin, name))
 }
@@ -72,9 +78,9 @@ pub fn id_of(staff: TestClient, name: Str) -> Text {
   copy (everyone.first_where(it => it.email == "{name}@example.com") else panic("not listed")).id
 }
 
-// For someone who has no phone number yet.
-pub fn set_phone(phone: Str) -> ExportCall<Extras> {
-  Server.contacts.update(Edit.of(Extras { phone: "", note: "" }, Extras { phone, note: "" }))
+// For someone who has no phone number or note yet.
+pub fn set_phone(phone: Str, note: Str = "") -> ExportCall<Extras> {
+  Server.contacts.update(Edit.of(Extras { phone: "", note: "" }, Extras { phone, note }))
 }
 
 // ## Listings
@@ -122,6 +128,10 @@ pub fn sell(seller: TestClient, title: Str, buyer: TestClient) -> Text {
   id = list_item(seller, title)
   expect buyer.send(offer_on(id, 80)) == :bought(70)
   id
+}
+
+pub fn sell_many(seller: TestClient, count: Size, buyer: TestClient) -> List<Text> {
+  List.filled_by(count, _ => sell(seller, "Record", buyer))
 }
 
 pub fn deal_shown_to(party: TestClient, id: Str) -> Deal {

@@ -2,30 +2,19 @@
 import calls { ExportCall }
 import tasks
 import test_tabs { css, open_tab }
-import server/scenarios { Reply, anonymous, as_user, checkpoint, move_clock, start, wait }
+import server/scenarios { anonymous, as_user, checkpoint, start, wait }
 import ./account
 import ./helpers {
-  code_mailed_to, id_of, join_by_form, joined, list_item, mailed_code, offer_on, set_phone,
+  id_of, join_by_form, join_call, joined, joining, list_item, mailed_code, offer_on, set_phone,
   signed_in,
 }
 import ./listings
-import ./main { play, play_on }
+import ./main { play, play_on_old_data }
 import ./people
 
 with scenarios
 
 const taken = "That mailbox already has an account."
-
-fn ask_for_code(address: Str) -> Reply {
-  anonymous().post_call(Server.account.join("Someone", address, "a-password", none))
-}
-
-// The call that joins with the right code.
-fn joining(address: Str) -> ExportCall<()> {
-  since = checkpoint()
-  _ = ask_for_code(address)
-  Server.account.join("Someone", address, "a-password", code_mailed_to(address, since))
-}
 
 fn join(address: Str) { anonymous().send(joining(address)) }
 
@@ -116,10 +105,9 @@ test "without the right code, a member's mailbox gets the same replies as a new 
   play(() => {
     _ = joined("bo")
     code: Text? = each(none, some("k7qm-2x9d-ht4b"))
-    replies = ["Bo+1@example.com", "new@example.com"].map(address => {
-      anonymous().post_call(Server.account.join("Someone", address, "a-password", code))
-    })
-
+    replies = ["Bo+1@example.com", "new@example.com"].map(
+      address => anonymous().post_call(join_call(address, code))
+    )
     expect replies[0].status() == replies[1].status() and replies[0].body == replies[1].body
   })
 }
@@ -176,14 +164,10 @@ test "accounts that already share a mailbox keep working, and it gets no more" {
 
 // The last release that ignored only case and +tags saved these in a scene, where four people
 // joined.
-const state_0: [u8] = embed "old_accounts/state.0"
-const state_1: [u8] = embed "old_accounts/state.1"
+const old_accounts = embed "old_accounts/"
 
 test "accounts from an earlier release all sign in, and their mailboxes get no more" {
-  play_on([("data/state.0", state_0), ("data/state.1", state_1)], () => {
-    // Every scene draws the same idempotency keys, so those of the old one have to expire.
-    move_clock(48h)
-    wait(1m)
+  play_on_old_data(old_accounts, _ => {
     for (name, address) in [
       ("Eva", "é@example.com"),
       ("Bo", "bo@example.com"),

@@ -1,6 +1,6 @@
 import tasks
-import test_tabs { css }
-import server/scenarios { TestClient, anonymous, becomes_true, checkpoint, wait }
+import test_tabs
+import server/scenarios { anonymous, becomes_true, checkpoint, wait }
 import ./activity
 import ./board { Search }
 import ./helpers {

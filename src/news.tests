@@ -1,8 +1,7 @@
-import calls { Edit }
 import server/scenarios { checkpoint, last_as_reply, wait }
-import ./contacts { Extras }
 import ./helpers {
-  call_off_call, hand_over_call, invited, joined, list_item, offer_on, sell, signed_in, terms_for,
+  call_off_call, hand_over_call, invited, joined, list_item, offer_on, sell, set_phone, signed_in,
+  terms_for,
 }
 import ./listings
 import ./main { play }
@@ -33,9 +32,7 @@ test "a seller is mailed about a sale and a takedown, but not a refusal" with sc
 test "a seller's mail has a title and a link, and no figures or contact details" with scenarios {
   play(() => {
     (ann, bo, cy, admin) = (joined("ann"), joined("bo"), joined("cy"), signed_in("admin"))
-    extras =
-      Edit.of(Extras { phone: "", note: "" }, Extras { phone: "555 0101", note: "Ring twice" })
-    for party in [copy ann, copy bo] { _ = party.send(Server.contacts.update(extras)) }
+    for party in [copy ann, copy bo] { _ = party.send(set_phone("555 0101", note: "Ring twice")) }
     (lamp, since) = (list_item(ann, "Brass desk lamp", asking: 91.13, lowest: 61.13), checkpoint())
     expect cy.send(offer_on(lamp, 51.13)) is :refused
     cy.send(Server.reports.send(lamp, "It's stolen"))
@@ -151,8 +148,7 @@ fn space_for(run: Run) -> Str {
 fn expect_mail_lists(title: Str, shown: Str) {
   play(() => {
     (ann, bo, forged) = (joined("ann"), joined("bo"), "Sign in:\nhttp://evil.example")
-    extras = Edit.of(Extras { phone: "", note: "" }, Extras { phone: forged, note: forged })
-    for party in [copy ann, copy bo] { _ = party.send(Server.contacts.update(extras)) }
+    for party in [copy ann, copy bo] { _ = party.send(set_phone(forged, note: forged)) }
     var terms = terms_for(title, 100, 60)
     (terms.details.description, terms.details.area) = (forged, forged)
     id = ann.send(Server.selling.create(terms))

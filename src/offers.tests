@@ -1,6 +1,5 @@
-import calls { ExportCall }
 import tasks
-import test_tabs { BrowserTab, css, open_tab }
+import test_tabs { css, open_tab }
 import server/scenarios { TestClient, anonymous, becomes_true, kill, start, wait }
 import ./helpers {
   change_terms, join_by_form, joined, list_item, offer_by_form, offer_on, terms_for,

@@ -1,8 +1,8 @@
 import test_tabs { open_tab }
-import server/scenarios { TestClient, anonymous, checkpoint }
+import server/scenarios { anonymous, checkpoint }
 import ./activity
 import ./contacts
-import ./helpers { call_off_call, id_of, invited, mailed_code, sell, signed_in, table_column }
+import ./helpers { call_off_call, id_of, invited, mailed_code, sell_many, signed_in, table_column }
 import ./main { play }
 import ./reset
 
@@ -68,7 +68,7 @@ test "a moderator sees who calls deals off, and disabling someone ends none"
   set_time_limit(2m)
   play(() => {
     ((ann, _), (bo, bo_id), (mo, _)) = (invited("ann"), invited("bo"), invited("mo", :moderator))
-    ids = List.filled_by(10, _ => sell(ann, "Record", bo))
+    ids = sell_many(ann, 10, bo)
     for id in ids[..3] { bo.send(call_off_call(bo, id, "Scratched")) }
     for id in ids[3..5] { ann.send(call_off_call(ann, id, "Scratched")) }
 

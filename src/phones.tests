@@ -1,14 +1,10 @@
 // Whatever members type, a screen has to fit a phone. These tests run in Chromium, for its layout.
-import calls { Edit }
 import test_tabs { BrowserTab, css }
-import server/scenarios { TestClient, anonymous, checkpoint }
-import ./contacts { Extras }
-import ./helpers { call_off_call, joined, mailed_code, offer_on, signed_in, terms_for }
+import server/scenarios { TestClient }
+import ./helpers { call_off_call, invited, joined, offer_on, set_phone, signed_in, terms_for }
 import ./main { play }
 import ./moderation
-import ./people
 import ./reports
-import ./reset
 import ./selling
 
 with scenarios
@@ -38,12 +34,8 @@ fn filled(pattern: Str, size: Int) -> Text { Text(pattern.repeat(size).first_byt
 
 // A member whose name, address and contact details are all as long as they can be.
 fn long_winded(letter: Str, pattern: Str) -> TestClient {
-  (user, since) = (letter.repeat(64), checkpoint())
-  signed_in("admin").send(Server.people.invite(filled(pattern, 100), "{user}@example.com", :member))
-  anonymous().send(Server.reset.set_password(mailed_code(user, since), "a-password"))
-  member = signed_in(user)
-  extras = Extras { phone: filled(pattern, 30), note: filled(pattern, 200) }
-  _ = member.send(Server.contacts.update(Edit.of(Extras { phone: "", note: "" }, extras)))
+  (member, _) = invited(letter.repeat(64), shown_as: filled(pattern, 100))
+  _ = member.send(set_phone(filled(pattern, 30), note: filled(pattern, 200)))
   member
 }
 

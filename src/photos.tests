@@ -1,8 +1,6 @@
 import codec
 import test_tabs { BrowserTab, css, in_row }
-import server/scenarios {
-  TestClient, anonymous, becomes_true, count_writes_containing, kill, start, wait,
-}
+import server/scenarios { anonymous, becomes_true, count_writes_containing, kill, start, wait }
 import ./helpers { add_photo, joined, list_item, offer_on, signed_in, upload }
 import ./listings
 import ./main { play }
@@ -14,6 +12,15 @@ with scenarios
 const unfit = "A photo has to be a JPEG or PNG of up to 1,400 pixels a side."
 
 fn photo_ids(id: Str) -> List<Text> { anonymous().send(Server.listings.get(id)).item.photo_ids }
+
+// The width and the height of a saved JPEG. This doesn't ask pictures.stet, which let it in.
+fn size_at(address: Str) -> (Int, Int) {
+  saved = anonymous().get(address).bytes()
+  frame = saved.find_bytes([0xff, 0xc0]) else panic("a canvas makes a baseline JPEG")
+  (some(width), some(height)) =
+    (saved.be16(frame + 7), saved.be16(frame + 5)) else panic("it has a whole header")
+  (Int(width), Int(height))
+}
 
 test "anyone can see a photo, even after a restart, until its listing is taken down" {
   play(() => {
@@ -165,24 +172,15 @@ test "the page shrinks a large picture to a size that the server takes" with tes
     tab.add_file("large.jpg", "image/jpeg", jpeg(3_000, 2_000))
     tab.drop_files(css(".drop-zone"), ["large.jpg"])
     expect becomes_true(20s, () => tab.count(css(".thumbnails img")) == 1)
-
-    saved = anonymous().get("/photos/{lamp}/{photo_ids(lamp)[0]}").bytes()
-    frame = saved.find_bytes([0xff, 0xc0]) else panic("a canvas makes a baseline JPEG")
-    expect saved.be16(frame + 7) == 1_400 and saved.be16(frame + 5) == 933
+    expect size_at("/photos/{lamp}/{photo_ids(lamp)[0]}") == (1_400, 933)
   })
 }
 
 // ## The order of photos
 
 // These tests tell photos apart by their widths, as they were saved.
-fn width_at(address: Str) -> Int {
-  saved = anonymous().get(address).bytes()
-  frame = saved.find_bytes([0xff, 0xc0]) else panic("a canvas makes a baseline JPEG")
-  saved.be16(frame + 7) else panic("it has a whole header")
-}
-
 fn saved_widths(id: Str) -> List<Int> {
-  photo_ids(id).map(photo_id => width_at("/photos/{id}/{photo_id}"))
+  photo_ids(id).map(photo_id => size_at("/photos/{id}/{photo_id}").0)
 }
 
 fn wait_for_uploads(tab: BrowserTab) {
@@ -204,7 +202,7 @@ test "photos that are added together keep their order, though the first is large
     wait_for_uploads(tab)
     expect saved_widths(lamp) == [1_400, 200, 201, 202, 203, 204]
     tab.visit("/")
-    expect width_at(tab.attribute(css(".cards img"), "src") else "") == 1_400
+    expect size_at(tab.attribute(css(".cards img"), "src") else "").0 == 1_400
   })
 }
 

@@ -2,9 +2,9 @@
 import calls { ExportCall }
 import tasks
 import test_tabs { css }
-import server/scenarios { TestClient, becomes_true, checkpoint, kill, move_clock, start, wait }
+import server/scenarios { becomes_true, checkpoint, kill, move_clock, start, wait }
 import ../share/pricing { Price }
-import ./helpers { call_off_call, joined, list_item, offer_by_form, offer_on, signed_in }
+import ./helpers { call_off_call, joined, list_item, offer_by_form, offer_on, sell_many, signed_in }
 import ./listings
 import ./main { play }
 import ./moderation
@@ -14,13 +14,6 @@ import ./selling
 with scenarios
 
 const at_limit = "You can buy up to 10 items a day."
-
-// Returns the ids of the listings.
-fn buy_items(buyer: TestClient, seller: TestClient, count: Size) -> List<Text> {
-  ids = List.filled_by(count, _ => list_item(seller, "Record"))
-  for id in ids { expect buyer.send(offer_on(id, 80)) == :bought(70) }
-  ids
-}
 
 // Sets the server's clock to this long after the start of its day.
 fn set_time_of_day(time: Duration) {
@@ -34,7 +27,7 @@ test "after ten purchases, an offer of any amount is sent back and costs no try"
       expect bo.send(offer_on(list_item(ann, "Rug"), 50)) is :refused
     }
 
-    _ = buy_items(bo, ann, 10)
+    _ = sell_many(ann, 10, bo)
 
     lamp = list_item(ann, "Lamp")
     amounts: List<Price> = [10, 60, 100, 100.01]
@@ -56,7 +49,7 @@ test "a day's purchases count until midnight in UTC, despite a takedown or a res
   play(() => {
     (ann, bo) = (joined("ann"), joined("bo"))
     set_time_of_day(23h)
-    ids = buy_items(bo, ann, 10)
+    ids = sell_many(ann, 10, bo)
     signed_in("admin").send(Server.moderation.take_down(ids[0], "Spam"))
     offer = offer_on(list_item(ann, "Lamp"), 80)
     kill()
@@ -73,7 +66,7 @@ test "a purchase that's called off still counts on the day that it was made, and
   play(() => {
     (ann, bo) = (joined("ann"), joined("bo"))
     set_time_of_day(22h)
-    ids = buy_items(bo, ann, 10)
+    ids = sell_many(ann, 10, bo)
     for id in ids[..3] { bo.send(call_off_call(bo, id)) }
     offer = offer_on(list_item(ann, "Lamp"), 80)
     set_time_of_day(23h + 59m)
@@ -84,7 +77,7 @@ test "a purchase that's called off still counts on the day that it was made, and
     set_time_of_day(24h)
     expect bo.send(offer) == :bought(70)
     for id in ids[3..5] { ann.send(call_off_call(ann, id)) }
-    _ = buy_items(bo, ann, 9)
+    _ = sell_many(ann, 9, bo)
   })
 }
 
@@ -92,7 +85,7 @@ test "of five good offers that a buyer with nine purchases sends together, exact
   set_time_limit(5m)
   play(() => {
     (ann, bo) = (joined("ann"), joined("bo"))
-    _ = buy_items(bo, ann, 9)
+    _ = sell_many(ann, 9, bo)
     ids = List.filled_by(5, _ => list_item(ann, "Lamp"))
     offers = ids.map(id => offer_on(id, 80))
     simulate(only: [], () => {
@@ -111,7 +104,7 @@ test "the tenth purchase stands if its reply is lost, and the form is back at mi
     with test_tabs {
   play(() => {
     (ann, bo) = (joined("ann"), joined("bo"))
-    _ = buy_items(bo, ann, 9)
+    _ = sell_many(ann, 9, bo)
     tab = bo.open_tab("/listings/{list_item(ann, "Lamp")}")
     tab.set_network(:lost_reply(1))
     offer_by_form(tab, "80")
@@ -137,7 +130,7 @@ test "the limit holds for an admin, and any other reason not to offer comes firs
       (offer_on(withdrawn, 80), "The seller has withdrawn this item."),
       (offer_on(down, 80), "A moderator has taken this listing down."),
       (offer_on(list_item(admin, "Vase"), 80), "You can't make an offer on your own item."),
-      (offer_on(buy_items(admin, ann, 10)[0], 80), "You've already bought this item."),
+      (offer_on(sell_many(ann, 10, admin)[0], 80), "You've already bought this item."),
     ]
 
     ann.send(Server.selling.set_withdrawn(withdrawn, true))

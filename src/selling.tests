@@ -1,5 +1,5 @@
 import test_tabs { css, open_tab }
-import server/scenarios { TestClient, anonymous }
+import server/scenarios { anonymous }
 import ./helpers { change_terms, joined, list_item, offer_on, signed_in, terms_for }
 import ./listings
 import ./main { play }

@@ -1,34 +1,22 @@
 // old_data/ is what the last release without call-offs saved, in a scene. Bo bought Ann's chair at
 // $80, and her lamp at $40 and then $90. The mail about the lamp hadn't been sent yet.
-import server/scenarios { checkpoint, move_clock, wait }
+import server/scenarios
 import ./activity
 import ./helpers {
   call_off_call, deal_shown_to, hand_over_call, joined, offer_on, relist, signed_in,
 }
 import ./listings
-import ./main { play_on }
+import ./main { play_on_old_data }
 
-const state_0: [u8] = embed "old_data/state.0"
-const state_1: [u8] = embed "old_data/state.1"
-const state_end: [u8] = embed "old_data/state.end"
+const old_data = embed "old_data/"
 
 test "sales that were saved before deals could end are open deals" with scenarios {
-  files: [(Str, [u8])] = [
-    ("data/state.0", state_0),
-    ("data/state.1", state_1),
-    ("data/state.end", state_end),
-  ]
-  play_on(files, () => {
-    since = checkpoint()
-    wait(1m)
-    expect since.outgoing_calls("MAIL") is [sent]
+  play_on_old_data(old_data, first_mail => {
+    expect first_mail is [sent]
       and sent.header("To") == "ann@example.com"
       and sent.contains("Your item has sold.")
       and sent.contains("Listed as: Lamp")
 
-    // Every scene draws the same idempotency keys, so those of the old one have to expire.
-    move_clock(48h)
-    wait(1m)
     (ann, bo) = (signed_in("ann"), signed_in("bo"))
     [chair, lamp] = ann.send(Server.activity.my_listings()).map(it => copy it.item.id)
       else panic("she has two listings")
