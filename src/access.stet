@@ -142,7 +142,7 @@ pub fn listing_to_change(db: State, user: User, id: Str) -> Listing {
 }
 
 pub fn own_ids_for_sale(db: State, user: User) -> List<Text> {
-  db.listings.all_with_key(it => it.seller_if_open, user.id).keys()
+  db.listings.all_with_key(it => it.seller_if_for_sale, user.id).keys()
 }
 
 pub fn check_room_on_board(db: State, seller_id: Str) {
@@ -179,7 +179,7 @@ pub fn offer_obstacle(db: State, user: User, id: Str, listing: Listing, now: Mom
 
   // The rules would all hold if every offer were turned away, so this says exactly when one isn't.
   claim (result is none)
-    == (listing.is_open()
+    == (listing.is_for_sale()
       and listing.seller_id != user.id
       and db.call_offs.row((id, user.id)) is none
       and db.tries_used(user.id, id) < 3

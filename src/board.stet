@@ -47,16 +47,18 @@ fn card_for(db: State, id: Str) -> Card {
 }
 
 spec fn is_for_sale(db: State, item: Item) -> Bool {
-  db.listings.row(item.id) is some(listing) and listing.is_open() and item == listing.item(item.id)
+  db.listings.row(item.id) is some(listing)
+    and listing.is_for_sale()
+    and item == listing.item(item.id)
 }
 
 // The newest come first.
 fn matches(db: State, search: Search) -> List<Match> {
-  claim every it in result { db.listings.row(it.id)?.is_open() == true }
+  claim every it in result { db.listings.row(it.id)?.is_for_sale() == true }
 
   words = text_search.fold(search.words.first_bytes(max_search_bytes))
   var found = List<Match>()
-  for row in db.listings.all_by(it => it.open).reversed() {
+  for row in db.listings.all_by(it => it.for_sale).reversed() {
     listing = row.value()
     is_in_category = search.category is none or search.category == listing.details.category
     if is_in_category and mentions_all(listing.details, words) {

@@ -81,7 +81,7 @@ test "a search needs every word, in the title, the description or the area" with
   })
 }
 
-test "an item leaves an open board when it's sold or withdrawn" with test_tabs {
+test "an item leaves the board, with no reload, when it's sold or withdrawn" with test_tabs {
   play(() => {
     ann = joined("ann")
     (lamp, rug, _) = (list_item(ann, "Lamp"), list_item(ann, "Rug"), list_item(ann, "Vase"))

@@ -85,7 +85,9 @@ fn check_lowest_prices(db: State, user: User, percent: Percent) {
 }
 
 fn would_pass_lowest(db: State, user: User, id: Str, percent: Percent) -> Bool {
-  claim if db.listings.row(id) is some(saved) and saved.seller_id == user.id and saved.is_open() {
+  claim if db.listings.row(id) is some(saved)
+      and saved.seller_id == user.id
+      and saved.is_for_sale() {
     succeeds and result == not stays_in_reach(db, user.id, id, percent)
   }
 
@@ -96,7 +98,7 @@ fn would_pass_lowest(db: State, user: User, id: Str, percent: Percent) -> Bool {
 // Returns none for a listing that the markdown leaves alone.
 spec fn new_price(row: Listing?, user_id: Str, percent: Percent) -> Price? {
   listing = try row
-  if listing.seller_id != user_id or not listing.is_open() { return none }
+  if listing.seller_id != user_id or not listing.is_for_sale() { return none }
   pricing.marked_down(listing.details.asking, percent)
 }
 

@@ -42,7 +42,7 @@ export mutation put_back(staff: Staff, edit db: State, edit tx: Tx, seen: Seen<T
   }
 
   listing.takedown = none
-  if listing.is_open() { access.check_room_on_board(db, listing.seller_id) }
+  if listing.is_for_sale() { access.check_room_on_board(db, listing.seller_id) }
   db.listings.put(id, listing)
 }
 
@@ -53,7 +53,7 @@ pub fn take_down_all_of(staff: Staff, edit db: State, edit tx: Tx, seller_id: St
       is_at_most_taken_down((old db.listings).row(key), db.listings.row(key))
     }
 
-    if access.listing_to_moderate(db, staff, id).is_open() {
+    if access.listing_to_moderate(db, staff, id).is_for_sale() {
       take_down(staff, edit db, edit tx, id, "The seller's account was disabled.")
     }
   }

@@ -83,7 +83,7 @@ export mutation make(
 // This doesn't call `Listing.item`, or a field that it left out could change unnoticed.
 spec fn is_valid_offer(db: State, user: User, seen: Item, amount: Price, now: Moment) -> Bool {
   db.listings.row(seen.id) is some(listing)
-    and listing.is_open()
+    and listing.is_for_sale()
     and listing.seller_id != user.id
     and db.call_offs.row((seen.id, user.id)) is none
     and db.offers.count_in(:under((user.id, seen.id))) < 3

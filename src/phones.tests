@@ -46,15 +46,16 @@ test "no screen is wider than a phone when all that members type is at its longe
     (ann, bo, admin) = (long_winded("w", pattern), long_winded("m", pattern), signed_in("admin"))
     var terms = terms_for(filled(pattern, 80), asking: 999_999.99, lowest: 888_888.88)
     (terms.details.area, terms.details.description) = (filled(pattern, 60), filled(pattern, 2_000))
-    [open, sold, ended] = List.filled_by(3, _ => ann.send(Server.selling.create(terms))) else never
+    [for_sale, sold, ended] =
+      List.filled_by(3, _ => ann.send(Server.selling.create(terms))) else never
     reason = filled(pattern, 300)
-    _ = bo.send(offer_on(open, 777_777.77))
-    bo.send(Server.reports.send(open, reason))
+    _ = bo.send(offer_on(for_sale, 777_777.77))
+    bo.send(Server.reports.send(for_sale, reason))
     for id in [copy sold, copy ended] { _ = bo.send(offer_on(id, 999_999.99)) }
     bo.send(call_off_call(bo, ended, reason))
     admin.send(Server.moderation.take_down(ended, reason))
 
-    listings = [open, sold, ended].map(id => "/listings/{id}")
+    listings = [for_sale, sold, ended].map(id => "/listings/{id}")
     visits: List<(TestClient, List<Text>)> = [
       (ann, listings + ["/", "/selling", "/account", "{listings[0]}/edit"]),
       (bo, listings + ["/offers"]),

@@ -80,7 +80,7 @@ pub fn Listing.status(self) -> Status {
 }
 
 // Whether it's on the board, and takes offers.
-pub fn Listing.is_open(self) -> Bool {
+pub fn Listing.is_for_sale(self) -> Bool {
   // The rules and the code both call this, so only this claim would notice a mistake in it.
   claim result == (@stage is :on_sale and @takedown is none)
 
@@ -97,9 +97,9 @@ pub fn Listing.item(self, id: Str) -> Item {
 
 pub data ListingIndexes {
   seller: store.Index<Text>,
-  seller_if_open: store.Index<Text>,
+  seller_if_for_sale: store.Index<Text>,
   seller_and_day: store.Index<(Text, time.Date)>,
-  open: store.Index<Moment>,
+  for_sale: store.Index<Moment>,
   taken_down: store.Index<Moment>,
 }
 
@@ -107,8 +107,8 @@ pub ListingIndexes is store.Indexes<Text, Listing> {
   fn add_keys(edit self, _id: Text, listing: Listing) {
     @seller.add(listing.seller_id)
     @seller_and_day.add((listing.seller_id, time.date(listing.listed_at)))
-    if listing.is_open() { @seller_if_open.add(listing.seller_id) }
-    if listing.is_open() { @open.add(listing.listed_at) }
+    if listing.is_for_sale() { @seller_if_for_sale.add(listing.seller_id) }
+    if listing.is_for_sale() { @for_sale.add(listing.listed_at) }
     if listing.takedown is some(takedown) { @taken_down.add(takedown.at) }
   }
 }

@@ -63,8 +63,8 @@ fn only_sellers_edit(before: State, after: State, user_id: Str) -> Bool {
 fn items_for_sale_are_limited(before: State, after: State) -> Bool {
   after.listings.all_changes(before.listings, (_, previous, new_row) => {
     listing = new_row else return true
-    previous?.is_open() == true
-      or not listing.is_open()
+    previous?.is_for_sale() == true
+      or not listing.is_for_sale()
       or after.count_for_sale(listing.seller_id) <= max_for_sale
   })
 }
@@ -109,7 +109,7 @@ fn only_sellers_set_prices(before: State, after: State, user_id: Str) -> Bool {
   })
 }
 
-fn closed_prices_are_fixed(before: State, after: State) -> Bool {
+fn prices_are_fixed_if_sold_or_down(before: State, after: State) -> Bool {
   after.lowest_prices.all_changes(before.lowest_prices, (id, _, _) => {
     listing = before.listings.get(id) else return true
     listing.stage != :sold and listing.takedown is none
@@ -144,7 +144,7 @@ fn offers_are_allowed(before: State, after: State, user_id: Str) -> Bool {
     buyer_id == user_id
       and stored?.owner == user_id
       and listing.seller_id != user_id
-      and listing.is_open()
+      and listing.is_for_sale()
   })
 }
 

@@ -17,7 +17,7 @@ export mutation create(user: User, edit db: State, edit tx: Tx, terms: Terms) ->
       and (old db).count_for_sale(user.id) < max_for_sale
       and (old db).count_listed_that_day(user.id, tx.now) < max_listed_a_day)
   claim if succeeds {
-    has_terms(db, result, terms) and db.listings.row(result)?.is_open() == true
+    has_terms(db, result, terms) and db.listings.row(result)?.is_for_sale() == true
   }
 
   check_prices(terms)
@@ -54,7 +54,7 @@ export mutation update(user: User, edit db: State, id: Text, change: Edit<Terms>
 }
 
 export mutation set_withdrawn(user: User, edit db: State, id: Text, is_withdrawn: Bool) {
-  claim if succeeds { db.listings.row(id)?.is_open() == (not is_withdrawn) }
+  claim if succeeds { db.listings.row(id)?.is_for_sale() == (not is_withdrawn) }
   claim keeps_all_terms(old db, db)
 
   var listing = access.listing_to_change(db, user, id)

@@ -56,7 +56,7 @@ pub fn State.count_accounts_in_mailbox(self, address: Str) -> Int {
 }
 
 pub fn State.count_for_sale(self, seller_id: Str) -> Int {
-  @listings.count_by(it => it.seller_if_open, seller_id)
+  @listings.count_by(it => it.seller_if_for_sale, seller_id)
 }
 
 // Days are in UTC.
@@ -180,11 +180,11 @@ pub State is saved_state.Stored {
     )
     proved require kept_prices
 
-    kept_closed_prices = tx.keeps_rule(
+    kept_fixed_prices = tx.keeps_rule(
       "a lowest price is fixed once its listing is sold or taken down",
-      closed_prices_are_fixed(before, after),
+      prices_are_fixed_if_sold_or_down(before, after),
     )
-    proved require kept_closed_prices
+    proved require kept_fixed_prices
 
     kept_asking = tx.keeps_rule(
       "a lowest price is never above its asking price",
@@ -197,7 +197,7 @@ pub State is saved_state.Stored {
     proved require kept_tries
 
     kept_offers = tx.keeps_rule(
-      "an offer is the caller's own, on someone else's open listing",
+      "an offer is the caller's own, on someone else's item that's for sale",
       offers_are_allowed(before, after, tx.user_id),
     )
     proved require kept_offers

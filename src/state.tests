@@ -188,12 +188,12 @@ test "nobody gets more than three tries" {
   expect broken_rule("bo", db => db.offers.remove(("bo", "lamp", 1))) == rule
 }
 
-test "an offer is the caller's own, on someone else's open listing" {
-  rule = "an offer is the caller's own, on someone else's open listing"
+test "an offer is the caller's own, on someone else's item that's for sale" {
+  rule = "an offer is the caller's own, on someone else's item that's for sale"
   expect broken_rule("bo", db => put_offer(edit db, ("cy", "lamp", 1), 20)) == rule
   expect broken_rule("ann", db => put_offer(edit db, ("ann", "lamp", 1), 20)) == rule
-  closed_id = each("sold", "withdrawn", "down", "missing")
-  expect broken_rule("bo", db => put_offer(edit db, ("bo", closed_id, 1), 20)) == rule
+  unavailable_id = each("sold", "withdrawn", "down", "missing")
+  expect broken_rule("bo", db => put_offer(edit db, ("bo", unavailable_id, 1), 20)) == rule
 }
 
 test "an offer that reaches the lowest price buys the item" {

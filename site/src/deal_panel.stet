@@ -4,7 +4,7 @@ import icons { Icon }
 import locale
 import ../../src/deals { Deal, Partner }
 import ./meeting { Meeting }
-import ./parts { deal_stage, dollars }
+import ./parts { deal_label, dollars }
 
 pub view DealPanel(deal: Deal) {
   live verb = if deal.is_buyer { "bought" } else { "sold" }
@@ -14,7 +14,7 @@ pub view DealPanel(deal: Deal) {
       <h2>"It's a deal! You {@verb} it for {dollars(deal.price)}."</h2>
       <p class="row">
         <span>{locale.date_time(deal.sold_at)}</span>
-        <span class="badge" class.success={deal.is_handed_over}>{deal_stage(deal)}</span>
+        <span class="badge" class.success={deal.is_handed_over}>{deal_label(deal)}</span>
       </p>
     </hgroup>
     <Meeting lowest={deal.lowest} price={deal.price} offer={deal.offer}/>

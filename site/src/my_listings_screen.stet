@@ -8,7 +8,7 @@ import ../../src/activity { OwnListing }
 import ../../src/rows { Status }
 import ./layout { Layout }
 import ./mark_down_button { MarkDownButton }
-import ./parts { deal_stage, dollars, ItemLink, status_label, StatusBadge }
+import ./parts { deal_label, dollars, ItemLink, status_label, StatusBadge }
 
 view MyListingsScreen() at "/selling" in Layout {
   live listings = await Server.activity.my_listings()
@@ -72,7 +72,7 @@ fn Row.new(listing: OwnListing) -> Row {
     price: listing.deal?.price,
     price_text: listing.deal.map(deal => dollars(deal.price)),
     buyer: listing.deal?.partner.name,
-    deal: listing.deal.map(deal => deal_stage(deal)),
+    deal: listing.deal.map(deal => deal_label(deal)),
     listed_at: listing.listed_at,
   }
 }

@@ -7,7 +7,7 @@ import ../../share/pricing { max_tries, Usd }
 import ../../src/activity { Attempt }
 import ./layout { Layout }
 import ./offer_panel { tries_left }
-import ./parts { deal_stage, dollars, ItemLink }
+import ./parts { deal_label, dollars, ItemLink }
 
 view MyOffersScreen() at "/offers" in Layout {
   live attempts = await Server.activity.my_offers()
@@ -79,7 +79,7 @@ fn Row.new(attempt: Attempt) -> Row {
     offer_text: dollars(attempt.last_offer),
     price: attempt.deal?.price,
     price_text: attempt.deal.map(deal => dollars(deal.price)),
-    deal: attempt.deal.map(deal => deal_stage(deal)),
+    deal: attempt.deal.map(deal => deal_label(deal)),
     offered_at: attempt.last_offer_at,
   }
 }

@@ -65,7 +65,7 @@ pub view StatusBadge(status: Status) {
   </span>
 }
 
-pub fn deal_stage(deal: Deal) -> Text {
+pub fn deal_label(deal: Deal) -> Text {
   if deal.is_handed_over { "Handed over" } else { "Open" }
 }
 
