@@ -1,11 +1,10 @@
 // Who may see and do what. Queries and mutations get their rows from these functions, and don't
 // test the user themselves.
 import calls
-import error
 import server/backend { Staff, Tx, User }
 import server/backend_uploads { SavedFile }
 import server/private_rows { Private }
-import ../share/catalog { max_bought_a_day, max_for_sale, max_listed_a_day }
+import ../share/catalog { max_bought_a_day }
 import ../share/pricing { max_tries, Price }
 import ./roles { Role }
 import ./rows { CallOff, Contact, Listing, Offer, Sale }
@@ -17,18 +16,6 @@ pub fn own<T: Copy + Owned>(user: User, stored: Private<T>?) -> T? {
 
   row = try stored
   copy try row.read(private_rows.read_as(user.id))
-}
-
-// ## Accounts
-
-// Call this in the change that adds the account, which is undone if it fails. By then someone who
-// is joining has given their code, so a stranger can't use it to look for members.
-pub fn check_alone_in_mailbox(db: State, address: Str) {
-  claim succeeds == (db.count_accounts_in_mailbox(address) <= 1)
-
-  if db.count_accounts_in_mailbox(address) > 1 {
-    fail error.bad_request("That mailbox already has an account.")
-  }
 }
 
 // ## Listings
@@ -143,20 +130,6 @@ pub fn listing_to_change(db: State, user: User, id: Str) -> Listing {
 
 pub fn own_ids_for_sale(db: State, user: User) -> List<Text> {
   db.listings.all_with_key(it => it.seller_if_for_sale, user.id).keys()
-}
-
-pub fn check_room_on_board(db: State, seller_id: Str) {
-  if db.count_for_sale(seller_id) >= max_for_sale {
-    fail calls.invalid(
-      "A member can have up to {max_for_sale.with_commas()} items for sale at once."
-    )
-  }
-}
-
-pub fn check_may_list_today(db: State, user: User, now: Moment) {
-  if db.count_listed_that_day(user.id, now) >= max_listed_a_day {
-    fail calls.invalid("You can list up to {max_listed_a_day} items a day.")
-  }
 }
 
 fn find_listing(db: State, id: Str) -> Listing {

@@ -2,8 +2,8 @@
 import calls
 import server/backend { Password, Session, User }
 import ../share/joining { anyone_may_join }
-import ./access
 import ./account_mail
+import ./mailboxes
 import ./roles { Role }
 import ./state { database, State }
 
@@ -38,7 +38,7 @@ export mutation join(
   account_mail.check_can_send()
   backend.sign_up_with_code(edit session, email, password, code, database, (draft, user) => {
     draft.state.add_person(user.id, name, user.name)
-    access.check_alone_in_mailbox(draft.state, user.name)
+    mailboxes.check_alone_in_mailbox(draft.state, user.name)
   })
 }
 

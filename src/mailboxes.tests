@@ -1,4 +1,3 @@
-// Tries and purchases are counted by account, so a mailbox gets only one.
 import calls { ExportCall }
 import tasks
 import test_tabs { css, open_tab }

@@ -2,6 +2,7 @@
 import calls { Seen }
 import server/backend { Staff, Tx }
 import ./access
+import ./listing_limits
 import ./news
 import ./rows { Reason, Takedown }
 import ./state { State }
@@ -42,7 +43,7 @@ export mutation put_back(staff: Staff, edit db: State, edit tx: Tx, seen: Seen<T
   }
 
   listing.takedown = none
-  if listing.is_for_sale() { access.check_room_on_board(db, listing.seller_id) }
+  if listing.is_for_sale() { listing_limits.check_room_on_board(db, listing.seller_id) }
   db.listings.put(id, listing)
 }
 

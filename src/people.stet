@@ -8,13 +8,11 @@ import fields
 import server/backend { After, Staff, Tx }
 import server/members
 import server/password_reset
-import ./access
 import ./account { UserName }
-import ./account
 import ./account_mail
+import ./mailboxes
 import ./moderation
 import ./roles { Role }
-import ./roles
 import ./state { database, State }
 
 // If the role went to whoever joined first, a stranger could take over a new server. If no admin
@@ -79,7 +77,7 @@ Invitation is backend.Change {
     member = password_reset.invite(edit tx, @email, members.as_staff(staff), database)
     members.set_role(edit tx, member.id, @role.rank(), members.as_staff(staff), database)
     db.add_person(member.id, @name, member.name)
-    access.check_alone_in_mailbox(db, member.name)
+    mailboxes.check_alone_in_mailbox(db, member.name)
   }
 }
 

@@ -1,4 +1,4 @@
-// rows.tests also reads back what Stet's own encoder writes.
+// addresses.tests also reads back what Stet's own encoder writes.
 
 test decode {
   "xn--bcher-kva"                        => some("bücher")

@@ -1,47 +1,23 @@
 // The rows that the server saves. state.stet has their tables.
 import time
-import unicode
 import server/backend_uploads { SavedFile }
 import server/private_rows { Private }
 import server/store
 import ../share/catalog { Details, Item }
 import ../share/pricing { Price }
-import ./punycode
+import ./addresses
 
 pub type Phone = Text where it.char_count() <= 30, "Enter a phone number of up to 30 characters."
 pub type ContactNote = Text where it.char_count() <= 200, "Keep the note to 200 characters."
 
 pub data Contact { email: Text, phone: Phone = "", note: ContactNote = "" }
 
-// Addresses that give the same text here are one mailbox. Each part is made plain before it's taken
-// apart, since a +, a dot and xn-- have other forms too.
-pub fn mailbox_of(address: Str) -> Text {
-  (local_part, domain) = address.cut('@')
-
-  // Encoding the domain wouldn't do. A final ς folds to σ, which has another xn-- form, and smtp
-  // leaves some domains as they are, such as ☃.example.
-  labels = plain_form(domain else "")
-    .split('.')
-    .list()
-    .map(label => plain_form(punycode.decode(label) else label))
-
-  "{plain_form(local_part).cut('+').0}@{labels.join(".")}"
-}
-
-// This ignores how accents are composed, compatibility forms such as full width, and case as
-// sign-in does.
-fn plain_form(text: Str) -> Text { unicode.nfc(unicode.fold_simple(unicode.nfkd(text))) }
-
-expect mailbox_of("Bo+a+b@Example.com") == "bo@example.com"
-expect mailbox_of("ÉVA+@example.com") == "éva@example.com"
-expect mailbox_of("b.o@a+b.example") == "b.o@a+b.example"
-
 // This isn't unique, since older accounts may share a mailbox, and so may one from ADMIN_EMAIL.
 pub data ContactIndexes { mailbox: store.Index<Text> }
 
 pub ContactIndexes is store.Indexes<Text, Private<Contact>> {
   fn add_keys(edit self, _id: Text, stored: Private<Contact>) {
-    mailbox = mailbox_of(stored.read_for_index(@mailbox).email)
+    mailbox = addresses.mailbox_of(stored.read_for_index(@mailbox).email)
     @mailbox.add(mailbox)
   }
 }

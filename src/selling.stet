@@ -5,6 +5,7 @@ import server/private_rows { Private }
 import ../share/catalog { Details, max_for_sale, max_listed_a_day }
 import ../share/pricing { Price }
 import ./access
+import ./listing_limits
 import ./rows { Listing }
 import ./state { State }
 
@@ -21,8 +22,8 @@ export mutation create(user: User, edit db: State, edit tx: Tx, terms: Terms) ->
   }
 
   check_prices(terms)
-  access.check_room_on_board(db, user.id)
-  access.check_may_list_today(db, user, tx.now)
+  listing_limits.check_room_on_board(db, user.id)
+  listing_limits.check_may_list_today(db, user, tx.now)
   id = tx.new_id()
   db.listings.insert(id, Listing { seller_id: user.id, details: terms.details, listed_at: tx.now })
   db.lowest_prices.insert(id, Private(user.id, terms.lowest))
@@ -58,7 +59,10 @@ export mutation set_withdrawn(user: User, edit db: State, id: Text, is_withdrawn
   claim keeps_all_terms(old db, db)
 
   var listing = access.listing_to_change(db, user, id)
-  if listing.stage is :withdrawn and not is_withdrawn { access.check_room_on_board(db, user.id) }
+  if listing.stage is :withdrawn and not is_withdrawn {
+    listing_limits.check_room_on_board(db, user.id)
+  }
+
   listing.stage = if is_withdrawn { :withdrawn } else { :on_sale }
   db.listings.put(id, listing)
 }

@@ -10,6 +10,7 @@ import server/saved_state
 import server/store
 import ../share/catalog { max_bought_a_day, max_for_sale, max_listed_a_day }
 import ../share/pricing { Price }
+import ./addresses
 import ./roles { Role }
 import ./rows {
   CallOff, CallOffIndexes, CallOffKey, Contact, ContactIndexes, Listing, ListingIndexes, Offer,
@@ -52,7 +53,7 @@ pub fn State.add_person(edit self, id: Str, name: UserName, email: Str) {
 
 // This counts disabled accounts and invitations too.
 pub fn State.count_accounts_in_mailbox(self, address: Str) -> Int {
-  @contacts.count_by(it => it.mailbox, rows.mailbox_of(address))
+  @contacts.count_by(it => it.mailbox, addresses.mailbox_of(address))
 }
 
 pub fn State.count_for_sale(self, seller_id: Str) -> Int {
