@@ -1,5 +1,5 @@
-// Who may see and do what. Queries and mutations get their rows from these functions, and don't
-// test the user themselves.
+// Who may see and do what. Queries and mutations get their rows from these functions, and leave
+// it to them to decide what the user is allowed.
 import calls
 import server/backend { Staff, Tx, User }
 import server/backend_uploads { SavedFile }
@@ -18,12 +18,25 @@ pub fn own<T: Copy + Owned>(user: User, stored: Private<T>?) -> T? {
   copy try row.read(private_rows.read_as(user.id))
 }
 
+// ## Accounts
+
+pub fn is_moderator(user: User) -> Bool { user.role >= Role.moderator.rank() }
+
+pub fn check_is_admin(staff: Staff) {
+  if not is_admin(staff) { fail calls.forbidden("You aren't allowed to do that.") }
+}
+
+fn is_admin(staff: Staff) -> Bool { staff.role >= Role.admin.rank() }
+
+// This only tells the page which accounts get a menu. server/members refuses a change to any other.
+pub fn may_change_account(staff: Staff, id: Str, rank: Int) -> Bool {
+  rank < staff.role or (rank == staff.role and is_admin(staff) and id != staff.id)
+}
+
 // ## Listings
 
 const taken_down = "A moderator has taken this listing down."
 const withdrawn = "The seller has withdrawn this item."
-
-pub fn is_moderator(user: User) -> Bool { user.role >= Role.moderator.rank() }
 
 // Who is reading. The route for photos isn't an export, so it has no User to pass.
 pub data Asker { id: Text, rank: Int }

@@ -41,6 +41,18 @@ test "staff can't give a role, or change their equals or an admin" with scenario
   })
 }
 
+test "staff are offered a change to lower ranks, and an admin to other admins" with scenarios {
+  play(() => {
+    (ann, _, mo) = (invited("ann", :admin).0, invited("bo"), invited("mo", :moderator).0)
+    _ = invited("ny", :moderator)
+    changeable = [ann, mo].map(staff => {
+      staff.send(Server.people.list()).filter(it => it.may_change).map(it => copy it.name).sorted()
+    })
+
+    expect changeable == [["Admin", "bo", "mo", "ny"], ["bo"]]
+  })
+}
+
 test "an admin can disable another, even the first, but not themselves" with scenarios {
   play(() => {
     ((ann, ann_id), first) = (invited("ann", :admin), signed_in("admin"))
