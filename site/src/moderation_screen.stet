@@ -7,7 +7,8 @@ import widgets/relative_time { RelativeTime }
 import widgets/tabs
 import ../../share/catalog { Item }
 import ../../src/moderation { TakedownNotice }
-import ../../src/reports { Reported, TakenDown }
+import ../../src/reports { Reported }
+import ../../src/takedowns { TakenDown }
 import ./layout { Layout }
 import ./moderation_buttons { PutBackButton, TakeDownButton }
 import ./parts { ItemLink }
