@@ -20,7 +20,7 @@ pub fn own<T: Copy + Owned>(user: User, stored: Private<T>?) -> T? {
 
 // ## Accounts
 
-pub fn is_moderator(user: User) -> Bool { user.role >= Role.moderator.rank() }
+pub fn is_moderator(rank: Int) -> Bool { rank >= Role.moderator.rank() }
 
 pub fn check_is_admin(staff: Staff) {
   if not is_admin(staff) { fail calls.forbidden("You aren't allowed to do that.") }
@@ -66,7 +66,7 @@ pub fn may_read(db: State, asker: Asker?, id: Str, listing: Listing) -> Bool {
 
   if listing.status() is :on_sale | :sold { return true }
   member = asker else return false
-  if member.id == listing.seller_id or member.rank >= Role.moderator.rank() { return true }
+  if member.id == listing.seller_id or is_moderator(member.rank) { return true }
   if db.is_former_buyer(member.id, id) { return true }
   if listing.status() is :withdrawn {
     db.tries_used(member.id, id) > 0
@@ -141,10 +141,6 @@ pub fn listing_to_change(db: State, user: User, id: Str) -> Listing {
   saved
 }
 
-pub fn own_ids_for_sale(db: State, user: User) -> List<Text> {
-  db.listings.all_with_key(it => it.seller_if_for_sale, user.id).keys()
-}
-
 fn find_listing(db: State, id: Str) -> Listing {
   db.listings.get(id) else fail calls.not_found("There's no such listing.")
 }
@@ -215,6 +211,11 @@ pub fn sale_for_offer(db: State, user: User, id: Str, try_number: Int) -> Sale? 
 const no_deal = "There's no such deal."
 const deal_ended = "This deal has already ended."
 
+// The other person in a deal between these two, or none if the user is neither.
+fn other_person(user: User, buyer_id: Str, seller_id: Str) -> Text? {
+  if user.id == buyer_id { seller_id } else if user.id == seller_id { buyer_id } else { none }
+}
+
 // Returns a listing's sale, with the other person's id and their contact details.
 pub fn sale_and_partner(db: State, user: User, id: Str) -> (Sale, Text, Contact)? {
   claim if result is some((_, other_id, _)) {
@@ -238,31 +239,28 @@ pub fn sale_and_partner(db: State, user: User, id: Str) -> (Sale, Text, Contact)
 
   stored_sale = try db.sales.get(id)
   (buyer_id, seller_id) = (stored_sale.owner, try db.listings.get(id)?.seller_id)
-  if user.id != buyer_id and user.id != seller_id { return none }
-
-  partner_id = if user.id == buyer_id { seller_id } else { buyer_id }
+  partner_id = try other_person(user, buyer_id, seller_id)
   stored_contact = db.contacts.get(partner_id) else panic("every account has a contact")
   sale = try stored_sale.read(private_rows.read_as(buyer_id))
   contact = try stored_contact.read(private_rows.read_as(partner_id))
   (sale, partner_id, contact)
 }
 
-// Returns an open deal's listing and sale. The user is tested first, so that nobody else can find
-// out who the buyer is by guessing.
-pub fn deal_to_end(db: State, user: User, id: Str, buyer_id: Str) -> (Listing, Sale) {
-  claim if succeeds { partner_of(db, user, id) is not none }
+// Returns an open deal's listing and sale, and the other person's id. The user is tested first, so
+// that nobody else can find out who the buyer is by guessing.
+pub fn deal_to_end(db: State, user: User, id: Str, buyer_id: Str) -> (Listing, Sale, Text) {
+  claim if succeeds { partner_of(db, user, id) == result.2 }
   claim if succeeds { state.held_in(db.sales.row(id)) == result.1 }
 
   listing = find_listing(db, id)
-  if user.id != listing.seller_id and user.id != buyer_id {
-    fail calls.forbidden("Only its buyer or its seller can end a deal.")
-  }
+  partner_id = other_person(user, buyer_id, listing.seller_id)
+    else fail calls.forbidden("Only its buyer or its seller can end a deal.")
 
   if db.is_former_buyer(buyer_id, id) { fail calls.invalid(deal_ended) }
   stored = db.sales.get(id) else fail calls.not_found(no_deal)
   sale = stored.read(private_rows.read_as(buyer_id)) else fail calls.not_found(no_deal)
   if sale.is_handed_over { fail calls.invalid(deal_ended) }
-  (listing, sale)
+  (listing, sale, partner_id)
 }
 
 pub fn sale_to_hand_over(db: State, user: User, id: Str, buyer_id: Str) -> Sale {
@@ -291,7 +289,8 @@ pub fn call_off(db: State, user: User, id: Str, buyer_id: Str) -> CallOff? {
   copy try stored.read(private_rows.read_as(buyer_id))
 }
 
-// The other person in a listing's sale, or none if the user isn't in it.
+// The other person in a listing's sale, or none if the user isn't in it. This doesn't call
+// `other_person`, or a mistake there would change the claims too.
 pub spec fn partner_of(db: State, user: User, id: Str) -> Text? {
   buyer_id = try db.sales.row(id)?.owner
   seller_id = try db.listings.row(id)?.seller_id

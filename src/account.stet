@@ -5,9 +5,8 @@ import ../share/joining { anyone_may_join }
 import ./account_mail
 import ./mailboxes
 import ./roles { Role }
+import ./rows { UserName }
 import ./state { database, State }
-
-pub type UserName = state.UserName
 
 pub fn name_of(db: State, user_id: Str) -> Text { db.names.get(user_id) else "" }
 

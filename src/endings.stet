@@ -69,8 +69,7 @@ export mutation call_off(
       call_offs: db.call_offs,
     })
 
-  (listing, sale) = access.deal_to_end(db, user, id, buyer_id)
-  partner_id = if user.id == buyer_id { listing.seller_id } else { buyer_id }
+  (listing, sale, partner_id) = access.deal_to_end(db, user, id, buyer_id)
   record = CallOff {
     sale,
     caller_id: user.id,

@@ -78,7 +78,7 @@ export query get(user: User?, db: State, now: Now, id: Text) -> ListingPage by a
   page.my_offers = access.own_offers(db, member, id).map(offer => offer.amount)
   page.call_offs = call_offs.records_for(db, member, id)
   page.may_report = access.may_report(member, listing)
-  page.may_moderate = access.is_moderator(member)
+  page.may_moderate = access.is_moderator(member.role)
   page.may_take_down = page.may_moderate and access.may_take_down(member.id, listing)
   page.viewer = viewer_of(db, member, id, listing, now)
   page

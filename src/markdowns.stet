@@ -18,7 +18,7 @@ export mutation mark_down(user: User, edit db: State, percent: Percent) -> Int {
   }
 
   claim if succeeds {
-    result == access.own_ids_for_sale(old db, user)
+    result == (old db).ids_for_sale(user.id)
       .count(id => new_price((old db).listings.row(id), user.id, percent) is not none)
   }
 
@@ -33,7 +33,7 @@ export mutation mark_down(user: User, edit db: State, percent: Percent) -> Int {
   }
 
   check_lowest_prices(db, user, percent)
-  ids = access.own_ids_for_sale(db, user)
+  ids = db.ids_for_sale(user.id)
   var count = 0
   for done, id in ids {
     invariant every key: Text {
@@ -63,7 +63,7 @@ export mutation mark_down(user: User, edit db: State, percent: Percent) -> Int {
 fn check_lowest_prices(db: State, user: User, percent: Percent) {
   claim succeeds == every id: Text { stays_in_reach(db, user.id, id, percent) }
 
-  ids = access.own_ids_for_sale(db, user)
+  ids = db.ids_for_sale(user.id)
   in_the_way = ids.filter(id => would_pass_lowest(db, user, id, percent))
   prove every id in ids {
     in_the_way.has(id) or stays_in_reach(db, user.id, id, percent)

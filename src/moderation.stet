@@ -49,14 +49,12 @@ export mutation put_back(staff: Staff, edit db: State, edit tx: Tx, seen: Seen<T
 
 // Someone who can't sign in couldn't withdraw an item, or see who had bought it.
 pub fn take_down_all_of(staff: Staff, edit db: State, edit tx: Tx, seller_id: Str) {
-  for id in db.listings.all_with_key(it => it.seller, seller_id).keys() {
+  for id in db.ids_for_sale(seller_id) {
     invariant every key: Text {
       is_at_most_taken_down((old db.listings).row(key), db.listings.row(key))
     }
 
-    if access.listing_to_moderate(db, staff, id).is_for_sale() {
-      take_down(staff, edit db, edit tx, id, "The seller's account was disabled.")
-    }
+    take_down(staff, edit db, edit tx, id, "The seller's account was disabled.")
   }
 }
 

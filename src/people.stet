@@ -9,11 +9,12 @@ import server/backend { After, Staff, Tx }
 import server/members
 import server/password_reset
 import ./access
-import ./account { UserName }
+import ./account
 import ./account_mail
 import ./mailboxes
 import ./moderation
 import ./roles { Role }
+import ./rows { UserName }
 import ./state { database, State }
 
 // If the role went to whoever joined first, a stranger could take over a new server. If no admin

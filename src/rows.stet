@@ -7,6 +7,10 @@ import ../share/catalog { Details, Item }
 import ../share/pricing { Price }
 import ./addresses
 
+// A form shows the message that follows each `where`.
+pub type UserName = Text
+  where not it.is_blank() and it.char_count() <= 100, "Enter a name of up to 100 characters."
+
 pub type Phone = Text where it.char_count() <= 30, "Enter a phone number of up to 30 characters."
 pub type ContactNote = Text where it.char_count() <= 200, "Keep the note to 200 characters."
 

@@ -14,12 +14,8 @@ import ./addresses
 import ./roles { Role }
 import ./rows {
   CallOff, CallOffIndexes, CallOffKey, Contact, ContactIndexes, Listing, ListingIndexes, Offer,
-  OfferIndexes, OfferKey, Report, Sale, SaleIndexes,
+  OfferIndexes, OfferKey, Report, Sale, SaleIndexes, UserName,
 }
-
-// A form shows the message that follows each `where`.
-pub type UserName = Text
-  where not it.is_blank() and it.char_count() <= 100, "Enter a name of up to 100 characters."
 
 pub type State {
   // By user id. Show these to others, and not email addresses.
@@ -54,6 +50,10 @@ pub fn State.add_person(edit self, id: Str, name: UserName, email: Str) {
 // This counts disabled accounts and invitations too.
 pub fn State.count_accounts_in_mailbox(self, address: Str) -> Int {
   @contacts.count_by(it => it.mailbox, addresses.mailbox_of(address))
+}
+
+pub fn State.ids_for_sale(self, seller_id: Str) -> List<Text> {
+  @listings.all_with_key(it => it.seller_if_for_sale, seller_id).keys()
 }
 
 pub fn State.count_for_sale(self, seller_id: Str) -> Int {

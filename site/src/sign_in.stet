@@ -3,6 +3,7 @@ import calls
 import widgets/dialog
 import ../../share/joining { anyone_may_join }
 import ../../src/account
+import ../../src/rows { UserName }
 import ./layout { Field }
 
 // Opens the form over the screen, so that a visitor keeps their place.
@@ -51,7 +52,7 @@ pub view SignInForm() {
 view JoinForm() {
   var needs_code = false
 
-  action join(name: account.UserName, email: Text, password: Text, code: Text?) {
+  action join(name: UserName, email: Text, password: Text, code: Text?) {
     skip if running
 
     await Server.account.join(name, email, password, code) catch error {
