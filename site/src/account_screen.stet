@@ -3,7 +3,8 @@ import editing { Draft }
 import widgets/toasts
 import ../../src/account
 import ../../src/contacts { MyContact }
-import ./layout { Field, Layout }
+import ./layout { Layout }
+import ./parts { Field }
 
 view AccountScreen() at "/account" in Layout {
   live name = await Server.account.my_name()

@@ -6,8 +6,7 @@ import ../../share/catalog { Item }
 import ../../share/pricing { max_tries, Usd }
 import ../../src/activity { Attempt }
 import ./layout { Layout }
-import ./offer_panel { tries_left }
-import ./parts { deal_label, dollars, ItemLink }
+import ./parts { deal_label, dollars, ItemLink, tries_left }
 
 view MyOffersScreen() at "/offers" in Layout {
   live attempts = await Server.activity.my_offers()

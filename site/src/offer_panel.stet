@@ -4,7 +4,7 @@ import widgets/dialog
 import ../../share/pricing { max_tries, Price }
 import ../../src/listings { ListingPage }
 import ../../src/offers
-import ./parts { dollars, PriceField }
+import ./parts { dollars, PriceField, tries_left }
 import ./sign_in { SignInButton }
 
 const how_it_works = "If your offer reaches the seller's hidden lowest price, the item is yours, for halfway between the two."
@@ -66,11 +66,6 @@ pub view OfferPanel(page: ListingPage, obstacle: Text?) {
       <a href="/?category={page.item.details.category.name}">"See more like this"</a>
     }
   </div>
-}
-
-pub fn tries_left(used: Int) -> Text {
-  left = max_tries - used
-  if left <= 0 { "no tries left" } else { "{left.with_noun("try", "tries")} left" }
 }
 
 fn what_is_at_stake(amount: Price, refused: [Price]) -> Text {

@@ -1,14 +1,19 @@
-// Small pieces that several screens draw.
+// Small pieces and wordings that several screens share.
 import icons { Icon }
 import locale
 import ../../share/catalog { Category, Item }
-import ../../share/pricing { Usd }
+import ../../share/pricing { max_tries, Usd }
 import ../../src/deals { Deal }
 import ../../src/rows { Status }
 
 // Leaves out the cents if there are none.
 pub fn dollars(amount: Usd) -> Text {
   locale.money(amount, "USD", decimals: if amount.units % 100 == 0 { 0 } else { 2 })
+}
+
+pub fn tries_left(used: Int) -> Text {
+  left = max_tries - used
+  if left <= 0 { "no tries left" } else { "{left.with_noun("try", "tries")} left" }
 }
 
 pub table category_icon(category: Category) -> icons.Drawing {
@@ -33,6 +38,10 @@ pub view Cover(item: Item) {
     }
   </div>
 }
+
+// An input and its label. If what's typed is refused, Stet puts the reason after the label, inside
+// the div.
+pub view Field(label: Str, ...input) {<div><label>{label} <input .../></label></div>}
 
 pub view PriceField(label: Str, hint: Str, ...input) {
   <div>

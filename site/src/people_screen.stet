@@ -8,7 +8,8 @@ import widgets/menus
 import ../../src/account
 import ../../src/people { Person }
 import ../../src/roles { Role }
-import ./layout { Field, Layout }
+import ./layout { Layout }
+import ./parts { Field }
 
 view PeopleScreen() at "/people" in Layout {
   live everyone = await Server.people.list()

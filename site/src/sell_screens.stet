@@ -7,9 +7,9 @@ import ../../share/catalog { Category, Condition, Details }
 import ../../share/pricing
 import ../../src/account
 import ../../src/selling { Terms }
-import ./layout { Field, Layout }
+import ./layout { Layout }
 import ./meeting { Meeting }
-import ./parts { dollars, PriceField }
+import ./parts { dollars, Field, PriceField }
 
 view SellScreen() at "/sell" in Layout {
   live name = await Server.account.my_name()

@@ -4,7 +4,7 @@ import widgets/dialog
 import ../../share/joining { anyone_may_join }
 import ../../src/account
 import ../../src/rows { UserName }
-import ./layout { Field }
+import ./parts { Field }
 
 // Opens the form over the screen, so that a visitor keeps their place.
 pub view SignInButton(children: view(), ...button) {
