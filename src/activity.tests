@@ -1,4 +1,4 @@
-import test_tabs { css }
+import test_tabs { BrowserTab, css }
 import server/scenarios { TestClient, wait }
 import ./helpers { found_by, joined, list_item, offer_on, table_column }
 import ./main { play }
@@ -78,6 +78,26 @@ test "a row is found by its status and its prices as they're shown" with test_ta
     expect found_by(tab, "$1,200.50") == ["Piano"]
     expect found_by(tab, "Withdrawn") == ["Book", "Piano"]
     expect found_by(bo.open_tab("/offers"), "$55") == ["Lamp"]
+  })
+}
+
+test "each column of prices sorts by amount, with blanks last" with test_tabs {
+  play(() => {
+    (ann, bo) = trade()
+    (seller, buyer) = (ann.open_tab("/selling"), bo.open_tab("/offers"))
+    sortings: List<(BrowserTab, Text, Int, List<Text>)> = [
+      (seller, "Asking", 3, ["$10", "$20", "$50", "$100", "$200"]),
+      (seller, "Lowest", 4, ["$9", "$15", "$30", "$60", "$150"]),
+      (seller, "Sold for", 6, ["$31.50", "$75", "$155", "", ""]),
+      (buyer, "Asking", 3, ["$10", "$20", "$50", "$100", "$200"]),
+      (buyer, "Last offer", 4, ["$1", "$7", "$33.01", "$90", "$100"]),
+      (buyer, "Bought for", 5, ["$31.50", "$75", "", "", ""]),
+    ]
+
+    for (tab, heading, number, prices) in sortings {
+      tab.click(css("th button", text: heading))
+      expect table_column(tab, number) == prices
+    }
   })
 }
 

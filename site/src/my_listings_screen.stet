@@ -9,6 +9,7 @@ import ../../src/rows { Status }
 import ./layout { Layout }
 import ./mark_down_button { MarkDownButton }
 import ./parts { deal_label, dollars, ItemLink, status_label, StatusBadge }
+import ./price_columns { price_column, price_text, ShownPrice }
 
 view MyListingsScreen() at "/selling" in Layout {
   live listings = await Server.activity.my_listings()
@@ -44,13 +45,10 @@ data Row {
   title: Text,
   status: Status,
   status_text: Text,
-  asking: Usd,
-  asking_text: Text,
-  lowest: Usd,
-  lowest_text: Text,
+  asking: ShownPrice,
+  lowest: ShownPrice,
   refused: Int,
-  price: Usd?,
-  price_text: Text?,
+  price: ShownPrice?,
   buyer: Text?,
   deal: Text?,
   listed_at: Moment,
@@ -64,13 +62,10 @@ fn Row.new(listing: OwnListing) -> Row {
     title: listing.item.details.title,
     status: listing.status,
     status_text: status_label(listing.status),
-    asking: listing.item.details.asking,
-    asking_text: dollars(listing.item.details.asking),
-    lowest: listing.facts.lowest,
-    lowest_text: dollars(listing.facts.lowest),
+    asking: ShownPrice(listing.item.details.asking),
+    lowest: ShownPrice(listing.facts.lowest),
     refused: listing.facts.refused_count,
-    price: listing.deal?.price,
-    price_text: listing.deal.map(deal => dollars(deal.price)),
+    price: listing.deal.map(deal => ShownPrice(deal.price)),
     buyer: listing.deal?.partner.name,
     deal: listing.deal.map(deal => deal_label(deal)),
     listed_at: listing.listed_at,
@@ -81,10 +76,10 @@ view ListingsTable(rows: List<Row>) {
   live columns = [
     column("title", "Item", cell_class: "wrap"),
     column("status", "Status", also_shows: ["status_text"]),
-    column("asking", "Asking", also_shows: ["asking_text"]),
-    column("lowest", "Lowest", also_shows: ["lowest_text"]),
+    price_column("asking", "Asking"),
+    price_column("lowest", "Lowest"),
     column("refused", "Refused"),
-    column("price", "Sold for", also_shows: ["price_text"]),
+    price_column("price", "Sold for"),
     column("buyer", "Buyer"),
     column("deal", "Deal"),
     column("listed_at", "Listed"),
@@ -96,11 +91,9 @@ view ListingsTable(rows: List<Row>) {
       match field {
         "title" => <ItemLink item={row.item}/>
         "status" => <StatusBadge status={row.status}/>
-        "asking" => "{row.asking_text}"
-        "lowest" => "{row.lowest_text}"
-        "price" => if row.price_text is some(price) { <strong>{price}</strong> }
+        "price.amount" => if row.price is some(price) { <strong>{price.text}</strong> }
         "listed_at" => <RelativeTime at={row.listed_at} is_past={true}/>
-        else => "{@table.cell_text(row, field)}"
+        else => "{price_text(row, field) else @table.cell_text(row, field)}"
       }
     }
   </DataTable>

@@ -7,6 +7,7 @@ import ../../share/pricing { max_tries, Usd }
 import ../../src/activity { Attempt }
 import ./layout { Layout }
 import ./parts { deal_label, dollars, ItemLink, tries_left }
+import ./price_columns { price_column, price_text, ShownPrice }
 
 view MyOffersScreen() at "/offers" in Layout {
   live attempts = await Server.activity.my_offers()
@@ -54,12 +55,9 @@ data Row {
   title: Text,
   outcome: Text,
   is_in_play: Bool,
-  asking: Usd,
-  asking_text: Text,
-  offer: Usd,
-  offer_text: Text,
-  price: Usd?,
-  price_text: Text?,
+  asking: ShownPrice,
+  offer: ShownPrice,
+  price: ShownPrice?,
   deal: Text?,
   offered_at: Moment,
 }
@@ -72,12 +70,9 @@ fn Row.new(attempt: Attempt) -> Row {
     title: attempt.item.details.title,
     outcome: outcome_of(attempt),
     is_in_play: is_in_play(attempt),
-    asking: attempt.item.details.asking,
-    asking_text: dollars(attempt.item.details.asking),
-    offer: attempt.last_offer,
-    offer_text: dollars(attempt.last_offer),
-    price: attempt.deal?.price,
-    price_text: attempt.deal.map(deal => dollars(deal.price)),
+    asking: ShownPrice(attempt.item.details.asking),
+    offer: ShownPrice(attempt.last_offer),
+    price: attempt.deal.map(deal => ShownPrice(deal.price)),
     deal: attempt.deal.map(deal => deal_label(deal)),
     offered_at: attempt.last_offer_at,
   }
@@ -87,9 +82,9 @@ view OffersTable(rows: List<Row>) {
   live columns = [
     column("title", "Item", cell_class: "wrap"),
     column("outcome", "Outcome"),
-    column("asking", "Asking", also_shows: ["asking_text"]),
-    column("offer", "Last offer", also_shows: ["offer_text"]),
-    column("price", "Bought for", also_shows: ["price_text"]),
+    price_column("asking", "Asking"),
+    price_column("offer", "Last offer"),
+    price_column("price", "Bought for"),
     column("deal", "Deal"),
     column("offered_at", "Offered"),
   ]
@@ -106,11 +101,9 @@ view OffersTable(rows: List<Row>) {
         >
           {row.outcome}
         </span>
-        "asking" => "{row.asking_text}"
-        "offer" => "{row.offer_text}"
-        "price" => if row.price_text is some(price) { <strong>{price}</strong> }
-        "deal" => "{@table.cell_text(row, field)}"
-        else => <RelativeTime at={row.offered_at} is_past={true}/>
+        "price.amount" => if row.price is some(price) { <strong>{price.text}</strong> }
+        "offered_at" => <RelativeTime at={row.offered_at} is_past={true}/>
+        else => "{price_text(row, field) else @table.cell_text(row, field)}"
       }
     }
   </DataTable>
