@@ -1,7 +1,7 @@
 // What the two people keep of a deal that was called off.
 import locale
 import ../../src/call_offs { Record }
-import ./parts { dollars }
+import ./figures { Figures }
 
 pub view CallOffRecords(records: List<Record>) {
   for i, record in records key i {
@@ -12,11 +12,7 @@ pub view CallOffRecords(records: List<Record>) {
       </hgroup>
       <p class="reason well">{record.reason}</p>
       <p class="people muted">"{record.seller_name} had sold it to {record.buyer_name}."</p>
-      <dl>
-        <div><dt>"Seller's lowest"</dt><dd>{dollars(record.lowest)}</dd></div>
-        <div><dt>"Sale price"</dt><dd>{dollars(record.price)}</dd></div>
-        <div><dt>"Buyer's offer"</dt><dd>{dollars(record.offer)}</dd></div>
-      </dl>
+      <Figures lowest={record.lowest} price={record.price} offer={record.offer}/>
     </div>
   }
 }

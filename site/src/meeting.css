@@ -22,8 +22,6 @@
 }
 .track :global(svg) { width: 1.6rem; height: 1.6rem }
 
-dl { display: grid; grid-template-columns: repeat(3, minmax(0, 1fr)); gap: 0; margin: 0; text-align: center }
-dl > div { display: block }
-dt { font-size: 0.8125rem; color: var(--muted-foreground) }
-dd { margin: 0; font-size: 1.125rem; font-weight: 600 }
-.middle dd { font-size: 1.5rem; line-height: 1.2; color: var(--primary-text) }
+.meeting :global(dl) { text-align: center }
+.meeting :global(dd) { font-size: 1.125rem }
+.meeting :global(.middle dd) { font-size: 1.5rem; line-height: 1.2; color: var(--primary-text) }

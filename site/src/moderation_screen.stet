@@ -23,8 +23,11 @@ view ModerationScreen(
   edit page: Int = 1,
   edit page_size: Int = 25,
 ) at "/moderation" in Layout {
-  live query = Query { search: @search, sort: @sort, page: @page, page_size: @page_size }
   live waiting = await Server.reports.waiting(@reports_page)
+
+  // An awaited call is made before the view exists, so it can't read `@query` and builds its own.
+  // The two have to match, or the table would never stop loading.
+  live query = Query { search: @search, sort: @sort, page: @page, page_size: @page_size }
   live taken_down = await Server.reports.taken_down(Query {
     search: @search,
     sort: @sort,
