@@ -160,6 +160,7 @@ pub fn offer_obstacle(db: State, user: User, id: Str, listing: Listing, now: Mom
   }
 
   // The rules would all hold if every offer were turned away, so this says exactly when one isn't.
+  // It writes out 3 and 10, so that a slip in `max_tries` or `max_bought_a_day` fails the proof.
   claim (result is none)
     == (listing.is_for_sale()
       and listing.seller_id != user.id

@@ -21,9 +21,8 @@ export query me(user: User?, db: State) -> Me? by anyone {
 export query my_name(user: User, db: State) -> Text { name_of(db, user.id) }
 
 // The page calls this twice: the first call mails a code, and the second brings it. Without that, a
-// stranger could take someone's address, and be given their records by staff who go by it. The
-// function that's passed last runs in the transaction that adds the user. It can refuse them or
-// save rows.
+// stranger could take someone's address, or make up addresses to get more tries. The function
+// that's passed last runs in the transaction that adds the user, and can refuse them.
 export mutation join(
   edit session: Session,
   name: UserName,

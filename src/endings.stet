@@ -52,7 +52,8 @@ export mutation call_off(
       and saved.reason == reason
   }
 
-  // A buyer can't get past the day's limit by calling off what they've bought.
+  // A buyer can't get past the day's limit by calling off what they've bought. This writes out 10,
+  // so that a slip in `max_bought_a_day` can't weaken it.
   claim if state.held_in((old db).sales.row(id)) is some(sold) {
     db.count_bought_that_day(buyer_id, sold.sold_at)
       >= min(10, (old db).count_bought_that_day(buyer_id, sold.sold_at))

@@ -42,6 +42,7 @@ export query get(user: User?, db: State, now: Now, id: Text) -> ListingPage by a
   claim if succeeds { db.listings.row(id)?.item(id) == result.item }
 
   // What a moderator has taken down never reaches a visitor, or a member who has no part in it.
+  // This writes out a member's rank, 0, so that a slip in roles.stet can't let every member in.
   claim if succeeds and db.listings.row(id) is some(saved) and saved.takedown is not none {
     user is some(member)
       and (member.role > 0

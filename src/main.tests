@@ -1,8 +1,8 @@
-// Scenes run the real main on a simulated network, disk and clock. offers.tests has examples.
+// Scenes run the real main on a simulated network, disk and clock. helpers.tests has their steps.
 import server/scenarios { OutgoingCall, checkpoint, move_clock, wait }
 import ./helpers { joined }  // so that stet eval has it
 
-// Starts the server and runs a scene. Put any settings that the server needs here, as in "LIMIT=5".
+// Starts the server with an admin and a mail relay, and runs a scene.
 pub fn play(scene: fn()) { play_on([], scene) }
 
 // The same, on the files that an earlier release saved in a scene. The scene is given the mail that

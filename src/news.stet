@@ -18,7 +18,8 @@ pub table Event | subject: Str                  | advice: Str {
 
 pub Event is Json
 
-// It goes to the seller if it names nobody, as a job from an earlier release doesn't.
+// A mail that's waiting to be sent. Earlier releases only mailed sellers, and saved no recipient.
+// So if `recipient_id` is none, the mail goes to the listing's seller.
 data News { listing_id: Text, event: Event, recipient_id: Text? = none }
 
 News is Json { is_saved = true }

@@ -80,7 +80,8 @@ export mutation make(
   :bought(sale.price)
 }
 
-// This doesn't call `Listing.item`, or a field that it left out could change unnoticed.
+// This doesn't call `Listing.item`, or a field that it left out could change unnoticed. For the
+// same reason, it writes out 3 and 10 in place of `max_tries` and `max_bought_a_day`.
 spec fn is_valid_offer(db: State, user: User, seen: Item, amount: Price, now: Moment) -> Bool {
   db.listings.row(seen.id) is some(listing)
     and listing.is_for_sale()

@@ -80,7 +80,7 @@ test "nobody buys their own item or a withdrawn one, or buys as a visitor" {
   })
 }
 
-test "a sale is final" {
+test "while its deal stands, a listing can't be changed or bought again" {
   play(() => {
     (ann, bo) = (joined("ann"), joined("bo"))
     lamp = list_item(ann, "Lamp")

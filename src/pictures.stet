@@ -4,6 +4,8 @@ import ../share/catalog { max_photo_side }
 // A few kilobytes can describe a picture that takes a browser gigabytes to draw.
 pub fn is_fit_to_show(file: [u8]) -> Bool {
   claim never panics
+
+  // This writes out 1,400, so that a slip in `max_photo_side` fails the proof.
   claim result == (size_of(file) is some((w, h)) and 1 <= w <= 1_400 and 1 <= h <= 1_400)
 
   (width, height) = size_of(file) else return false

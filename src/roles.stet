@@ -3,7 +3,7 @@
 
 pub type Role = member | moderator | admin
 
-// The gap is for roles that you add later, since a saved rank can't change its meaning.
+// A saved rank can't change its meaning, so the gap leaves room for a role between the top two.
 pub table Role.rank(self) -> Int {
   :member    => 0
   :moderator => 1

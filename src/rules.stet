@@ -131,7 +131,8 @@ fn asking_price_buys(db: State, id: Str) -> Bool {
 
 // ## Offers
 
-// A buyer has only three keys to save an offer under, and an offer never leaves its key.
+// A buyer has only three keys to save an offer under, and an offer never leaves its key. This
+// doesn't use `max_tries`, or a mistake there would change the rule too.
 fn tries_are_limited(before: State, after: State) -> Bool {
   after.offers.all_changes(before.offers, ((_, _, try_number), previous, _) => {
     previous is none and 1 <= try_number <= 3

@@ -1,5 +1,5 @@
 // These tests break each rule in `State.rules` on purpose. The mutations never do, so nothing else
-// would notice if a rule were weakened or removed. The same works for a rule that you add.
+// would notice if a rule were weakened or removed.
 
 // Returns the name of the first rule that this edit breaks. It starts from a State in which Ann
 // has a lamp for sale, Bo has had one try at it and reported it, and Cy has bought another. She has
