@@ -1,4 +1,4 @@
-import server/scenarios { checkpoint, last_as_reply, wait }
+import server/scenarios { checkpoint, wait }
 import ./helpers {
   call_off_call, hand_over_call, invited, joined, list_item, offer_on, sell, set_phone, signed_in,
   terms_for,
@@ -10,26 +10,8 @@ import ./people
 import ./reports
 import ./selling
 
-test "a seller is mailed about a sale and a takedown, but not a refusal" with scenarios {
-  play(() => {
-    (lamp, bo) = (list_item(joined("ann"), "Lamp"), joined("bo"))
-    (since, to_ann) = (checkpoint(), "MAIL ann@example.com")
-    _ = bo.send(offer_on(lamp, 10))
-    _ = bo.send(offer_on(lamp, 80))
-    wait(1m)
-    expect since.outgoing_calls(to_ann).size == 1
-    sent = last_as_reply(since.outgoing_calls(to_ann))
-    expect sent.contains("Your item has sold.") and sent.contains("Listed as: Lamp")
-    expect sent.contains("https://app.example/listings/{lamp}")
-
-    signed_in("admin").send(Server.moderation.take_down(lamp, "Spam"))
-    wait(1m)
-    later = last_as_reply(since.outgoing_calls(to_ann))
-    expect later.contains("Your listing was taken down.") and later.contains("Listed as: Lamp")
-  })
-}
-
-test "a seller's mail has a title and a link, and no figures or contact details" with scenarios {
+test "a seller is mailed only about a sale and a takedown, with no figures or contact details"
+    with scenarios {
   play(() => {
     (ann, bo, cy, admin) = (joined("ann"), joined("bo"), joined("cy"), signed_in("admin"))
     for party in [copy ann, copy bo] { _ = party.send(set_phone("555 0101", note: "Ring twice")) }
@@ -38,8 +20,10 @@ test "a seller's mail has a title and a link, and no figures or contact details"
     cy.send(Server.reports.send(lamp, "It's stolen"))
     expect bo.send(offer_on(lamp, 81.13)) == :bought(71.13)
     wait(1m)
+    expect since.outgoing_calls("MAIL ann@example.com").size == 1
     admin.send(Server.moderation.take_down(lamp, "It was recalled"))
     wait(1m)
+    expect since.outgoing_calls("MAIL ann@example.com").size == 2
 
     // This is the mail to everyone, and the whole of each body, so nothing can be added unnoticed.
     sent = since.outgoing_calls("MAIL")

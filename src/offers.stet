@@ -21,20 +21,19 @@ export mutation make(
   seen: Seen<Item>,
   amount: Price,
 ) -> Answer {
-  // Every answer costs a try, which is saved with the amount that was sent. No buyer pays more.
+  // Every answer costs a try, which is saved with the amount that was sent.
   spec used = (old db).tries_used(user.id, seen.value.id)
   claim if succeeds { db.tries_used(user.id, seen.value.id) == used + 1 }
   claim if succeeds {
     access.own(user, db.offers.row((user.id, seen.value.id, used + 1)))?.amount == amount
   }
 
-  claim if succeeds and result is :bought(price) { price <= amount }
-
   // Every valid offer is answered, and no other is. One that's sent back changes nothing.
   claim succeeds == is_valid_offer(old db, user, seen.value, amount, tx.now)
   claim if fails { identical(db, old db) }
 
-  // The answer goes by the lowest price that was saved, and the price is the midpoint.
+  // The answer goes by the lowest price that was saved, and the price is the midpoint. So no buyer
+  // pays more than they offered.
   claim if succeeds {
     state.held_in((old db).lowest_prices.row(seen.value.id)) is some(lowest) and match result {
       :bought(price) => lowest <= amount and price.units == (lowest.units + amount.units) / 2
